@@ -1,0 +1,17 @@
+# Notes
+
+## Open questions about the spec
+
+- **When does an export "look cut short"?** We say: when more than the agreed share of the old rows
+  is missing from it, wherever they were. An export that lost a smaller tail than that is approved.
+- **What if a column is in only one export?** The batch is refused until the job renames or ignores
+  that column. Otherwise a column that the supplier dropped would go unnoticed.
+
+## Rules that must always hold
+
+1. Applying the returned changes to the old rows gives the new rows, in every compared field.
+2. I'm told only what changed: each key at most once, and never a row or a field that stayed the same.
+3. Reordered columns alone never count as a change.
+4. A batch that removes more than the agreed share of rows is never approved, however many it adds.
+5. A batch in which a column has gone blank throughout is never approved.
+6. A batch that's unsorted, malformed or unfinished gets no verdict at all.
