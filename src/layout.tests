@@ -1,0 +1,30 @@
+const catalog: Columns = Columns {
+  old: ["sku", "name", "price"],
+  new: ["price", "sku", "name"],
+  key: ["sku"],
+}
+
+test "columns are matched by name" {
+  layout = Layout(catalog)
+  expect layout.key == [Column { name: "sku", old_at: 0, new_at: 1 }]
+  expect layout.compared == [
+    Column { name: "price", old_at: 2, new_at: 0 },
+    Column { name: "name", old_at: 1, new_at: 2 },
+  ]
+}
+
+test "a column that only one export has is refused" {
+  expect Layout(Columns { ..catalog, new: ["sku", "name"] }) fails :missing("price", :new)
+  expect Layout(Columns { ..catalog, old: ["sku", "name"] }) fails :missing("price", :old)
+}
+
+test "the key has to name columns of both exports" {
+  expect Layout(Columns { ..catalog, key: [] }) fails :no_key
+  expect Layout(Columns { ..catalog, key: ["id"] }) fails :missing("id", :old)
+}
+
+test "a name can't be listed twice" {
+  expect Layout(Columns { ..catalog, old: catalog.old + ["name"] }) fails :repeated("name")
+  expect Layout(Columns { ..catalog, new: catalog.new + ["name"] }) fails :repeated("name")
+  expect Layout(Columns { ..catalog, key: ["sku", "sku"] }) fails :repeated("sku")
+}
