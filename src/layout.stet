@@ -1,5 +1,6 @@
 // Matches the columns of the two exports by name, so that their order doesn't matter.
 import json { Json }
+import ./row { Row }
 
 // What a job says about its exports before it sends any rows.
 pub data Columns is Json { old: List<Text>, new: List<Text>, key: List<Text> }
@@ -9,7 +10,19 @@ pub type Side = old | new
 // A column that both exports have, and its position in each.
 pub data Column { name: Text, old_at: Size, new_at: Size }
 
-pub type Layout { pub readonly key: List<Column>, pub readonly compared: List<Column> }
+fn Column.position(self, side: Side) -> Size {
+  match side {
+    :old => @old_at
+    :new => @new_at
+  }
+}
+
+pub type Layout {
+  pub readonly key: List<Column>,
+  pub readonly compared: List<Column>,
+  old_width: Size,
+  new_width: Size,
+}
 
 pub type BadColumns = no_key | repeated(Text) | missing(name: Text, from: Side)
 
@@ -37,6 +50,8 @@ pub fn Layout.new(columns: Columns) -> Layout {
   Layout {
     key: locate(columns.key, old_positions, new_positions),
     compared: locate(compared, old_positions, new_positions),
+    old_width: columns.old.size,
+    new_width: columns.new.size,
   }
 }
 
@@ -60,4 +75,29 @@ fn locate(
     old_at: old_positions.get(name) else fail BadColumns.missing(name, :old),
     new_at: new_positions.get(name) else fail BadColumns.missing(name, :new),
   })
+}
+
+pub type BadRow = wrong_width(expected: Size, found: Size)
+
+BadRow is Shown {
+  fn text(self) -> Text {
+    match self {
+      :wrong_width(expected, found) =>
+        "the row has {found.with_noun("cell", "cells")}, not {expected}"
+    }
+  }
+}
+
+// Picks a row's key and compared fields from its cells, which are in that export's own order.
+pub fn Layout.row(self, side: Side, cells: [Text]) -> Row {
+  width = match side {
+    :old => @old_width
+    :new => @new_width
+  }
+
+  if cells.size != width { fail BadRow.wrong_width(width, cells.size) }
+  Row {
+    key: @key.map(column => cells[column.position(side)]),
+    fields: @compared.map(column => cells[column.position(side)]),
+  }
 }

@@ -28,3 +28,15 @@ test "a name can't be listed twice" {
   expect Layout(Columns { ..catalog, new: catalog.new + ["name"] }) fails :repeated("name")
   expect Layout(Columns { ..catalog, key: ["sku", "sku"] }) fails :repeated("sku")
 }
+
+test "the same row reads alike from either export" {
+  bolt = Row { key: ["A1"], fields: ["0.10", "Bolt"] }
+  expect Layout(catalog).row(:old, ["A1", "Bolt", "0.10"]) == bolt
+  expect Layout(catalog).row(:new, ["0.10", "A1", "Bolt"]) == bolt
+}
+
+test "a row needs one cell for each column" {
+  side = each(Side.all)
+  expect Layout(catalog).row(side, ["A1", "Bolt"]) fails :wrong_width(3, 2)
+  expect Layout(catalog).row(side, ["A1", "Bolt", "0.10", ""]) fails :wrong_width(3, 4)
+}

@@ -1,0 +1,36 @@
+// Rows, and the changes between two versions of one.
+
+pub type Key = List<Text>
+
+// A row's key and its compared fields. Both exports' rows have these in the same order.
+pub data Row { key: Key, fields: List<Text> }
+
+// The field at position `at` has a different value.
+pub data Edit { at: Size, from: Text, to: Text }
+
+pub type Change = added(Row) | removed(Row) | changed(key: Key, edits: List<Edit>)
+
+// What the two exports have under one key.
+pub type Pair = only_old(Row) | only_new(Row) | both(before: Row, after: Row)
+
+pub fn Pair.change(take self) -> Change? {
+  match take self {
+    :only_old(row) => :removed(row)
+    :only_new(row) => :added(row)
+    :both(before, after) => {
+      if before.fields == after.fields { return none }
+      :changed(after.key, edits_between(before.fields, after.fields))
+    }
+  }
+}
+
+fn edits_between(before: [Text], after: [Text]) -> List<Edit> {
+  require before.size == after.size
+
+  var edits = List<Edit>()
+  for at, from in before {
+    if from != after[at] { edits.push(Edit { at, from, to: after[at] }) }
+  }
+
+  edits
+}
