@@ -1,0 +1,49 @@
+import ./row { Row }
+
+// Each letter is a row in key order: - was removed, + added, ~ changed, and = is the same.
+fn judge(rows: Str, max_removed: Percent) -> Verdict {
+  before = Row { key: ["k"], fields: ["before"] }
+  after = Row { key: ["k"], fields: ["after"] }
+  var tally = Tally()
+  for letter in rows.bytes {
+    tally.count(match letter {
+      '-' => :only_old(before)
+      '+' => :only_new(after)
+      '~' => :both(before, after)
+      else => :both(before, before)
+    })
+  }
+
+  tally.verdict(max_removed)
+}
+
+expect judge("-++~~~====", 50).rows
+  == Counts { old: 8, new: 9, added: 2, removed: 1, changed: 3, unchanged: 4 }
+
+test "exactly the agreed share is approved, and any more isn't" {
+  expect judge("=-==", 25).approved
+  expect not judge("=-==", 24.9999).approved
+  expect judge("=-=", 33.3334).approved
+  expect not judge("=-=", 33.3333).approved
+  expect judge("=~+", 0).approved
+  expect not judge("{"=".repeat(5000)}-", 0).approved
+  expect judge("---", 100).approved
+}
+
+test "additions don't make up for removals" {
+  expect not judge("--=={"+".repeat(100)}", 10).approved
+}
+
+test "a warning says how many rows are missing from the end" {
+  expect judge("-=---", 10).warnings == [:cut_short(CutShort { missing_from_end: 3 })]
+  expect judge("=---+", 10).warnings == [:cut_short(CutShort { missing_from_end: 0 })]
+  expect judge("--", 99.9999).warnings == [:cut_short(CutShort { missing_from_end: 2 })]
+}
+
+test "with no old rows, nothing can be missing" { expect judge(each("", "+++"), 0).approved }
+
+test "the share is exact for the largest counts" {
+  rows = Counts { old: 1 << 56, removed: 1 << 54 }
+  expect not removes_too_many(rows, 25)
+  expect removes_too_many(Counts { ..rows, removed: rows.removed + 1 }, 25)
+}
