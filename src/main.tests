@@ -1,7 +1,8 @@
 // These tests run the real main on a simulated network and clock.
+import json
 import server/scenarios { checkpoint, send_sigterm, wait, write_bytes }
 
-const setup = `{"compare":{"columns":{"old":["sku","name","price"],"new":["price","sku","name"],"key":["sku"]}}}`
+const setup = `{"compare":{"columns":{"old":["sku","name","price"],"new":["price","sku","name"],"key":["sku"]},"max_removed_percent":25}}`
 const ready = `{"ready":{"key":["sku"],"compared":["price","name"]}}`
 
 fn with_server(scenario: fn()) {
@@ -17,8 +18,77 @@ fn send(connection: Str, lines: [Str]) -> List<Text> {
   received
 }
 
-test "a setup is answered with the columns that will be compared" with scenarios {
-  with_server(() => { expect send("job", [setup]) == [ready, "closed"] })
+const end_old = `{"end":"old"}`
+const end_new = `{"end":"new"}`
+
+fn old_row(sku: Str) -> Text { json.object().texts("old", [sku, "Bolt", "0.10"]).finish() }
+
+fn new_row(sku: Str) -> Text { json.object().texts("new", ["0.10", sku, "Bolt"]).finish() }
+
+fn refused(code: Str, message: Str, line: Int) -> List<Text> {
+  error = json.object().text("code", code).text("message", message).int("line", line)
+  [json.object().object("error", error).finish(), "closed"]
+}
+
+test "each change is sent as soon as it's known, and the verdict comes last" with scenarios {
+  with_server(() => {
+    expect send("job", [setup]) == [ready]
+    expect send("job", [old_row("A"), old_row("B"), old_row("D"), old_row("E")]) == []
+    expect send("job", [`{"new":["0.12","A","Bolt"]}`])
+      == [`{"changed":{"key":{"sku":"A"},"fields":{"price":{"from":"0.10","to":"0.12"}}}}`]
+    expect send("job", [`{"new":["0.05","C","Nut \"M4\"\n"]}`, new_row("D"), new_row("E")]) == [
+      `{"removed":{"key":{"sku":"B"},"fields":{"price":"0.10","name":"Bolt"}}}`,
+      `{"added":{"key":{"sku":"C"},"fields":{"price":"0.05","name":"Nut \"M4\"\n"}}}`,
+    ]
+    expect send("job", [end_new]) == []
+    expect send("job", [end_old]) == [
+      `{"verdict":{"approved":true,"warnings":[],"rows":{"old":4,"new":4,"added":1,"removed":1,"changed":1,"unchanged":2}}}`,
+      "closed",
+    ]
+  })
+}
+
+test "an export that was cut short isn't approved" with scenarios {
+  with_server(() => {
+    expect send("job", [setup, old_row("A"), new_row("A"), end_new, old_row("B"), end_old]) == [
+      ready,
+      `{"removed":{"key":{"sku":"B"},"fields":{"price":"0.10","name":"Bolt"}}}`,
+      `{"verdict":{"approved":false,"warnings":[{"cut_short":{"missing_from_end":1}}],"rows":{"old":2,"new":1,"added":0,"removed":1,"changed":0,"unchanged":1}}}`,
+      "closed",
+    ]
+  })
+}
+
+test "a bad line ends the batch with no verdict" with scenarios {
+  (line, code, message) = each(
+    (old_row("A"), "out_of_order", "the export's previous row has a later key"),
+    (old_row("B"), "duplicate_key", "the export's previous row has the same key"),
+    (`{"new":["B"]}`, "bad_row", "the row has 1 cell, not 3"),
+    (`{"new":["0.10","B",null]}`, "bad_message", `"new[2]": is null`),
+    (setup, "bad_message", "the batch has already begun"),
+  )
+  with_server(() => {
+    expect send("job", [setup, old_row("B"), line, end_old, end_new])
+      == [ready] + refused(code, message, 3)
+  })
+}
+
+test "an export can't go on after its end" with scenarios {
+  with_server(() => {
+    expect send("job", [setup, end_old, each(old_row("A"), end_old), end_new])
+      == [ready] + refused("bad_message", "that export has already ended", 3)
+  })
+}
+
+test "a shutdown tells a job that its batch is over" with scenarios {
+  with_server(() => {
+    expect send("job", [setup, old_row("A"), end_old]) == [ready]
+    since = checkpoint()
+    send_sigterm()
+    expect since.exit_codes() == [0]
+    expect send("job", [])
+      == [`{"error":{"code":"shutting_down","message":"the server is shutting down"}}`, "closed"]
+  })
 }
 
 test "a setup that can't be used is refused" with scenarios {
@@ -27,6 +97,10 @@ test "a setup that can't be used is refused" with scenarios {
       `{"error":{"code":"bad_message","message":"must be JSON, but has a syntax error at byte 0","line":1}}`,
       "closed",
     ]
+    expect send("c", [old_row("A")])
+      == refused("bad_message", "the first message has to be compare", 1)
+    expect send("d", [setup.replace(":25", ":100.5")])
+      == refused("bad_message", `"compare.max_removed_percent": must be 0 to 100`, 1)
     expect send("b", [setup.replace(`"price","sku"`, `"sku"`)]) == [
       `{"error":{"code":"bad_columns","message":"the new export has no column 'price'","line":1}}`,
       "closed",

@@ -1,18 +1,41 @@
 // The messages on the wire. Each is one line of JSON.
 import json { Json }
-import ./layout { Columns, Layout }
+import ./layout { Column, Columns, Layout, Side }
+import ./row { Change, Row }
+import ./verdict { Percent, Verdict }
 
-pub type Request = compare(Setup)
-pub data Setup { columns: Columns }
+pub type Request = compare(Setup) | old(List<Text>) | new(List<Text>) | end(Side)
+pub data Setup { columns: Columns, max_removed_percent: Percent }
 pub Request is Json
 
-pub type Reply = ready(Ready) | error(Refusal)
-pub data Ready { key: List<Text>, compared: List<Text> }
+pub type Reply =
+  | ready(Ready)
+  | added(NamedRow)
+  | removed(NamedRow)
+  | changed(NamedEdits)
+  | verdict(Verdict)
+  | error(Refusal)
+
 pub Reply is Json
+
+pub data Ready { key: List<Text>, compared: List<Text> }
+pub data NamedRow { key: Map<Text, Text>, fields: Map<Text, Text> }
+pub data NamedEdits { key: Map<Text, Text>, fields: Map<Text, FromTo> }
+pub data FromTo { from: Text, to: Text }
 
 // Why a batch ends without a verdict. `line` counts the job's lines from 1.
 pub data Refusal { code: Code, message: Text, line: Int? = none }
-pub type Code = bad_message | bad_columns | line_too_long | idle | busy | shutting_down
+
+pub type Code =
+  | bad_message
+  | bad_columns
+  | bad_row
+  | out_of_order
+  | duplicate_key
+  | line_too_long
+  | idle
+  | busy
+  | shutting_down
 
 pub fn parse_request(line: [u8]) -> Request {
   json.decode_strict<Request>(line) catch e {
@@ -27,4 +50,29 @@ pub fn ready(layout: Layout) -> Reply {
     key: layout.key.map(column => column.name),
     compared: layout.compared.map(column => column.name),
   })
+}
+
+// Puts the columns' names on a change's values.
+pub fn describe(change: Change, layout: Layout) -> Reply {
+  match change {
+    :added(row) => :added(named_row(row, layout))
+    :removed(row) => :removed(named_row(row, layout))
+    :changed(key, edits) => :changed(NamedEdits {
+      key: named(key, layout.key),
+      fields: Map.of(
+        edits,
+        each => (layout.compared[each.at].name, FromTo { from: each.from, to: each.to }),
+      ),
+    })
+  }
+}
+
+fn named_row(row: Row, layout: Layout) -> NamedRow {
+  NamedRow { key: named(row.key, layout.key), fields: named(row.fields, layout.compared) }
+}
+
+fn named(values: [Text], columns: [Column]) -> Map<Text, Text> {
+  var by_name = Map<Text, Text>()
+  for at, column in columns { by_name[column.name] = values[at] }
+  by_name
 }

@@ -1,42 +1,88 @@
 // Handles one connection, which carries one batch.
 import net
 import tasks
-import server/listener
-import ./layout { Layout }
-import ./protocol { Refusal, Reply }
-
-const max_line_size = 1 << 20
+import server/listener { Connection }
+import ./batch { Batch }
+import ./export { Misplaced }
+import ./layout { BadRow, Layout }
+import ./protocol { Refusal, Reply, Request }
+import ./verdict { Verdict }
+import ./wire { Wire }
 
 pub const options: listener.Options = listener.Options {
   shutdown_timeout: 4s,
   files_per_connection: 0,
-  limits: tasks.Limits { cpu: :per_slice(10s), memory: 64 * max_line_size },
+  limits: tasks.Limits { cpu: :per_slice(10s), memory: 64 << 20 },
 }
 
-pub fn handle_connection(edit connection: listener.Connection) {
-  connection.mark_idle()  // A shutdown doesn't wait for a connection that is between lines.
-  reply = answer(connection.read_line(max_line_size)) catch Refusal(refusal) {
-    Reply.error(Refusal { ..refusal, line: 1 })
+pub fn handle_connection(edit connection: Connection) {
+  var link = Wire()
+  closing = Reply.verdict(compare(edit connection, edit link)) catch Refusal(refusal) {
+    Reply.error(Refusal { ..refusal, line: link.line_number })
   }
 
-  connection.send(reply.line())
+  link.send(edit connection, closing)
+  link.flush(edit connection)
 }
 
-fn answer(line: [u8]) -> Reply {
-  :compare(setup) = protocol.parse_request(line)
-  protocol.ready(Layout(setup.columns) catch e {
-    fail Refusal { code: :bad_columns, message: "{e}" }
-  })
+fn compare(edit connection: Connection, edit link: Wire) -> Verdict {
+  var batch = start(link.receive(edit connection))
+  link.send(edit connection, protocol.ready(batch.layout))
+  loop {
+    feed(edit batch, link.receive(edit connection))
+    while batch.next_change() is some(change) {
+      link.send(edit connection, protocol.describe(change, batch.layout))
+    }
+
+    if batch.verdict() is some(closing) { return closing }
+  }
+}
+
+fn start(request: Request) -> Batch {
+  :compare(setup) = request
+    else fail Refusal { code: :bad_message, message: "the first message has to be compare" }
+  columns = Layout(setup.columns) catch e { fail Refusal { code: :bad_columns, message: "{e}" } }
+  Batch(columns, setup.max_removed_percent)
+}
+
+fn feed(edit batch: Batch, request: Request) {
+  {
+    match request {
+      :old(cells) => batch.add(:old, cells)
+      :new(cells) => batch.add(:new, cells)
+      :end(side) => batch.end(side)
+      :compare(_) => fail Refusal { code: :bad_message, message: "the batch has already begun" }
+    }
+  } catch e {
+    fail match e {
+      Refusal(refusal) => refusal
+      BadRow(reason) => Refusal { code: :bad_row, message: "{reason}" }
+      Misplaced(reason) => misplaced(reason)
+    }
+  }
+}
+
+fn misplaced(reason: Misplaced) -> Refusal {
+  match reason {
+    :after_end => Refusal { code: :bad_message, message: "that export has already ended" }
+    :duplicate_key => Refusal {
+      code: :duplicate_key,
+      message: "the export's previous row has the same key",
+    }
+    :out_of_order => Refusal {
+      code: :out_of_order,
+      message: "the export's previous row has a later key",
+    }
+  }
 }
 
 // The listener calls this whenever a connection ends, unless handle_connection returned normally.
 pub fn send_goodbye(socket: net.Conn, reason: listener.EndReason) {
   refusal = match reason {
-    :too_long => Refusal { code: :line_too_long, message: "a line is over {max_line_size} bytes" }
     :idle => Refusal { code: :idle, message: "nothing arrived for {options.idle_timeout}" }
     :full => Refusal { code: :busy, message: "the server is full, so try again later" }
     :draining => Refusal { code: :shutting_down, message: "the server is shutting down" }
-    :stopped(_) | :closed | :aborted => return
+    :too_long | :stopped(_) | :closed | :aborted => return
   }
 
   _ = Net.write(socket, Reply.error(refusal).line())

@@ -12,7 +12,10 @@ fn main() {
   if Exec.stream(server, :output)?.next() is none { panic("the server didn't start") }
 
   client = net.connect("127.0.0.1", port)
-  client.add(concat([`{"compare":{"columns":{"old":["id"],"new":["id"],"key":["id"]}}}`, "\n"]))
+  client.add(concat([
+    `{"compare":{"columns":{"old":["id"],"new":["id"],"key":["id"]},"max_removed_percent":0}}`,
+    "\n",
+  ]))
   if not (client.next() else []).starts_with(`{"ready":`) { panic("the setup wasn't accepted") }
 
   if exec.stop(server, :term, 10s) is not :exited(0) { panic("the server didn't stop cleanly") }
