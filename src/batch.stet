@@ -7,7 +7,8 @@ import ./walk { Walk }
 pub type Batch { pub readonly layout: Layout, max_removed: Percent, walk: Walk, tally: Tally }
 
 pub fn Batch.new(take layout: Layout, max_removed: Percent) -> Batch {
-  Batch { layout, max_removed, walk: Walk(), tally: Tally() }
+  tally = Tally((layout.key + layout.compared).map(column => column.name))
+  Batch { layout, max_removed, walk: Walk(), tally }
 }
 
 pub fn Batch.add(edit self, side: Side, cells: [Text]) { @walk.add(side, @layout.row(side, cells)) }

@@ -59,6 +59,17 @@ test "an export that was cut short isn't approved" with scenarios {
   })
 }
 
+test "a column that has gone blank isn't approved" with scenarios {
+  with_server(() => {
+    expect send("job", [setup, old_row("A"), `{"new":["","A","Bolt"]}`, end_old, end_new]) == [
+      ready,
+      `{"changed":{"key":{"sku":"A"},"fields":{"price":{"from":"0.10","to":""}}}}`,
+      `{"verdict":{"approved":false,"warnings":[{"blank_column":"price"}],"rows":{"old":1,"new":1,"added":0,"removed":0,"changed":1,"unchanged":0}}}`,
+      "closed",
+    ]
+  })
+}
+
 test "a bad line ends the batch with no verdict" with scenarios {
   (line, code, message) = each(
     (old_row("A"), "out_of_order", "the export's previous row has a later key"),

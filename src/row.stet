@@ -5,6 +5,11 @@ pub type Key = List<Text>
 // A row's key and its compared fields. Both exports' rows have these in the same order.
 pub data Row { key: Key, fields: List<Text> }
 
+// Numbers the key's columns first, and then the fields.
+pub fn Row.cell(self, at: Size) -> Str {
+  if at < @key.size { @key[at] } else { @fields[at - @key.size] }
+}
+
 // The field at position `at` has a different value.
 pub data Edit { at: Size, from: Text, to: Text }
 

@@ -1,10 +1,8 @@
-import ./row { Row }
-
 // Each letter is a row in key order: - was removed, + added, ~ changed, and = is the same.
 fn judge(rows: Str, max_removed: Percent) -> Verdict {
   before = Row { key: ["k"], fields: ["before"] }
   after = Row { key: ["k"], fields: ["after"] }
-  var tally = Tally()
+  var tally = Tally(["id", "note"])
   for letter in rows.bytes {
     tally.count(match letter {
       '-' => :only_old(before)
@@ -46,4 +44,30 @@ test "the share is exact for the largest counts" {
   rows = Counts { old: 1 << 56, removed: 1 << 54 }
   expect not removes_too_many(rows, 25)
   expect removes_too_many(Counts { ..rows, removed: rows.removed + 1 }, 25)
+}
+
+// Each row is written as "id,note". No key is in both exports, and any share may be removed.
+fn warnings_for(olds: [Str], news: [Str]) -> List<Warning> {
+  var tally = Tally(["id", "note"])
+  for line in olds { tally.count(:only_old(row_of(line))) }
+  for line in news { tally.count(:only_new(row_of(line))) }
+  tally.verdict(100).warnings
+}
+
+fn row_of(line: Str) -> Row {
+  (id, note) = line.cut(',')
+  Row { key: [id], fields: [note else panic("a row has two cells")] }
+}
+
+test "a column has gone blank if it had a value, and now has only whitespace" {
+  expect warnings_for(["a,", "b,x"], ["c,", "d, \t", "e,\u{a0}"]) == [:blank_column("note")]
+  expect warnings_for(["a,x"], [",x"]) == [:blank_column("id")]
+  expect warnings_for(["a,x"], [","]) == [:blank_column("id"), :blank_column("note")]
+}
+
+test "a column hasn't gone blank if a value is left, or it never had one, or there are no rows" {
+  expect warnings_for(["a,x", "b,x"], ["c,", "d,0", "e,"]) == []
+  expect warnings_for(["a,", "b, "], ["c,"]) == []
+  expect warnings_for([], ["c,"]) == []
+  expect warnings_for(["a,x"], []) == []
 }
