@@ -2,8 +2,15 @@
 import json { Json }
 import ./row { Row }
 
-// What a job says about its exports before it sends any rows.
-pub data Columns is Json { old: List<Text>, new: List<Text>, key: List<Text> }
+// What a job says about its exports before it sends any rows. `renamed` maps a column's old name to
+// its new one, and the fields after it use the new names.
+pub data Columns is Json {
+  old: List<Text>,
+  new: List<Text>,
+  renamed: Map<Text, Text> = Map(),
+  key: List<Text>,
+  ignore: List<Text> = [],
+}
 
 pub type Side = old | new
 
@@ -24,7 +31,12 @@ pub type Layout {
   new_width: Size,
 }
 
-pub type BadColumns = no_key | repeated(Text) | missing(name: Text, from: Side)
+pub type BadColumns =
+  | no_key
+  | repeated(Text)
+  | missing(name: Text, from: Side)
+  | ignored_key(Text)
+  | nothing_to_ignore(Text)
 
 BadColumns is Shown {
   fn text(self) -> Text {
@@ -32,27 +44,48 @@ BadColumns is Shown {
       :no_key => "the key needs at least one column"
       :repeated(name) => "column '{name}' is listed twice"
       :missing(name, side) => "the {side} export has no column '{name}'"
+      :ignored_key(name) => "column '{name}' is part of the key, so it can't be ignored"
+      :nothing_to_ignore(name) => "neither export has a column '{name}' to ignore"
     }
   }
 }
 
 pub fn Layout.new(columns: Columns) -> Layout {
   if columns.key.is_empty() { fail BadColumns.no_key }
-  old_positions = positions(columns.old)
+  old_names = columns.old_after_renaming()
+  old_positions = positions(old_names)
   new_positions = positions(columns.new)
   key_positions = positions(columns.key)
+  ignored = Set.of(columns.ignore)
 
-  for name in columns.old {
-    if not new_positions.has(name) { fail BadColumns.missing(name, :new) }
+  for name in columns.ignore {
+    if key_positions.has(name) { fail BadColumns.ignored_key(name) }
+    if not old_positions.has(name) and not new_positions.has(name) {
+      fail BadColumns.nothing_to_ignore(name)
+    }
   }
 
-  compared = columns.new.filter(name => not key_positions.has(name))
+  for name in old_names {
+    if not new_positions.has(name) and not ignored.has(name) { fail BadColumns.missing(name, :new) }
+  }
+
+  compared = columns.new.filter(name => not key_positions.has(name) and not ignored.has(name))
   Layout {
     key: locate(columns.key, old_positions, new_positions),
     compared: locate(compared, old_positions, new_positions),
     old_width: columns.old.size,
     new_width: columns.new.size,
   }
+}
+
+// The renames all happen at once, so two columns can swap names.
+fn Columns.old_after_renaming(self) -> List<Text> {
+  old_positions = positions(@old)
+  for name, _ in @renamed {
+    if not old_positions.has(name) { fail BadColumns.missing(name, :old) }
+  }
+
+  @old.map(name => @renamed.get(name) else name)
 }
 
 fn positions(names: [Text]) -> Map<Text, Size> {

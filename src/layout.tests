@@ -40,3 +40,33 @@ test "a row needs one cell for each column" {
   expect Layout(catalog).row(side, ["A1", "Bolt"]) fails :wrong_width(3, 2)
   expect Layout(catalog).row(side, ["A1", "Bolt", "0.10", ""]) fails :wrong_width(3, 4)
 }
+
+test "two columns can swap names" {
+  layout =
+    Layout(Columns { ..catalog, renamed: Map.of_pairs([("name", "price"), ("price", "name")]) })
+  expect layout.row(:old, ["A1", "0.10", "Bolt"]) == layout.row(:new, ["0.10", "A1", "Bolt"])
+}
+
+test "a rename has to lead from one column to one column" {
+  expect Layout(Columns { ..catalog, renamed: Map.of_pairs([("title", "name")]) }) fails :missing(
+    "title",
+    :old,
+  )
+  expect Layout(Columns { ..catalog, renamed: Map.of_pairs([("name", "title")]) }) fails :missing(
+    "title",
+    :new,
+  )
+  expect Layout(Columns { ..catalog, renamed: Map.of_pairs([("name", "price")]) }) fails :repeated(
+    "price"
+  )
+}
+
+test "an ignored column is left out of the row" {
+  expect Layout(Columns { ..catalog, ignore: ["price"] }).row(:old, ["A1", "Bolt", "0.10"]).fields
+    == ["Bolt"]
+}
+
+test "a key or an unknown column can't be ignored" {
+  expect Layout(Columns { ..catalog, ignore: ["sku"] }) fails :ignored_key("sku")
+  expect Layout(Columns { ..catalog, ignore: ["prize"] }) fails :nothing_to_ignore("prize")
+}

@@ -48,6 +48,23 @@ test "each change is sent as soon as it's known, and the verdict comes last" wit
   })
 }
 
+test "renamed, reordered and ignored columns aren't changes" with scenarios {
+  with_server(() => {
+    expect send("job", [
+      `{"compare":{"columns":{"old":["id","title","fax"],"new":["seen","name","sku"],"renamed":{"id":"sku","title":"name"},"key":["sku"],"ignore":["fax","seen"]},"max_removed_percent":0}}`,
+      `{"old":["A","Bolt","555"]}`,
+      `{"new":["today","Bolt","A"]}`,
+      end_old,
+      end_new,
+    ])
+      == [
+        `{"ready":{"key":["sku"],"compared":["name"]}}`,
+        `{"verdict":{"approved":true,"warnings":[],"rows":{"old":1,"new":1,"added":0,"removed":0,"changed":0,"unchanged":1}}}`,
+        "closed",
+      ]
+  })
+}
+
 test "an export that was cut short isn't approved" with scenarios {
   with_server(() => {
     expect send("job", [setup, old_row("A"), new_row("A"), end_new, old_row("B"), end_old]) == [
