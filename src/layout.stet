@@ -1,6 +1,6 @@
 // Matches the columns of the two exports by name, so that their order doesn't matter.
 import json { Json }
-import ./row { Row }
+import ./row { KeyPart, Row }
 
 // What a job says about its exports before it sends any rows. `renamed` maps a column's old name to
 // its new one, and the fields after it use the new names.
@@ -9,6 +9,7 @@ pub data Columns is Json {
   new: List<Text>,
   renamed: Map<Text, Text> = Map(),
   key: List<Text>,
+  numeric: List<Text> = [],  // the key's columns that are sorted as whole numbers
   ignore: List<Text> = [],
 }
 
@@ -27,6 +28,7 @@ fn Column.position(self, side: Side) -> Size {
 pub type Layout {
   pub readonly key: List<Column>,
   pub readonly compared: List<Column>,
+  numeric: Set<Text>,
   old_width: Size,
   new_width: Size,
 }
@@ -35,6 +37,7 @@ pub type BadColumns =
   | no_key
   | repeated(Text)
   | missing(name: Text, from: Side)
+  | numeric_outside_key(Text)
   | ignored_key(Text)
   | nothing_to_ignore(Text)
 
@@ -44,6 +47,7 @@ BadColumns is Shown {
       :no_key => "the key needs at least one column"
       :repeated(name) => "column '{name}' is listed twice"
       :missing(name, side) => "the {side} export has no column '{name}'"
+      :numeric_outside_key(name) => "column '{name}' isn't part of the key, so it can't be numeric"
       :ignored_key(name) => "column '{name}' is part of the key, so it can't be ignored"
       :nothing_to_ignore(name) => "neither export has a column '{name}' to ignore"
     }
@@ -57,6 +61,10 @@ pub fn Layout.new(columns: Columns) -> Layout {
   new_positions = positions(columns.new)
   key_positions = positions(columns.key)
   ignored = Set.of(columns.ignore)
+
+  for name in columns.numeric {
+    if not key_positions.has(name) { fail BadColumns.numeric_outside_key(name) }
+  }
 
   for name in columns.ignore {
     if key_positions.has(name) { fail BadColumns.ignored_key(name) }
@@ -73,6 +81,7 @@ pub fn Layout.new(columns: Columns) -> Layout {
   Layout {
     key: locate(columns.key, old_positions, new_positions),
     compared: locate(compared, old_positions, new_positions),
+    numeric: Set.of(columns.numeric),
     old_width: columns.old.size,
     new_width: columns.new.size,
   }
@@ -110,13 +119,14 @@ fn locate(
   })
 }
 
-pub type BadRow = wrong_width(expected: Size, found: Size)
+pub type BadRow = wrong_width(expected: Size, found: Size) | not_a_number(column: Text)
 
 BadRow is Shown {
   fn text(self) -> Text {
     match self {
       :wrong_width(expected, found) =>
         "the row has {found.with_noun("cell", "cells")}, not {expected}"
+      :not_a_number(column) => "column '{column}' has to be digits, with no leading zero"
     }
   }
 }
@@ -130,7 +140,18 @@ pub fn Layout.row(self, side: Side, cells: [Text]) -> Row {
 
   if cells.size != width { fail BadRow.wrong_width(width, cells.size) }
   Row {
-    key: @key.map(column => cells[column.position(side)]),
+    key: @key.map(column => @key_part(column, cells[column.position(side)])),
     fields: @compared.map(column => cells[column.position(side)]),
   }
+}
+
+fn Layout.key_part(self, column: Column, text: Str) -> KeyPart {
+  if not @numeric.has(column.name) { return KeyPart { text } }
+  if not is_whole_number(text) { fail BadRow.not_a_number(column.name) }
+  KeyPart { digits: text.size, text }
+}
+
+// Each number has just one such spelling, and a longer one is always the larger.
+fn is_whole_number(text: Str) -> Bool {
+  text == "0" or (text.get(0) is some('1'..='9') and text.bytes.all(byte => byte.is_digit()))
 }

@@ -30,7 +30,7 @@ test "a name can't be listed twice" {
 }
 
 test "the same row reads alike from either export" {
-  bolt = Row { key: ["A1"], fields: ["0.10", "Bolt"] }
+  bolt = Row { key: [KeyPart { text: "A1" }], fields: ["0.10", "Bolt"] }
   expect Layout(catalog).row(:old, ["A1", "Bolt", "0.10"]) == bolt
   expect Layout(catalog).row(:new, ["0.10", "A1", "Bolt"]) == bolt
 }
@@ -70,3 +70,18 @@ test "a key or an unknown column can't be ignored" {
   expect Layout(Columns { ..catalog, ignore: ["sku"] }) fails :ignored_key("sku")
   expect Layout(Columns { ..catalog, ignore: ["prize"] }) fails :nothing_to_ignore("prize")
 }
+
+fn numeric_key(sku: Str) -> List<KeyPart> {
+  Layout(Columns { ..catalog, numeric: ["sku"] }).row(:old, [sku, "Bolt", "0.10"]).key
+}
+
+test "a numeric key sorts by its value" (a: u64, b: u64) {
+  expect (numeric_key("{a}") < numeric_key("{b}")) == (a < b)
+  expect numeric_key("{a}") < numeric_key("1{"0".repeat(30)}")
+}
+
+test "a numeric key is plain digits" {
+  expect numeric_key(each("", "07", "00", "-1", "+1", "1.0", "1 ", "A1")) fails :not_a_number("sku")
+}
+
+expect Layout(Columns { ..catalog, numeric: ["price"] }) fails :numeric_outside_key("price")

@@ -1,7 +1,7 @@
 // The messages on the wire. Each is one line of JSON.
 import json { Json }
 import ./layout { Column, Columns, Layout, Side }
-import ./row { Change, Row }
+import ./row { Change, Key, Row }
 import ./verdict { Percent, Verdict }
 
 pub type Request = compare(Setup) | old(List<Text>) | new(List<Text>) | end(Side)
@@ -58,7 +58,7 @@ pub fn describe(change: Change, layout: Layout) -> Reply {
     :added(row) => :added(named_row(row, layout))
     :removed(row) => :removed(named_row(row, layout))
     :changed(key, edits) => :changed(NamedEdits {
-      key: named(key, layout.key),
+      key: named_key(key, layout),
       fields: Map.of(
         edits,
         each => (layout.compared[each.at].name, FromTo { from: each.from, to: each.to }),
@@ -68,7 +68,11 @@ pub fn describe(change: Change, layout: Layout) -> Reply {
 }
 
 fn named_row(row: Row, layout: Layout) -> NamedRow {
-  NamedRow { key: named(row.key, layout.key), fields: named(row.fields, layout.compared) }
+  NamedRow { key: named_key(row.key, layout), fields: named(row.fields, layout.compared) }
+}
+
+fn named_key(key: Key, layout: Layout) -> Map<Text, Text> {
+  named(key.map(part => part.text), layout.key)
 }
 
 fn named(values: [Text], columns: [Column]) -> Map<Text, Text> {

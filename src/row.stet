@@ -1,13 +1,18 @@
 // Rows, and the changes between two versions of one.
 
-pub type Key = List<Text>
+// One column of a key. In a numeric column `digits` is the text's length, so that 9 sorts before
+// 10. In any other it's 0, which leaves the order to the text's bytes.
+pub data KeyPart { digits: Size = 0, text: Text }
+pub KeyPart is Ordered
+
+pub type Key = List<KeyPart>
 
 // A row's key and its compared fields. Both exports' rows have these in the same order.
 pub data Row { key: Key, fields: List<Text> }
 
 // Numbers the key's columns first, and then the fields.
 pub fn Row.cell(self, at: Size) -> Str {
-  if at < @key.size { @key[at] } else { @fields[at - @key.size] }
+  if at < @key.size { @key[at].text } else { @fields[at - @key.size] }
 }
 
 // The field at position `at` has a different value.

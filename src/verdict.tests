@@ -1,7 +1,9 @@
+import ./row { KeyPart }
+
 // Each letter is a row in key order: - was removed, + added, ~ changed, and = is the same.
 fn judge(rows: Str, max_removed: Percent) -> Verdict {
-  before = Row { key: ["k"], fields: ["before"] }
-  after = Row { key: ["k"], fields: ["after"] }
+  before = Row { key: [KeyPart { text: "k" }], fields: ["before"] }
+  after = Row { key: [KeyPart { text: "k" }], fields: ["after"] }
   var tally = Tally(["id", "note"])
   for letter in rows.bytes {
     tally.count(match letter {
@@ -56,7 +58,7 @@ fn warnings_for(olds: [Str], news: [Str]) -> List<Warning> {
 
 fn row_of(line: Str) -> Row {
   (id, note) = line.cut(',')
-  Row { key: [id], fields: [note else panic("a row has two cells")] }
+  Row { key: [KeyPart { text: id }], fields: [note else panic("a row has two cells")] }
 }
 
 test "a column has gone blank if it had a value, and now has only whitespace" {

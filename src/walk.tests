@@ -1,5 +1,7 @@
+import ./row { KeyPart }
+
 fn keyed(key: Str) -> Row {
-  Row { key: key.split('/').map(part => copy part), fields: [] }
+  Row { key: key.split('/').map(text => KeyPart { text }), fields: [] }
 }
 
 test "a row waits until the other export has reached its key" {
