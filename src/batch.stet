@@ -24,6 +24,9 @@ pub fn Batch.next_change(edit self) -> Change? {
   }
 }
 
+// The export whose rows would let the comparison go on.
+pub fn Batch.awaited(self) -> Side? { @walk.awaited() }
+
 // Returns none until both exports have ended and every change has been taken.
 pub fn Batch.verdict(self) -> Verdict? {
   if @walk.is_finished() { @tally.verdict(@max_removed) } else { none }

@@ -18,6 +18,7 @@ fn send(connection: Str, lines: [Str]) -> List<Text> {
   received
 }
 
+const next = `"next"`
 const end_old = `{"end":"old"}`
 const end_new = `{"end":"new"}`
 
@@ -62,6 +63,20 @@ test "renamed, reordered and ignored columns aren't changes" with scenarios {
         `{"verdict":{"approved":true,"warnings":[],"rows":{"old":1,"new":1,"added":0,"removed":0,"changed":0,"unchanged":1}}}`,
         "closed",
       ]
+  })
+}
+
+test "a job can ask which export to send next" with scenarios {
+  with_server(() => {
+    expect send("job", [setup, next]) == [ready, `{"need":"old"}`]
+    expect send("job", [old_row("A"), old_row("B"), next]) == [`{"need":"new"}`]
+    expect send("job", [new_row("A"), next]) == [`{"need":"new"}`]
+    expect send("job", [new_row("B"), next]) == [`{"need":"old"}`]
+    expect send("job", [end_old, next]) == [`{"need":"new"}`]
+    expect send("job", [end_new, next]) == [
+      `{"verdict":{"approved":true,"warnings":[],"rows":{"old":2,"new":2,"added":0,"removed":0,"changed":0,"unchanged":2}}}`,
+      "closed",
+    ]
   })
 }
 

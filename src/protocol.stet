@@ -4,7 +4,7 @@ import ./layout { Column, Columns, Layout, Side }
 import ./row { Change, Key, Row }
 import ./verdict { Percent, Verdict }
 
-pub type Request = compare(Setup) | old(List<Text>) | new(List<Text>) | end(Side)
+pub type Request = compare(Setup) | old(List<Text>) | new(List<Text>) | end(Side) | next
 pub data Setup { columns: Columns, max_removed_percent: Percent }
 pub Request is Json
 
@@ -13,6 +13,7 @@ pub type Reply =
   | added(NamedRow)
   | removed(NamedRow)
   | changed(NamedEdits)
+  | need(Side)
   | verdict(Verdict)
   | error(Refusal)
 
@@ -32,6 +33,7 @@ pub type Code =
   | bad_row
   | out_of_order
   | duplicate_key
+  | too_far_ahead
   | line_too_long
   | idle
   | busy

@@ -9,10 +9,13 @@ import ./protocol { Refusal, Reply, Request }
 import ./verdict { Verdict }
 import ./wire { Wire }
 
+const max_memory = 64 << 20  // for one connection, with a full backlog of the widest rows
+
 pub const options: listener.Options = listener.Options {
   shutdown_timeout: 4s,
   files_per_connection: 0,
-  limits: tasks.Limits { cpu: :per_slice(10s), memory: 64 << 20 },
+  memory_per_connection: max_memory,
+  limits: tasks.Limits { cpu: :per_slice(10s), memory: max_memory },
 }
 
 pub fn handle_connection(edit connection: Connection) {
@@ -29,7 +32,8 @@ fn compare(edit connection: Connection, edit link: Wire) -> Verdict {
   var batch = start(link.receive(edit connection))
   link.send(edit connection, protocol.ready(batch.layout))
   loop {
-    feed(edit batch, link.receive(edit connection))
+    answer = feed(edit batch, link.receive(edit connection))
+    if answer is some(reply) { link.send(edit connection, reply) }
     while batch.next_change() is some(change) {
       link.send(edit connection, protocol.describe(change, batch.layout))
     }
@@ -45,12 +49,14 @@ fn start(request: Request) -> Batch {
   Batch(columns, setup.max_removed_percent)
 }
 
-fn feed(edit batch: Batch, request: Request) {
+// Gives the batch a request, and returns the reply if it's a question.
+fn feed(edit batch: Batch, request: Request) -> Reply? {
   {
     match request {
       :old(cells) => batch.add(:old, cells)
       :new(cells) => batch.add(:new, cells)
       :end(side) => batch.end(side)
+      :next => return :need(batch.awaited() else panic("an unfinished batch awaits an export"))
       :compare(_) => fail Refusal { code: :bad_message, message: "the batch has already begun" }
     }
   } catch e {
@@ -60,6 +66,8 @@ fn feed(edit batch: Batch, request: Request) {
       Misplaced(reason) => misplaced(reason)
     }
   }
+
+  none
 }
 
 fn misplaced(reason: Misplaced) -> Refusal {
@@ -68,6 +76,10 @@ fn misplaced(reason: Misplaced) -> Refusal {
     :duplicate_key => Refusal {
       code: :duplicate_key,
       message: "the export's previous row has the same key",
+    }
+    :too_far_ahead => Refusal {
+      code: :too_far_ahead,
+      message: "too many rows are waiting for the other export",
     }
     :out_of_order => Refusal {
       code: :out_of_order,

@@ -1,3 +1,4 @@
+import ./export { max_backlog }
 import ./row { KeyPart }
 
 fn keyed(key: Str) -> Row {
@@ -51,4 +52,18 @@ test "nothing follows an export's end" {
   walk.end(side)
   expect walk.add(side, keyed("a")) fails :after_end
   expect walk.end(side) fails :after_end
+}
+
+test "an export can only run so far ahead, and pairing a row makes room" {
+  // A row weighs 128, and each of its cells 32 and its text.
+  filler = "x".repeat(max_backlog / 2 - 128 - 33 - 32)
+  var walk = Walk()
+  walk.add(:old, Row { ..keyed("a"), fields: [filler] })
+  expect walk.add(:old, Row { ..keyed("b"), fields: [filler + "x"] }) fails :too_far_ahead
+  walk.add(:old, Row { ..keyed("b"), fields: [filler] })
+  expect walk.add(:old, keyed("c")) fails :too_far_ahead
+
+  walk.add(:new, keyed("z"))
+  expect walk.next_pair() is some(:only_old(_))
+  walk.add(:old, Row { ..keyed("c"), fields: [filler] })
 }
