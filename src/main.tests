@@ -1,6 +1,7 @@
 // These tests run the real main on a simulated network and clock.
 import json
-import server/scenarios { checkpoint, send_sigterm, wait, write_bytes }
+import tasks
+import server/scenarios { checkpoint, close, send_sigterm, wait, write_bytes }
 
 const setup = `{"compare":{"columns":{"old":["sku","name","price"],"new":["price","sku","name"],"key":["sku"]},"max_removed_percent":25}}`
 const ready = `{"ready":{"key":["sku"],"compared":["price","name"]}}`
@@ -157,5 +158,47 @@ test "a silent job is told why it's dropped" with scenarios {
     wait(60s)
     expect send("job", [])
       == [`{"error":{"code":"idle","message":"nothing arrived for 60s"}}`, "closed"]
+  })
+}
+
+// A batch that removes the row with this key and keeps nothing.
+fn lone_removal(sku: Str) -> List<Text> { [setup, old_row(sku), end_old, end_new] }
+
+fn lone_removal_replies(sku: Str) -> List<Text> {
+  [
+    ready,
+    `{"removed":{"key":{"sku":"SKU"},"fields":{"price":"0.10","name":"Bolt"}}}`.replace("SKU", sku),
+    `{"verdict":{"approved":false,"warnings":[{"cut_short":{"missing_from_end":1}}],"rows":{"old":1,"new":0,"added":0,"removed":1,"changed":0,"unchanged":0}}}`,
+    "closed",
+  ]
+}
+
+test "jobs that run at once each get their own answer" with scenarios {
+  with_server(() => {
+    replies = simulate(only: [], () => tasks.map_index(3, job => {
+      lone_removal("{job}").flat_map(line => send("job-{job}", [line]))
+    }))
+
+    for job, received in replies { expect received == lone_removal_replies("{job}") }
+  })
+}
+
+test "a job that drops mid-line leaves nothing behind" with scenarios {
+  with_server(() => {
+    expect send("job", [setup, old_row("Z"), end_old]) == [ready]
+    expect write_bytes("job", `{"end":"ne`, 1s).bytes().is_empty()
+    close("job")
+    expect send("job", lone_removal("A")) == lone_removal_replies("A")
+  })
+}
+
+test "lines may end in CR LF, and arrive a byte at a time" with scenarios {
+  with_server(() => {
+    var received = List<u8>()
+    for byte in "{lone_removal("é").join("\r\n")}\r\n".bytes {
+      received.extend(write_bytes("job", [byte], 10ms).bytes())
+    }
+
+    expect received == "{lone_removal_replies("é")[..3].join("\n")}\n"
   })
 }
