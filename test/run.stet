@@ -1,7 +1,135 @@
-// Checks the built server over real sockets. PROGRAM is its path, and PORT is a free port.
+// Checks the built server over real sockets, at the largest sizes that it allows. PROGRAM is its
+// path, and PORT is a free port.
 import exec
+import json
 import net
 import settings
+import streams
+import tasks
+
+const mebibyte = 1 << 20
+
+unique type Job { socket: net.Conn, lines: streams.LineReader }
+
+// Starts a batch whose key is its first column.
+fn Job.new(port: net.Port, names: [Text]) -> Job {
+  var job = Job {
+    socket: net.connect("127.0.0.1", port),
+    lines: streams.LineReader.new_fail_fast(8 * mebibyte),
+  }
+
+  columns = json.object().texts("old", names).texts("new", names).texts("key", names[..1])
+  setup = json.object().object("columns", columns).int("max_removed_percent", 10)
+  job.send("{json.object().object("compare", setup).finish()}\n")
+  job.await(`{"ready":`)
+  job
+}
+
+fn Job.send(self, text: Str) { @socket.add(text) }
+
+fn Job.receive(edit self) -> Text {
+  if not @socket.next_line(edit @lines) { panic("the server closed the connection") }
+  @lines.line().utf8_lossy()
+}
+
+fn Job.await(edit self, start: Str) {
+  line = @receive()
+  if not line.starts_with(start) { panic("expected {start} but got {line.first_bytes(300)}") }
+}
+
+fn row(side: Str, cells: [Text]) -> Text { "{json.object().texts(side, cells).finish()}\n" }
+
+fn end(side: Str) -> Text { "{json.object().text("end", side).finish()}\n" }
+
+const next = "\"next\"\n"
+
+// The new catalog lacks the second quarter of the rows, and every hundredth row has a new price.
+data Catalog { side: Text, size: Int, position: Int = 0 }
+
+fn Catalog.is_dropped(self, id: Int) -> Bool { @size / 4 <= id < @size / 2 }
+
+fn Catalog.next_chunk(edit self) -> Text {
+  var chunk = ""
+  while chunk.size < mebibyte - 200 and @position < @size {
+    id = @position
+    @position += 1
+    if @side == "new" and @is_dropped(id) { continue }
+    price = if @side == "new" and id % 100 == 0 { "2.00" } else { "1.00" }
+    chunk.add(row(@side, [id.zero_pad(9), "Hex bolt, zinc plated, no. {id}", price]))
+  }
+
+  if @position == @size { chunk + end(@side) } else { chunk }
+}
+
+// Sends whichever export the server asks for, and checks every change. `size` is a multiple of 400.
+fn compare_catalogs(port: net.Port, size: Int) {
+  var job = Job(port, ["sku", "name", "price"])
+  var olds = Catalog { side: "old", size }, news = Catalog { side: "new", size }
+  job.send(next)
+  for id in 0..size {
+    if not news.is_dropped(id) and id % 100 != 0 { continue }
+    kind = if news.is_dropped(id) { "removed" } else { "changed" }
+    line = next_answer(edit job, edit olds, edit news)
+    if json.parse(line).at(kind).at("key").at("sku").text() != id.zero_pad(9) {
+      panic("expected row {id} to be {kind}, but got {line}")
+    }
+  }
+
+  closing = json.parse(next_answer(edit job, edit olds, edit news))
+  verdict = closing.at("verdict")
+  if verdict.at("approved").bool() or verdict.at("rows").at("removed").int() != size / 4 {
+    panic("the verdict is wrong")
+  }
+}
+
+fn next_answer(edit job: Job, edit olds: Catalog, edit news: Catalog) -> Text {
+  loop {
+    match job.receive() {
+      `{"need":"old"}` => job.send(olds.next_chunk() + next)
+      `{"need":"new"}` => job.send(news.next_chunk() + next)
+      line => return line
+    }
+  }
+}
+
+fn send_longest_lines(port: net.Port) {
+  room = mebibyte - `{"old":["A",""]}`.size
+  var job = Job(port, ["sku", "name"])
+  job.send(row("old", ["A", "x".repeat(room)]) + row("new", ["A", "y".repeat(room)]))
+  job.await(`{"changed":{"key":{"sku":"A"},"fields":{"name":{"from":"xxx`)
+  job.send(row("old", ["B", "x".repeat(room + 1)]))
+  job.await(
+    `{"error":{"code":"line_too_long","message":"the line is over 1048576 bytes","line":4}}`
+  )
+}
+
+// Rows of empty cells take the most memory for their size. A mebibyte of them fits in the backlog,
+// and comes back as removals. Far more is refused, and doesn't run the connection out of memory.
+fn fill_backlog(port: net.Port, width: Size) {
+  names = List.filled_by(width, at => at.to_radix(36, 1))
+  line_size = sparse_row(0, width).size
+  count = mebibyte / line_size
+
+  var job = Job(port, names)
+  job.send(List.filled_by(count, id => sparse_row(id, width)).join("") + end("new"))
+  for _ in 0..count { job.await(`{"removed":`) }
+
+  var flood = Job(port, names)
+  flood.send(List.filled_by(3 * count, id => sparse_row(id, width)).join(""))
+  flood.await(`{"error":{"code":"too_far_ahead"`)
+}
+
+fn sparse_row(id: Size, width: Size) -> Text {
+  row("old", List.filled_by(width, at => if at == 0 { id.to_radix(36, 4) } else { "" }))
+}
+
+// The end of the job's input isn't the end of an export.
+fn stop_sending_early(port: net.Port) {
+  var job = Job(port, ["sku"])
+  job.send(row("old", ["A"]) + row("new", ["A"]) + end("old"))
+  _ = Net.shutdown(job.socket)
+  if job.socket.next_line(edit job.lines) { panic("an unfinished batch got an answer") }
+}
 
 fn main() {
   program = Env.get("PROGRAM") else panic("PROGRAM isn't set")
@@ -11,12 +139,13 @@ fn main() {
     else panic("the server didn't start")
   if Exec.stream(server, :output)?.next() is none { panic("the server didn't start") }
 
-  client = net.connect("127.0.0.1", port)
-  client.add(concat([
-    `{"compare":{"columns":{"old":["id"],"new":["id"],"key":["id"]},"max_removed_percent":0}}`,
-    "\n",
-  ]))
-  if not (client.next() else []).starts_with(`{"ready":`) { panic("the setup wasn't accepted") }
+  compare_catalogs(port, 2_000_000)
+  _ = tasks.map_index(8, job => compare_catalogs(port, 40_000 + 400 * job))
+  send_longest_lines(port)
+
+  // A setup line fits few more columns.
+  for width in [1, 100, 78_000] { fill_backlog(port, width) }
+  stop_sending_early(port)
 
   if exec.stop(server, :term, 10s) is not :exited(0) { panic("the server didn't stop cleanly") }
 }
