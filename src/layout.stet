@@ -125,7 +125,7 @@ BadRow is Shown {
   fn text(self) -> Text {
     match self {
       :wrong_width(expected, found) =>
-        "the row has {found.with_noun("cell", "cells")}, not {expected}"
+        "the row has {found.with_noun("cell", "cells")}, not {expected.with_commas()}"
       :not_a_number(column) => "column '{column}' has to be digits, with no leading zero"
     }
   }
