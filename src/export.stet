@@ -8,8 +8,25 @@ pub const max_backlog = 16 << 20
 pub type Export {
   pub readonly waiting: Deque<Row> = Deque(),
   pub readonly has_ended: Bool = false,
-  last_key: Key? = none,
+  pub readonly last_key: Key? = none,
   backlog: Size = 0,  // the weight of the waiting rows
+  pub readonly taken: ProofOnly<List<Row>> = proof_only([]),
+}
+  claim @backlog == @waiting.items().sum(row => exact_weight(row)) and @backlog <= max_backlog
+  claim every row in @waiting.items() { @has_reached(row.key) }
+  claim keys_rise(@waiting.items())
+
+spec fn keys_rise(rows: [Row]) -> Bool {
+  every i in 0..rows.size, j in i + 1..rows.size { rows[i].key < rows[j].key }
+}
+
+pub spec fn Export.received(self) -> [Row] { @taken + @waiting.items() }
+
+pub spec fn Export.has_reached(self, key: Key) -> Bool { @last_key is some(last) and key <= last }
+
+// Whether all of its waiting and future rows have later keys.
+pub spec fn Export.is_past(self, key: Key) -> Bool {
+  (@has_ended or @has_reached(key)) and every row in @waiting.items() { key < row.key }
 }
 
 pub fn Export.new() -> Export { Export {} }
@@ -17,6 +34,13 @@ pub fn Export.new() -> Export { Export {} }
 pub type Misplaced = after_end | duplicate_key | out_of_order | too_far_ahead
 
 pub fn Export.add(edit self, take row: Row) {
+  claim if succeeds { @received() == old @received() + [old row] }
+  claim succeeds
+    == (not old @has_ended
+      and not (old self).has_reached((old row).key)
+      and old @backlog + exact_weight(old row) <= max_backlog)
+  claim if fails { identical(self, old self) }
+
   if @has_ended { fail Misplaced.after_end }
   if @last_key is some(last) {
     if row.key == last { fail Misplaced.duplicate_key }
@@ -38,14 +62,32 @@ pub fn Export.end(edit self) {
 
 pub fn Export.pop(edit self) -> Row {
   require not @waiting.is_empty()
+  claim result == old @waiting[0]
+  claim @taken == old @taken + [result] and @received() == old @received()
+  claim @is_past(result.key)
+  claim every key: Key {
+    if (old self).is_past(key) { @is_past(key) }
+  }
 
+  spec before = @waiting.items()
   row = @waiting.pop_front() else panic("a row is waiting")
+
+  // The rest of the waiting rows came after it, so they have later keys.
+  prove every at, later in @waiting.items() { later == before[at + 1] and row.key < later.key }
+
   @backlog -= weight(row)
+  @taken = proof_only(@taken + [row])
   row
 }
 
 // Roughly the memory that a row takes. Even an empty cell takes some.
 fn weight(row: Row) -> Size {
+  claim result == exact_weight(row)
+
+  128 + row.key.sum(part => 32 + part.text.size) + row.fields.sum(field => 32 + field.size)
+}
+
+spec fn exact_weight(row: Row) -> Int {
   128 + row.key.sum(part => 32 + part.text.size) + row.fields.sum(field => 32 + field.size)
 }
 

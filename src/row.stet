@@ -23,6 +23,33 @@ pub type Change = added(Row) | removed(Row) | changed(key: Key, edits: List<Edit
 // What the two exports have under one key.
 pub type Pair = only_old(Row) | only_new(Row) | both(before: Row, after: Row)
 
+pub spec fn Pair.key(self) -> Key {
+  match self {
+    :only_old(row) | :only_new(row) | :both(row, _) => row.key
+  }
+}
+
+pub spec fn Pair.olds(self) -> [Row] {
+  match self {
+    :only_old(row) | :both(row, _) => [row]
+    :only_new(_) => []
+  }
+}
+
+pub spec fn Pair.news(self) -> [Row] {
+  match self {
+    :only_new(row) | :both(_, row) => [row]
+    :only_old(_) => []
+  }
+}
+
+// Whether the pair's rows share a key, which is later than that of any of these rows.
+pub spec fn Pair.follows(self, olds: [Row], news: [Row]) -> Bool {
+  (if self is :both(before, after) { before.key == after.key })
+    and every row in olds { row.key < @key() }
+    and every row in news { row.key < @key() }
+}
+
 pub fn Pair.change(take self) -> Change? {
   match take self {
     :only_old(row) => :removed(row)

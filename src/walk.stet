@@ -3,7 +3,17 @@ import ./export { Export }
 import ./layout { Side }
 import ./row { Pair, Row }
 
-pub type Walk { old_export: Export = Export(), new_export: Export = Export() }
+pub type Walk {
+  pub readonly old_export: Export = Export(),
+  pub readonly new_export: Export = Export(),
+}
+  // Once a key has been paired, no row with that key can turn up in either export.
+  claim every row in @old_export.taken {
+    @old_export.is_past(row.key) and @new_export.is_past(row.key)
+  }
+  claim every row in @new_export.taken {
+    @old_export.is_past(row.key) and @new_export.is_past(row.key)
+  }
 
 pub fn Walk.new() -> Walk { Walk {} }
 
@@ -31,6 +41,17 @@ pub fn Walk.is_finished(self) -> Bool { @old_export.is_finished() and @new_expor
 
 // Takes the rows that have the lowest key, or returns none if it's finished or has to wait.
 pub fn Walk.next_pair(edit self) -> Pair? {
+  claim (result is none) == (old @awaited() is not none or old @is_finished())
+  claim if result is none { identical(self, old self) }
+  claim if result is some(pair) {
+    pair.follows(old @old_export.taken, old @new_export.taken)
+      and @old_export.taken == old @old_export.taken + pair.olds()
+      and @new_export.taken == old @new_export.taken + pair.news()
+  }
+
+  claim @old_export.received() == old @old_export.received()
+  claim @new_export.received() == old @new_export.received()
+
   if @awaited() is not none or @is_finished() { return none }
   if @new_export.is_finished() { return :only_old(@old_export.pop()) }
   if @old_export.is_finished() { return :only_new(@new_export.pop()) }
