@@ -1,26 +1,70 @@
 // One night's comparison: cells go in, and changes and then a verdict come out.
+import ./applying { apply_all, changes_to, explains_all, fields_at, listed }
 import ./layout { Layout, Side }
-import ./row { Change }
+import ./row { Change, Key, Row }
 import ./verdict { Percent, Tally, Verdict }
 import ./walk { Walk }
 
-pub type Batch { pub readonly layout: Layout, max_removed: Percent, walk: Walk, tally: Tally }
+pub type Batch {
+  pub readonly layout: Layout,
+  max_removed: Percent,
+  walk: Walk,
+  tally: Tally,
+  reported: ProofOnly<List<Change>> = proof_only([]),  // all that next_change has returned
+}
+  claim explains_all(@reported, @walk.old_export.taken, @walk.new_export.taken)
+
+// All the rows that have been added to each export.
+spec fn Batch.olds(self) -> [Row] { @walk.old_export.received() }
+spec fn Batch.news(self) -> [Row] { @walk.new_export.received() }
 
 pub fn Batch.new(take layout: Layout, max_removed: Percent) -> Batch {
+  claim result.olds() == [] and result.news() == [] and result.reported == []
+  claim identical(result.layout, old layout) and result.max_removed == max_removed
+
   tally = Tally((layout.key + layout.compared).map(column => column.name))
   Batch { layout, max_removed, walk: Walk(), tally }
 }
 
-pub fn Batch.add(edit self, side: Side, cells: [Text]) { @walk.add(side, @layout.row(side, cells)) }
+pub fn Batch.add(edit self, side: Side, cells: [Text]) {
+  claim if succeeds {
+    match side {
+      :old => @olds() == old @olds() + [@layout.row(side, cells)] and @news() == old @news()
+      :new => @news() == old @news() + [@layout.row(side, cells)] and @olds() == old @olds()
+    }
+  }
 
-pub fn Batch.end(edit self, side: Side) { @walk.end(side) }
+  claim @reported == old @reported
+
+  @walk.add(side, @layout.row(side, cells))
+}
+
+pub fn Batch.end(edit self, side: Side) {
+  claim @olds() == old @olds() and @news() == old @news() and @reported == old @reported
+
+  @walk.end(side)
+}
 
 // Returns none when the rows so far settle nothing more.
 pub fn Batch.next_change(edit self) -> Change? {
+  claim @reported == old @reported + listed(result)
+  claim @olds() == old @olds() and @news() == old @news()
+  claim if result is none { @awaited() is not none or @walk.is_finished() }
+
   loop {
+    invariant explains_all(@reported, @walk.old_export.taken, @walk.new_export.taken)
+    invariant @olds() == old @olds() and @news() == old @news() and @reported == old @reported
+
+    spec olds = @walk.old_export.taken
+    spec news = @walk.new_export.taken
+
     pair = try @walk.next_pair()
     @tally.count(pair)
-    if pair.change() is some(change) { return change }
+    spec paired = pair
+    change = pair.change()
+    proof applying.one_more_pair(@reported, olds, news, paired, listed(change))
+    @reported = proof_only(@reported + listed(change))
+    if change is not none { return change }
   }
 }
 
@@ -29,5 +73,20 @@ pub fn Batch.awaited(self) -> Side? { @walk.awaited() }
 
 // Returns none until both exports have ended and every change has been taken.
 pub fn Batch.verdict(self) -> Verdict? {
+  claim (result is not none) == (@walk.old_export.is_finished() and @walk.new_export.is_finished())
+
+  // Applying the changes to the old rows gives the new rows.
+  claim if result is not none {
+    every key: Key {
+      apply_all(fields_at(@olds(), key), changes_to(@reported, key)) == fields_at(@news(), key)
+    }
+  }
+
+  // A key that's the same has no change, and any other has one, which lists just what differs.
+  claim if result is not none { explains_all(@reported, @olds(), @news()) }
+
+  proof applying.applying_gives_the_new_rows(
+    @reported, @walk.old_export.taken, @walk.new_export.taken,
+  )
   if @walk.is_finished() { @tally.verdict(@max_removed) } else { none }
 }

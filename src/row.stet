@@ -1,4 +1,5 @@
 // Rows, and the changes between two versions of one.
+import ./applying { differs, edited, explains_pair, listed }
 
 // One column of a key. In a numeric column `digits` is the text's length, so that 9 sorts before
 // 10. In any other it's 0, which leaves the order to the text's bytes.
@@ -19,6 +20,13 @@ pub fn Row.cell(self, at: Size) -> Str {
 pub data Edit { at: Size, from: Text, to: Text }
 
 pub type Change = added(Row) | removed(Row) | changed(key: Key, edits: List<Edit>)
+
+pub spec fn Change.key(self) -> Key {
+  match self {
+    :added(row) | :removed(row) => row.key
+    :changed(key, _) => key
+  }
+}
 
 // What the two exports have under one key.
 pub type Pair = only_old(Row) | only_new(Row) | both(before: Row, after: Row)
@@ -51,6 +59,9 @@ pub spec fn Pair.follows(self, olds: [Row], news: [Row]) -> Bool {
 }
 
 pub fn Pair.change(take self) -> Change? {
+  proved require if self is :both(before, after) { before.key == after.key }
+  claim explains_pair(listed(result), old self)
+
   match take self {
     :only_old(row) => :removed(row)
     :only_new(row) => :added(row)
@@ -63,9 +74,14 @@ pub fn Pair.change(take self) -> Change? {
 
 fn edits_between(before: [Text], after: [Text]) -> List<Edit> {
   require before.size == after.size
+  claim edited(before, result) == after
+  claim every each in result { differs(each, before, after) }
 
   var edits = List<Edit>()
   for at, from in before {
+    invariant edited(before, edits) == after[..at] + before[at..]
+    invariant every each in edits { differs(each, before, after) }
+
     if from != after[at] { edits.push(Edit { at, from, to: after[at] }) }
   }
 
