@@ -2,7 +2,7 @@
 import ./applying { apply_all, changes_to, explains_all, fields_at, listed }
 import ./layout { Layout, Side }
 import ./row { Change, Key, Row }
-import ./verdict { Percent, Tally, Verdict }
+import ./verdict { Percent, Tally, Verdict, is_blanked, is_within_share }
 import ./walk { Walk }
 
 pub type Batch {
@@ -13,6 +13,8 @@ pub type Batch {
   reported: ProofOnly<List<Change>> = proof_only([]),  // all that next_change has returned
 }
   claim explains_all(@reported, @walk.old_export.taken, @walk.new_export.taken)
+  claim @tally.olds() == @walk.old_export.taken and @tally.news() == @walk.new_export.taken
+  claim @tally.columns.size == @layout.key.size + @layout.compared.size
 
 // All the rows that have been added to each export.
 spec fn Batch.olds(self) -> [Row] { @walk.old_export.received() }
@@ -84,6 +86,20 @@ pub fn Batch.verdict(self) -> Verdict? {
 
   // A key that's the same has no change, and any other has one, which lists just what differs.
   claim if result is not none { explains_all(@reported, @olds(), @news()) }
+
+  // It's approved exactly if no more than the agreed share is gone, and no column has gone blank.
+  claim if result is some(closing) {
+    closing.approved
+      == (is_within_share(@olds(), @news(), @max_removed)
+        and every at in 0..@layout.key.size + @layout.compared.size {
+          not is_blanked(@olds(), @news(), at)
+        })
+  }
+
+  // An empty export never gets a catalog wiped out, unless the job agreed to lose all of it.
+  claim if result is some(closing) and @olds().size > 0 and @news().size == 0 {
+    not closing.approved or @max_removed == 100
+  }
 
   proof applying.applying_gives_the_new_rows(
     @reported, @walk.old_export.taken, @walk.new_export.taken,

@@ -1,4 +1,6 @@
 // Counts what happened to the rows, and decides whether the batch is safe to apply.
+import ./applying { fields_at }
+import ./filled { Filled, any_value }
 import ./row { Pair, Row }
 
 pub type Percent = Decimal(4) where 0 <= it <= 100
@@ -20,34 +22,62 @@ pub type Warning = cut_short(CutShort) | blank_column(Text)
 pub data Verdict { approved: Bool, warnings: List<Warning>, rows: Counts }
 
 pub type Tally {
-  columns: List<Text>,
-  // For each column, whether any row of that export has had a value in it.
-  filled_in_old: List<Bool>,
-  filled_in_new: List<Bool>,
+  pub readonly columns: List<Text>,
+  in_old: Filled,
+  in_new: Filled,
   rows: Counts = Counts {},
   missing_from_end: Size = 0,
+}
+  claim @in_old.columns.size == @columns.size and @in_new.columns.size == @columns.size
+  claim @rows.old == @olds().size and @rows.new == @news().size
+  claim @rows.removed == missing_rows(@olds(), @news())
+
+// The rows that have been counted.
+pub spec fn Tally.olds(self) -> [Row] { @in_old.rows }
+pub spec fn Tally.news(self) -> [Row] { @in_new.rows }
+
+// How many of the old rows have a key that no new row has.
+pub spec fn missing_rows(olds: [Row], news: [Row]) -> Int {
+  olds.count(row => fields_at(news, row.key) is none)
+}
+
+// A share of 2.5% has 25,000 units.
+pub spec fn is_within_share(olds: [Row], news: [Row], share: Percent) -> Bool {
+  missing_rows(olds, news) * 100 * 10_000 <= olds.size * share.units
+}
+
+pub spec fn is_blanked(olds: [Row], news: [Row], at: Int) -> Bool {
+  any_value(olds, at) and news.size > 0 and not any_value(news, at)
 }
 
 // `columns` names a row's cells.
 pub fn Tally.new(take columns: List<Text>) -> Tally {
-  unfilled = List.filled(columns.size, false)
-  Tally { columns, filled_in_old: unfilled, filled_in_new: unfilled }
+  unfilled = Filled(columns.size)
+  Tally { columns, in_old: unfilled, in_new: unfilled }
 }
 
-// The pairs have to come in the order of their keys.
 pub fn Tally.count(edit self, pair: Pair) {
+  proved require pair.follows(@olds(), @news())
+  claim @olds() == old @olds() + pair.olds() and @news() == old @news() + pair.news()
+  claim @columns == old @columns
+
+  proof missing_after(@olds(), @news(), pair)
   match pair {
     :only_old(row) => {
-      @count_old(row)
+      @in_old.add(row)
+      @rows.old += 1
       @rows.removed += 1
     }
     :only_new(row) => {
-      @count_new(row)
+      @in_new.add(row)
+      @rows.new += 1
       @rows.added += 1
     }
     :both(before, after) => {
-      @count_old(before)
-      @count_new(after)
+      @in_old.add(before)
+      @in_new.add(after)
+      @rows.old += 1
+      @rows.new += 1
       if before.fields == after.fields { @rows.unchanged += 1 } else { @rows.changed += 1 }
     }
   }
@@ -55,23 +85,18 @@ pub fn Tally.count(edit self, pair: Pair) {
   @missing_from_end = if pair is :only_old(_) { @missing_from_end + 1 } else { 0 }
 }
 
-fn Tally.count_old(edit self, row: Row) {
-  @rows.old += 1
-  mark_filled(edit @filled_in_old, row)
-}
-
-fn Tally.count_new(edit self, row: Row) {
-  @rows.new += 1
-  mark_filled(edit @filled_in_new, row)
-}
-
-fn mark_filled(edit filled: List<Bool>, row: Row) {
-  for at in 0..filled.size {
-    if not filled[at] and not row.cell(at).is_blank() { filled[at] = true }
-  }
+// A later key can't bring back a row that was counted as missing.
+proof fn missing_after(olds: [Row], news: [Row], pair: Pair) {
+  require pair.follows(olds, news)
+  claim missing_rows(olds + pair.olds(), news + pair.news())
+    == missing_rows(olds, news) + if pair is :only_old(_) { 1 } else { 0 }
 }
 
 pub fn Tally.verdict(self, max_removed: Percent) -> Verdict {
+  claim result.approved
+    == (is_within_share(@olds(), @news(), max_removed)
+      and every at in 0..@columns.size { not is_blanked(@olds(), @news(), at) })
+
   var warnings = List<Warning>()
   if removes_too_many(@rows, max_removed) {
     warnings.push(:cut_short(CutShort { missing_from_end: @missing_from_end }))
@@ -86,7 +111,7 @@ pub fn Tally.verdict(self, max_removed: Percent) -> Verdict {
 
 // An export with no rows at all is cut short, and has no columns to call blank.
 fn Tally.has_gone_blank(self, at: Size) -> Bool {
-  @filled_in_old[at] and not @filled_in_new[at] and @rows.new > 0
+  @in_old.columns[at] and not @in_new.columns[at] and @rows.new > 0
 }
 
 // A Percent's units are millionths of the whole. Multiplying out avoids any rounding.
