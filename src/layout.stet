@@ -1,4 +1,6 @@
 // Matches the columns of the two exports by name, so that their order doesn't matter.
+part proofs/layout
+
 import json { Json }
 import ./row { KeyPart, Row }
 
@@ -13,10 +15,21 @@ pub data Columns is Json {
   ignore: List<Text> = [],
 }
 
+spec fn Columns.new_name(self, old_name: Text) -> Text { @renamed.get(old_name) else old_name }
+
 pub type Side = old | new
 
 // A column that both exports have, and its position in each.
 pub data Column { name: Text, old_at: Size, new_at: Size }
+
+// Whether its positions are the only ones that have its name, and it isn't ignored.
+spec fn Column.is_in(self, columns: Columns) -> Bool {
+  @old_at < columns.old.size
+    and @new_at < columns.new.size
+    and not columns.ignore.has(@name)
+    and every at, name in columns.old { (columns.new_name(name) == @name) == (at == @old_at) }
+    and every at, name in columns.new { (name == @name) == (at == @new_at) }
+}
 
 fn Column.position(self, side: Side) -> Size {
   match side {
@@ -31,6 +44,20 @@ pub type Layout {
   numeric: Set<Text>,
   old_width: Size,
   new_width: Size,
+}
+
+// Whether every column that isn't ignored is in both exports, and is compared or part of the key.
+spec fn Layout.fits(self, columns: Columns) -> Bool {
+  every column in @key { column.is_in(columns) }
+    and every column in @compared { column.is_in(columns) }
+    and every name in columns.new { columns.ignore.has(name) or @covers(name) }
+    and every name in columns.old {
+      columns.ignore.has(columns.new_name(name)) or @covers(columns.new_name(name))
+    }
+}
+
+spec fn Layout.covers(self, name: Text) -> Bool {
+  @key.any(column => column.name == name) or @compared.any(column => column.name == name)
 }
 
 pub type BadColumns =
@@ -55,6 +82,9 @@ BadColumns is Shown {
 }
 
 pub fn Layout.new(columns: Columns) -> Layout {
+  claim if succeeds { result.key.map(column => column.name) == columns.key }
+  claim if succeeds { result.fits(columns) }
+
   if columns.key.is_empty() { fail BadColumns.no_key }
   old_names = columns.old_after_renaming()
   old_positions = positions(old_names)
@@ -78,17 +108,28 @@ pub fn Layout.new(columns: Columns) -> Layout {
   }
 
   compared = columns.new.filter(name => not key_positions.has(name) and not ignored.has(name))
-  Layout {
+  layout = Layout {
     key: locate(columns.key, old_positions, new_positions),
     compared: locate(compared, old_positions, new_positions),
     numeric: Set.of(columns.numeric),
     old_width: columns.old.size,
     new_width: columns.new.size,
   }
+
+  prove every name in columns.key { not columns.ignore.has(name) }
+  prove every name in compared { not columns.ignore.has(name) }
+  prove every column in layout.key { column.is_in(columns) }
+  prove every column in layout.compared { column.is_in(columns) }
+  prove every name in columns.new { columns.ignore.has(name) or layout.covers(name) }
+  prove every name in old_names { columns.ignore.has(name) or columns.new.has(name) }
+  prove every at, name in columns.old { old_names[at] == columns.new_name(name) }
+  layout
 }
 
 // The renames all happen at once, so two columns can swap names.
 fn Columns.old_after_renaming(self) -> List<Text> {
+  claim if succeeds { result == @old.map(name => @new_name(name)) }
+
   old_positions = positions(@old)
   for name, _ in @renamed {
     if not old_positions.has(name) { fail BadColumns.missing(name, :old) }
@@ -97,7 +138,14 @@ fn Columns.old_after_renaming(self) -> List<Text> {
   @old.map(name => @renamed.get(name) else name)
 }
 
+spec fn is_index(index: Map<Text, Size>, names: [Text]) -> Bool {
+  every at, name in names { index.get(name) == at }
+    and every name, at in index { names.get(at) == name }
+}
+
 fn positions(names: [Text]) -> Map<Text, Size> {
+  claim if succeeds { is_index(result, names) }
+
   var found = Map<Text, Size>()
   for at, name in names {
     if found.has(name) { fail BadColumns.repeated(name) }
@@ -112,6 +160,14 @@ fn locate(
   old_positions: Map<Text, Size>,
   new_positions: Map<Text, Size>,
 ) -> List<Column> {
+  claim if succeeds {
+    result.size == names.size and every at, column in result {
+      column.name == names[at]
+        and old_positions.get(column.name) == column.old_at
+        and new_positions.get(column.name) == column.new_at
+    }
+  }
+
   names.map(name => Column {
     name,
     old_at: old_positions.get(name) else fail BadColumns.missing(name, :old),
@@ -133,6 +189,8 @@ BadRow is Shown {
 
 // Picks a row's key and compared fields from its cells, which are in that export's own order.
 pub fn Layout.row(self, side: Side, cells: [Text]) -> Row {
+  claim if succeeds { @picks(side, cells, result) }
+
   width = match side {
     :old => @old_width
     :new => @new_width
@@ -145,6 +203,16 @@ pub fn Layout.row(self, side: Side, cells: [Text]) -> Row {
   }
 }
 
+spec fn Layout.picks(self, side: Side, cells: [Text], row: Row) -> Bool {
+  row.key.size == @key.size
+    and row.fields.size == @compared.size
+    and every at, column in @compared { cells.get(column.position(side)) == row.fields[at] }
+    and every at, column in @key {
+      cells.get(column.position(side)) == row.key[at].text
+        and row.key[at].digits == if @numeric.has(column.name) { row.key[at].text.size } else { 0 }
+    }
+}
+
 fn Layout.key_part(self, column: Column, text: Str) -> KeyPart {
   if not @numeric.has(column.name) { return KeyPart { text } }
   if not is_whole_number(text) { fail BadRow.not_a_number(column.name) }
@@ -154,4 +222,31 @@ fn Layout.key_part(self, column: Column, text: Str) -> KeyPart {
 // Each number has just one such spelling, and a longer one is always the larger.
 fn is_whole_number(text: Str) -> Bool {
   text == "0" or (text.get(0) is some('1'..='9') and text.bytes.all(byte => byte.is_digit()))
+}
+
+// Whether two rows have the same cell under every name that isn't ignored, wherever it is in each.
+spec fn Columns.agree(self, old_cells: [Text], new_cells: [Text]) -> Bool {
+  every i, old_name in @old {
+    every j, name in @new {
+      if @new_name(old_name) == name and not @ignore.has(name) {
+        old_cells.get(i) == new_cells.get(j)
+      }
+    }
+  }
+}
+
+// Reordered columns alone never make two rows differ, and no other difference is overlooked.
+pub proof fn rows_match_by_name(columns: Columns, old_cells: [Text], new_cells: [Text]) {
+  claim if Layout(columns) returns layout
+      and layout.row(:old, old_cells) returns before
+      and layout.row(:new, new_cells) returns after {
+    (before == after) == columns.agree(old_cells, new_cells)
+  }
+
+  if Layout(columns) returns layout
+      and layout.row(:old, old_cells) returns before
+      and layout.row(:new, new_cells) returns after {
+    equal_rows_have_equal_cells(layout, old_cells, new_cells, before, after)
+    equal_cells_agree(layout, columns, old_cells, new_cells)
+  }
 }
