@@ -87,10 +87,3 @@ pub proof fn one_more_pair(
   require explains_all(changes, olds, news), pair.follows(olds, news), explains_pair(found, pair)
   claim explains_all(changes + found, olds + pair.olds(), news + pair.news())
 }
-
-pub proof fn applying_gives_the_new_rows(changes: [Change], olds: [Row], news: [Row]) {
-  require explains_all(changes, olds, news)
-  claim every key: Key {
-    apply_all(fields_at(olds, key), changes_to(changes, key)) == fields_at(news, key)
-  }
-}

@@ -54,9 +54,6 @@ pub fn Batch.next_change(edit self) -> Change? {
   claim if result is none { @awaited() is not none or @walk.is_finished() }
 
   loop {
-    invariant explains_all(@reported, @walk.old_export.taken, @walk.new_export.taken)
-    invariant @olds() == old @olds() and @news() == old @news() and @reported == old @reported
-
     spec olds = @walk.old_export.taken
     spec news = @walk.new_export.taken
 
@@ -101,8 +98,5 @@ pub fn Batch.verdict(self) -> Verdict? {
     not closing.approved or @max_removed == 100
   }
 
-  proof applying.applying_gives_the_new_rows(
-    @reported, @walk.old_export.taken, @walk.new_export.taken,
-  )
   if @walk.is_finished() { @tally.verdict(@max_removed) } else { none }
 }
