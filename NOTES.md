@@ -15,3 +15,15 @@
 4. A batch that removes more than the agreed share of rows is never approved, however many it adds.
 5. A batch in which a column has gone blank throughout is never approved.
 6. A batch that's unsorted, malformed or unfinished gets no verdict at all.
+
+## Other rules
+
+- A column that was already blank in every old row gets no warning, and nor does an ignored one.
+- A new export with no rows gets no warning of blank columns. Only its removals are judged.
+- A batch with no old rows is always approved.
+- All renames happen at once, so two columns can swap names.
+- A name in the setup that matches no column is refused, and so is an unknown member of a message.
+- A cell has to be a string. A null or a number is refused, so the job chooses how to spell it.
+- An empty line is refused, and a last line with no line ending isn't read.
+- A job that closes its side of the connection before both exports end gets no closing message.
+- A shutdown doesn't wait for a batch to finish.

@@ -1,6 +1,122 @@
 # snapdiff
 
-A TCP server that compares two sorted exports as they stream in, and returns what changed.
+A TCP server that compares yesterday's and today's sorted exports as they stream in. It returns the
+rows that were added and removed and the fields that changed, and then a verdict: the batch is
+approved, or the new export looks cut short, or a column has gone blank. It saves nothing.
 
     stet build
     tmp/main --listen 127.0.0.1:9000
+
+It has no sign-in and no TLS, so keep it on a network that you trust.
+
+## Try it
+
+In bash:
+
+```bash
+exec 3<>/dev/tcp/127.0.0.1/9000
+cat >&3 <<'END'
+{"compare":{"columns":{"old":["sku","title","price"],"new":["price","sku","name","seen"],"key":["sku"],"renamed":{"title":"name"},"ignore":["seen"]},"max_removed_percent":10}}
+{"old":["A1","Bolt","0.10"]}
+{"old":["B2","Nut","0.05"]}
+{"end":"old"}
+{"new":["0.12","A1","Bolt","today"]}
+{"end":"new"}
+END
+cat <&3
+```
+
+```json
+{"ready":{"key":["sku"],"compared":["price","name"]}}
+{"changed":{"key":{"sku":"A1"},"fields":{"price":{"from":"0.10","to":"0.12"}}}}
+{"removed":{"key":{"sku":"B2"},"fields":{"price":"0.05","name":"Nut"}}}
+{"verdict":{"approved":false,"warnings":[{"cut_short":{"missing_from_end":1}}],"rows":{"old":2,"new":1,"added":0,"removed":1,"changed":1,"unchanged":0}}}
+```
+
+**Changes arrive before the verdict, so hold them until it says `"approved":true`.** If the
+connection ends with no verdict, discard them and run the batch again.
+
+## The protocol
+
+A connection carries one batch. Each message is one line of JSON, of at most 1 MiB.
+
+| The job sends | Meaning |
+|-|-|
+| `{"compare":{"columns":{…},"max_removed_percent":2.5}}` | The first line. The share is from 0 to 100, with up to four decimal places. |
+| `{"old":[…]}`, `{"new":[…]}` | A row, with a string for each of that export's columns. |
+| `{"end":"old"}`, `{"end":"new"}` | That export has no more rows. |
+| `"next"` | Asks which export the server is waiting for. |
+
+| In `columns` | Meaning |
+|-|-|
+| `old`, `new` | Each export's column names, in the order of its cells. |
+| `renamed` | Optional. Maps old names to new ones. The fields below, and all replies, use the new names. |
+| `key` | The columns that identify a row. Each export is sorted by them, in this order, by their UTF-8 bytes. |
+| `numeric` | Optional. The key's columns that are sorted as whole numbers instead: digits, with no leading zero. |
+| `ignore` | Optional. Columns that aren't compared. A column that only one export has must be here. |
+
+Cells are compared exactly, so `1.0` differs from `1.00`.
+
+| The server sends | Meaning |
+|-|-|
+| `ready` | The setup is accepted, with this key and these compared columns. |
+| `added`, `removed` | A row's `key`, and all its compared `fields`. Changes come in key order. |
+| `changed` | A row's `key`, and the `fields` that differ, each with `from` and `to`. |
+| `{"need":"old"}`, `{"need":"new"}` | The answer to `"next"`. |
+| `verdict` | The last line, once both exports have ended. It's `approved` if it has no `warnings`. |
+| `error` | The last line of a batch that gets no verdict, with a `code`, a `message` and, if one was at fault, the job's `line`. |
+
+| Warning | Meaning |
+|-|-|
+| `{"cut_short":{"missing_from_end":7}}` | More than the agreed share of the old rows was removed. Seven of them sort after every new row. |
+| `{"blank_column":"price"}` | This compared or key column had a value in some old row, and is empty or whitespace in every new one. |
+
+The error codes are `bad_message`, `bad_columns`, `bad_row`, `out_of_order`, `duplicate_key`,
+`line_too_long`, `too_far_ahead`, `idle` (60 seconds of silence), `busy` and `shutting_down`.
+
+## Large exports
+
+Rows of the two exports can be mixed in any way, and there's no limit on their number. But a row
+waits in memory until the other export reaches its key, and over 16 MiB of waiting rows is
+`too_far_ahead`. (A row counts as its text, 32 bytes for each cell, and 128 more.) To stay within
+that, ask `"next"`, read up to the `need`, send at most 1 MiB of that export, and ask again. This job
+does so for two CSV files:
+
+```python
+import csv, itertools, json, socket
+
+exports = {side: csv.reader(open(f"{side}.csv", newline="")) for side in ("old", "new")}
+server = socket.create_connection(("127.0.0.1", 9000))
+
+def send(*messages):
+    server.sendall("".join(json.dumps(message) + "\n" for message in messages).encode())
+
+columns = {"old": next(exports["old"]), "new": next(exports["new"]), "key": ["sku"]}
+send({"compare": {"columns": columns, "max_removed_percent": 5}}, "next")
+for line in server.makefile("rb"):
+    if side := json.loads(line).get("need"):
+        rows = [{side: row} for row in itertools.islice(exports[side], 500)]  # of up to 2 KB each
+        send(*(rows or [{"end": side}]), "next")
+    else:
+        print(line.decode(), end="")
+```
+
+A million rows a side, of ten columns, take about two seconds and 3 MB when the exports keep in step.
+
+## What's proved, and what's tested
+
+Proved, for any batch that reaches a verdict, however its rows were mixed:
+
+- Applying the changes to the old rows gives the new rows, in every compared field.
+- A key whose row is the same has no change. Any other has exactly one, which lists only fields that
+  differ, with their true old and new values.
+- The batch is approved exactly when no more than the agreed share of the old rows is missing from
+  the new export, and no column has gone blank.
+- An old and a new row read as equal exactly when their cells agree by name, after renaming and
+  apart from the ignored columns. So reordered columns alone never count as a change.
+
+Those proofs run from the parsed cells to the changes and the verdict as values. The rest is only
+tested: reading and writing the JSON, the loop that passes each line in and each reply out, which
+setups and rows are accepted, the errors, the warnings' contents, the counts, and the limits. The
+tests compare the whole server with a plain model on generated catalogs, and run the built server on
+two million rows and on the largest lines and backlogs.
