@@ -15,6 +15,10 @@ pub type Batch {
   claim explains_all(@reported, @walk.old_export.taken, @walk.new_export.taken)
   claim @tally.olds() == @walk.old_export.taken and @tally.news() == @walk.new_export.taken
   claim @tally.columns.size == @layout.key.size + @layout.compared.size
+  // What was agreed at the start is what the verdict goes by.
+  claim every method {
+    @max_removed == old @max_removed and identical(@layout, old @layout)
+  }
 
 // All the rows that have been added to each export.
 spec fn Batch.olds(self) -> [Row] { @walk.old_export.received() }
