@@ -102,6 +102,7 @@ for line in server.makefile("rb"):
 ```
 
 A million rows a side, of ten columns, take about two seconds and 3 MB when the exports keep in step.
+The server admits as many jobs as it could give 64 MiB each, and tells any more that it's `busy`.
 
 ## What's proved, and what's tested
 
@@ -119,4 +120,4 @@ Those proofs run from the parsed cells to the changes and the verdict as values.
 tested: reading and writing the JSON, the loop that passes each line in and each reply out, which
 setups and rows are accepted, the errors, the warnings' contents, the counts, and the limits. The
 tests compare the whole server with a plain model on generated catalogs, and run the built server on
-two million rows and on the largest lines and backlogs.
+two million rows and on the largest lines and backlogs. No test reaches `busy`.
