@@ -202,3 +202,52 @@ test "lines may end in CR LF, and arrive a byte at a time" with scenarios {
     expect received == "{lone_removal_replies("é")[..3].join("\n")}\n"
   })
 }
+
+test "a key can have several columns, each sorted as text or as a number" with scenarios {
+  with_server(() => {
+    expect send("job", [
+      `{"compare":{"columns":{"old":["size","price","sku"],"new":["sku","size","price"],"key":["sku","size"],"numeric":["size"]},"max_removed_percent":100}}`,
+      `{"old":["9","0.10","10"]}`,
+      `{"old":["10","0.20","10"]}`,
+      `{"old":["2","0.30","9"]}`,
+      end_old,
+      `{"new":["10","10","0.25"]}`,
+      `{"new":["9","2","0.30"]}`,
+      `{"new":["9","10","0.40"]}`,
+      `{"new":["9","9","0.50"]}`,
+    ])
+      == [
+        `{"ready":{"key":["sku","size"],"compared":["price"]}}`,
+        `{"removed":{"key":{"sku":"10","size":"9"},"fields":{"price":"0.10"}}}`,
+        `{"changed":{"key":{"sku":"10","size":"10"},"fields":{"price":{"from":"0.20","to":"0.25"}}}}`,
+        `{"added":{"key":{"sku":"9","size":"10"},"fields":{"price":"0.40"}}}`,
+      ] + refused("out_of_order", "the export's previous row has a later key", 9)
+  })
+}
+
+test "a share's last decimal place decides the verdict" with scenarios {
+  (share, closing) = each(
+    ("33.3334", `{"verdict":{"approved":true,"warnings":[],`),
+    ("33.3333", `{"verdict":{"approved":false,"warnings":[{"cut_short":{"missing_from_end":1}}],`),
+  )
+  with_server(() => {
+    expect send("job", [setup.replace(":25", ":{share}")]) == [ready]
+    expect send("job", [old_row("A"), new_row("A"), old_row("B"), new_row("B"), old_row("C")]) == []
+    expect send("job", [end_old, end_new]) == [
+      `{"removed":{"key":{"sku":"C"},"fields":{"price":"0.10","name":"Bolt"}}}`,
+      closing + `"rows":{"old":3,"new":2,"added":0,"removed":1,"changed":0,"unchanged":2}}}`,
+      "closed",
+    ]
+  })
+}
+
+test "a share that's negative or too fine is refused, and not rounded" with scenarios {
+  (share, reason) = each(
+    ("33.33335", "must have at most 4 digits after the point"),
+    ("-0.0001", "must be 0 to 100"),
+  )
+  with_server(() => {
+    expect send("job", [setup.replace(":25", ":{share}")])
+      == refused("bad_message", `"compare.max_removed_percent": ` + reason, 1)
+  })
+}

@@ -1,5 +1,6 @@
 // Compares the whole server with a plain model, which has both catalogs in memory and is written
-// from the spec. The catalogs, the order of their columns and the mix of their rows are generated.
+// from the spec. The catalogs, their key, the order of their columns, the mix of their rows and the
+// agreed share are all generated.
 import json
 import server/scenarios { write_bytes }
 import ./main as server
@@ -12,59 +13,153 @@ table Value | cell: Str {
   awkward   | "é\"\\\n"
 }
 
+// These ranges sort one way as numbers, and another as text.
 type Id = Int where 7 <= it <= 12
-data Item { name: Value, price: Value, seen: Value }
-data Night { items: Map<Id, Item>, column_order: u8 }
-type Share = Int where 0 <= it <= 100
+type Bin = Int where 9 <= it <= 10
 
-fn Item.compared(self) -> Map<Text, Text> {
-  Map.of_pairs([("name", @name.cell), ("price", @price.cell)])
+data Item { name: Value, price: Value, seen: Value }
+
+// What each night's export has in one place.
+data Slot { id: Id, bin: Bin, shelf: Value, yesterday: Item?, today: Item? }
+
+// A row's cells, by their columns' new names.
+type Cells = Map<Text, Text>
+
+fn Slot.cells(self, item: Item) -> Cells {
+  Map.of_pairs([
+    ("id", "{@id}"),
+    ("bin", "{@bin}"),
+    ("shelf", @shelf.cell),
+    ("name", item.name.cell),
+    ("price", item.price.cell),
+    ("seen", item.seen.cell),
+  ])
 }
 
-// Each of the 24 orders of four cells has a number.
-fn Night.arrange(self, take cells: List<Text>) -> List<Text> {
-  var arranged = List<Text>(), choice = Int(@column_order)
-  for left in reverse 1..5 {
-    arranged.push(cells.remove(choice % left))
+fn cell(row: Cells, column: Str) -> Text { row.get(column) else panic("a row has every column") }
+
+// Each order of the names has a number.
+fn arrange(take names: List<Text>, order: u16) -> List<Text> {
+  var arranged = List<Text>(), choice = Int(order)
+  while not names.is_empty() {
+    left = names.size
+    arranged.push(names.remove(choice % left))
     choice /= left
   }
 
   arranged
 }
 
-fn Night.lines(self, side: Str) -> List<Text> {
-  rows = @items.entry_list().sorted_by(entry => entry.key).map(entry => {
-    item = entry.value
-    cells = @arrange(["{entry.key}", item.name.cell, item.price.cell, item.seen.cell])
-    json.object().texts(side, cells).finish()
-  })
+type KeySize = Int where 1 <= it <= 3
 
-  rows + [json.object().text("end", side).finish()]
+// How the two exports are laid out and sorted.
+data Plan {
+  old_order: u16,
+  new_order: u16,
+  key_order: u16,
+  key_size: KeySize,
+  is_id_numeric: Bool,
+  is_bin_numeric: Bool,
 }
 
-fn Night.catalog(self) -> Map<Text, Map<Text, Text>> {
-  Map.of(@items.entry_list(), entry => ("{entry.key}", entry.value.compared()))
+fn Plan.columns(self, side: Str) -> List<Text> {
+  order = if side == "old" { @old_order } else { @new_order }
+  arrange(["id", "bin", "shelf", "name", "price", "seen"], order)
 }
 
-fn Night.has_value_in(self, column: Str) -> Bool {
-  @items.any((_, item) => item.compared().get(column) is some(cell) and cell != "" and cell != " ")
+fn Plan.key(self) -> List<Text> {
+  copy arrange(["id", "shelf", "bin"], @key_order)[..@key_size]
 }
 
-fn setup_line(yesterday: Night, today: Night, share: Share) -> Text {
+fn Plan.numeric(self) -> List<Text> {
+  @key().filter(name => (name == "id" and @is_id_numeric) or (name == "bin" and @is_bin_numeric))
+}
+
+fn Plan.compared(self) -> List<Text> {
+  @columns("new").filter(name => name != "seen" and not @key().has(name))
+}
+
+// A row's key, spelled so that it sorts as plain text.
+type Rank = List<Text>
+
+fn Plan.rank(self, row: Cells) -> Rank {
+  @key().map(name => cell(row, name).pad_start(if @numeric().has(name) { 2 } else { 0 }, '0'))
+}
+
+// One night's rows, one for each key, in key order.
+fn Plan.export(self, slots: [Slot], side: Str) -> List<Cells> {
+  var rows = Map<Rank, Cells>()
+  for slot in slots {
+    item = (if side == "old" { slot.yesterday } else { slot.today }) else continue
+    rows[@rank(slot.cells(item))] = slot.cells(item)
+  }
+
+  rows.values().sorted_by(row => @rank(row))
+}
+
+// The compared fields under each key.
+type Catalog = Map<Rank, Cells>
+
+fn Plan.catalog(self, rows: [Cells]) -> Catalog {
+  Map.of(rows, row => (@rank(row), Map.of(@compared(), name => (name, cell(row, name)))))
+}
+
+// A share is in millionths of the old rows, so 25,000 is 2.5%. The last two cases are the shares
+// on either side of what the batch removes, which makes the fourth decimal place decide.
+type Millionths = Int where 0 <= it <= 1_000_000
+type WholePercent = Int where 0 <= it <= 100
+type Share = whole(WholePercent) | exact(Millionths) | just_enough | just_too_little
+
+fn Share.millionths(self, olds: Catalog, news: Catalog) -> Int {
+  removed = olds.count((key, _) => not news.has(key))
+  enough = if removed == 0 { 0 } else { (removed * 1_000_000).ceil_div(olds.size) }
+  match self {
+    :whole(percent) => percent * 10_000
+    :exact(millionths) => millionths
+    :just_enough => enough
+    :just_too_little => max(enough - 1, 0)
+  }
+}
+
+fn Plan.setup_line(self, millionths: Int) -> Text {
   columns = json.object()
-    .texts("old", yesterday.arrange(["id", "title", "price", "seen"]))
-    .texts("new", today.arrange(["id", "name", "price", "seen"]))
+    .texts("old", @columns("old").map(name => name.replace("name", "title")))
+    .texts("new", @columns("new"))
     .raw("renamed", `{"title":"name"}`)
-    .texts("key", ["id"])
-    .texts("numeric", ["id"])
+    .texts("key", @key())
+    .texts("numeric", @numeric())
     .texts("ignore", ["seen"])
-  setup = json.object().object("columns", columns).int("max_removed_percent", share)
+  percent = "{millionths / 10_000}.{(millionths % 10_000).zero_pad(4)}".trim_suffix(".0000")
+  setup = json.object().object("columns", columns).raw("max_removed_percent", percent)
   json.object().object("compare", setup).finish()
 }
 
-// Takes a line from the first list for each true, and from the second for each false.
-fn interleave(take first: List<Text>, take second: List<Text>, turns: [Bool]) -> List<Text> {
-  var mixed = List<Text>()
+fn Plan.ready_line(self) -> Text {
+  columns = json.object().texts("key", @key()).texts("compared", @compared())
+  json.object().object("ready", columns).finish()
+}
+
+type Message = row(side: Text, cells: Cells) | end(side: Text)
+
+fn messages_of(side: Str, rows: [Cells]) -> List<Message> {
+  rows.map(row => Message.row(side, row)) + [Message.end(side)]
+}
+
+fn Plan.line(self, message: Message) -> Text {
+  match message {
+    :row(side, row) =>
+      json.object().texts(side, @columns(side).map(name => cell(row, name))).finish()
+    :end(side) => json.object().text("end", side).finish()
+  }
+}
+
+// Takes a message from the first list for each true, and from the second for each false.
+fn interleave(
+  take first: List<Message>,
+  take second: List<Message>,
+  turns: [Bool],
+) -> List<Message> {
+  var mixed = List<Message>()
   for turn in turns {
     edit source = if turn { first } else { second }
     if not source.is_empty() { mixed.push(source.remove(0)) }
@@ -74,20 +169,22 @@ fn interleave(take first: List<Text>, take second: List<Text>, turns: [Bool]) ->
 }
 
 // Applies one reply as a job would, and returns its key. It has to fit the catalog and change it.
-fn apply(edit catalog: Map<Text, Map<Text, Text>>, line: Str) -> Int {
+fn Plan.apply(self, edit catalog: Catalog, line: Str) -> Rank {
   reply = json.parse(line)
   [change] = reply.root().entries().list() else panic("a reply has one member")
-  id = change.value.at("key").at("id").text()
+  key_cells = change.value.at("key").decode<Cells>()
+  expect key_cells.keys() == @key()
+  key = @rank(key_cells)
   fields = change.value.at("fields")
   match change.name {
     "added" => {
-      expect not catalog.has(id)
-      catalog[id] = fields.decode<Map<Text, Text>>()
+      expect not catalog.has(key)
+      catalog[key] = fields.decode<Cells>()
     }
-    "removed" => expect catalog.swap_remove(id) == fields.decode<Map<Text, Text>>()
+    "removed" => expect catalog.swap_remove(key) == fields.decode<Cells>()
     else => {
       expect change.name == "changed" and fields.entries().count() > 0
-      edit item = catalog.get(id) else panic("a changed row is in the old catalog")
+      edit item = catalog.get(key) else panic("a changed row is in the old catalog")
       for field in fields.entries() {
         from = field.value.at("from").text()
         to = field.value.at("to").text()
@@ -97,22 +194,28 @@ fn apply(edit catalog: Map<Text, Map<Text, Text>>, line: Str) -> Int {
     }
   }
 
-  id.to_int() else panic("a key is a number")
+  key
 }
 
-fn expect_verdict(line: Str, yesterday: Night, today: Night, share: Share) {
-  olds = yesterday.catalog()
-  news = today.catalog()
-  removed = yesterday.items.keys().filter(id => not today.items.has(id))
+fn has_value_in(rows: [Cells], column: Str) -> Bool {
+  rows.any(row => cell(row, column) != "" and cell(row, column) != " ")
+}
+
+fn Plan.verdict_line(self, old_rows: [Cells], new_rows: [Cells], millionths: Int) -> Text {
+  olds = @catalog(old_rows)
+  news = @catalog(new_rows)
+  removed = olds.keys().filter(key => not news.has(key))
 
   var warnings = List<Text>()
-  if removed.size * 100 > olds.size * share {
-    from_end = removed.count(id => today.items.all((other, _) => other < id))
+  if removed.size * 1_000_000 > olds.size * millionths {
+    from_end = removed.count(key => news.all((other, _) => other < key))
     warnings.push(`{"cut_short":{"missing_from_end":N}}`.replace("N", "{from_end}"))
   }
 
-  for column in today.arrange(["id", "name", "price", "seen"]) {
-    if yesterday.has_value_in(column) and not news.is_empty() and not today.has_value_in(column) {
+  for column in @key() + @compared() {
+    if has_value_in(old_rows, column)
+        and not news.is_empty()
+        and not has_value_in(new_rows, column) {
       warnings.push(json.object().text("blank_column", column).finish())
     }
   }
@@ -120,30 +223,41 @@ fn expect_verdict(line: Str, yesterday: Night, today: Night, share: Share) {
   rows = json.object()
     .int("old", olds.size)
     .int("new", news.size)
-    .int("added", news.count((id, _) => not olds.has(id)))
+    .int("added", news.count((key, _) => not olds.has(key)))
     .int("removed", removed.size)
-    .int("changed", olds.count((id, item) => news.has(id) and news.get(id) != item))
-    .int("unchanged", olds.count((id, item) => news.get(id) == item))
+    .int("changed", olds.count((key, item) => news.has(key) and news.get(key) != item))
+    .int("unchanged", olds.count((key, item) => news.get(key) == item))
   closing = json.object().bool("approved", warnings.is_empty()).raw_list("warnings", warnings)
-  expect line == json.object().object("verdict", closing.object("rows", rows)).finish()
+  json.object().object("verdict", closing.object("rows", rows)).finish()
+}
+
+// Checks all the replies to a good batch.
+fn Plan.expect_answer(self, replies: [Str], olds: [Cells], news: [Cells], millionths: Int) {
+  expect replies[0] == @ready_line()
+
+  var catalog = @catalog(olds)
+  keys = replies[1..replies.size - 1].map(line => @apply(edit catalog, line))
+  expect catalog == @catalog(news)
+  expect keys == Set.of(keys).keys().sorted()
+  expect replies[replies.size - 1] == @verdict_line(olds, news, millionths)
+}
+
+fn Plan.request(self, millionths: Int, messages: [Message]) -> Text {
+  "{@setup_line(millionths)}\n" + messages.map(message => "{@line(message)}\n").join("")
 }
 
 test "the server agrees with a plain model" (
-  yesterday: Night,
-  today: Night,
+  plan: Plan,
+  slots: List<Slot>,
   share: Share,
   turns: List<Bool>,
 ) with scenarios {
   scenarios.run(server.main, settings: ["--listen", "127.0.0.1:8090"], () => {
-    rows = interleave(yesterday.lines("old"), today.lines("new"), turns)
-    request = "{setup_line(yesterday, today, share)}\n{rows.join("\n")}\n"
-    received = write_bytes("job", request, 1s).bytes().utf8_lossy()
-    replies = received.lines()
-
-    var catalog = yesterday.catalog()
-    ids = replies[1..replies.size - 1].map(line => apply(edit catalog, line))
-    expect catalog == today.catalog()
-    expect ids == Set.of(ids).keys().sorted()
-    expect_verdict(replies[replies.size - 1], yesterday, today, share)
+    olds = plan.export(slots, "old")
+    news = plan.export(slots, "new")
+    millionths = share.millionths(plan.catalog(olds), plan.catalog(news))
+    messages = interleave(messages_of("old", olds), messages_of("new", news), turns)
+    received = write_bytes("job", plan.request(millionths, messages), 1s).bytes().utf8_lossy()
+    plan.expect_answer(received.lines(), olds, news, millionths)
   })
 }
