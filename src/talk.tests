@@ -1,8 +1,8 @@
 // Compares the whole server with a plain model, which has both catalogs in memory and is written
 // from the spec. The catalogs, their key, the order of their columns, the mix of their rows and the
-// agreed share are all generated.
+// agreed share are all generated, and so is the damage that makes a batch bad.
 import json
-import server/scenarios { write_bytes }
+import server/scenarios { wait, write_bytes }
 import ./main as server
 
 // With so few values, generated catalogs often share a key, a field or a blank column.
@@ -139,7 +139,21 @@ fn Plan.ready_line(self) -> Text {
   json.object().object("ready", columns).finish()
 }
 
-type Message = row(side: Text, cells: Cells) | end(side: Text)
+// Lines that are wrong wherever they come after the setup.
+table Junk     | line: Str                               | code: Str {
+  empty_line   | ""                                      | "bad_message"
+  cut_off      | `{"new":["7",`                          | "bad_message"
+  two_messages | `{"end":"old"}{"end":"new"}`            | "bad_message"
+  two_members  | `{"end":"old","new":[]}`                | "bad_message"
+  unknown_side | `{"end":"both"}`                        | "bad_message"
+  number_cell  | `{"old":[7,"7","7","7","7","7"]}`       | "bad_message"
+  null_cell    | `{"new":["7","7","7","7","7",null]}`    | "bad_message"
+  second_setup | `{"compare":{"columns":{"old":["a"],"new":["a"],"key":["a"]},"max_removed_percent":100}}` | "bad_message"
+  narrow_row   | `{"old":["7","7","7","7","7"]}`         | "bad_row"
+  wide_row     | `{"new":["7","7","7","7","7","7","7"]}` | "bad_row"
+}
+
+type Message = row(side: Text, cells: Cells) | end(side: Text) | junk(Junk)
 
 fn messages_of(side: Str, rows: [Cells]) -> List<Message> {
   rows.map(row => Message.row(side, row)) + [Message.end(side)]
@@ -150,6 +164,7 @@ fn Plan.line(self, message: Message) -> Text {
     :row(side, row) =>
       json.object().texts(side, @columns(side).map(name => cell(row, name))).finish()
     :end(side) => json.object().text("end", side).finish()
+    :junk(junk) => junk.line
   }
 }
 
@@ -259,5 +274,97 @@ test "the server agrees with a plain model" (
     messages = interleave(messages_of("old", olds), messages_of("new", news), turns)
     received = write_bytes("job", plan.request(millionths, messages), 1s).bytes().utf8_lossy()
     plan.expect_answer(received.lines(), olds, news, millionths)
+  })
+}
+
+// Positions wrap around the batch. Some damage leaves a good batch, such as losing a row.
+type Damage = swap(u8, u8) | repeat(u8, to: u8) | lose(u8) | insert(u8, Junk) | pad_id(u8)
+
+fn Damage.apply(self, edit messages: List<Message>) {
+  size = messages.size
+  match self {
+    :swap(first, second) => messages.swap(Int(first) % size, Int(second) % size)
+    :repeat(at, to) => messages.insert(Int(to) % size, messages[Int(at) % size])
+    :lose(at) => _ = messages.remove(Int(at) % size)
+    :insert(at, junk) => messages.insert(Int(at) % size, :junk(junk))
+    :pad_id(at) => if edit messages[Int(at) % size] is :row(_, row) {
+      row["id"] = "0{cell(row, "id")}"
+    }
+  }
+}
+
+type Outcome =
+  | good(olds: List<Cells>, news: List<Cells>)
+  | refused(code: Text, line: Int)
+  | unfinished
+
+// What should come of a batch. Its first line is the setup, and nothing is read after both ends.
+fn Plan.outcome(self, messages: [Message]) -> Outcome {
+  var olds = List<Cells>(), news = List<Cells>(), ended = Set<Text>()
+  for at, message in messages {
+    line = at + 2
+    match message {
+      :junk(junk) => return :refused(junk.code, line)
+      :end(side) => if not ended.add(side) { return :refused("bad_message", line) }
+      :row(side, row) => {
+        if @numeric().any(name => cell(row, name).starts_with("0")) {
+          return :refused("bad_row", line)
+        }
+
+        if ended.has(side) { return :refused("bad_message", line) }
+        edit rows = if side == "old" { olds } else { news }
+        if rows.any(earlier => @rank(earlier) > @rank(row)) {
+          return :refused("out_of_order", line)
+        }
+
+        if rows.any(earlier => @rank(earlier) == @rank(row)) {
+          return :refused("duplicate_key", line)
+        }
+
+        rows.push(row)
+      }
+    }
+
+    if ended.size == 2 { return :good(olds, news) }
+  }
+
+  :unfinished
+}
+
+// Checks that the replies end with an error and have no verdict, and returns its code and line.
+fn error_in(replies: [Str]) -> (Text, Int?) {
+  expect not replies.any(line => line.starts_with(`{"verdict"`))
+  closing = json.parse(replies[replies.size - 1])
+  (closing.at("error").at("code").text(), closing.at("error").at("line").opt_int())
+}
+
+test "a damaged batch is refused at its first bad line, and never gets a verdict" (
+  plan: Plan,
+  slots: List<Slot>,
+  turns: List<Bool>,
+  damage: Damage,
+) with scenarios {
+  scenarios.run(server.main, settings: ["--listen", "127.0.0.1:8090"], () => {
+    var messages = interleave(
+      messages_of("old", plan.export(slots, "old")),
+      messages_of("new", plan.export(slots, "new")),
+      turns,
+    )
+    damage.apply(edit messages)
+
+    // Any share may be removed, so only the damage stands between this batch and a verdict.
+    reply = write_bytes("job", plan.request(1_000_000, messages), 1s)
+    received = reply.bytes().utf8_lossy()
+    match plan.outcome(messages) {
+      :good(olds, news) => plan.expect_answer(received.lines(), olds, news, 1_000_000)
+      :refused(code, line) =>
+        expect error_in(received.lines()) == (code, line) and reply.is_closed()
+      :unfinished => {
+        expect not reply.is_closed()
+        wait(60s)
+        everything = received + write_bytes("job", "", 1s).bytes().utf8_lossy()
+        expect error_in(everything.lines()) == ("idle", none)
+      }
+    }
   })
 }
