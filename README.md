@@ -101,8 +101,13 @@ for line in server.makefile("rb"):
         print(line.decode(), end="")
 ```
 
+**Read the replies as you write.** A job may write up to 16 MiB while it reads nothing, so a batch of
+that size can be sent whole. Beyond that, the server takes no more until the job reads. If replies
+wait and the job reads none for 60 seconds, its connection is reset, with no verdict, and with no
+`error`, since that couldn't reach it. The job above never gets that far ahead.
+
 A million rows a side, of ten columns, take about two seconds and 3 MB when the exports keep in step.
-The server admits as many jobs as it could give 64 MiB each, and tells any more that it's `busy`.
+The server admits as many jobs as it could give 80 MiB each, and tells any more that it's `busy`.
 
 ## What's proved, and what's tested
 

@@ -1,5 +1,6 @@
 // These tests run the real main on a simulated network and clock.
 import json
+import net
 import tasks
 import server/scenarios { checkpoint, close, send_sigterm, wait, write_bytes }
 
@@ -249,5 +250,63 @@ test "a share that's negative or too fine is refused, and not rounded" with scen
   with_server(() => {
     expect send("job", [setup.replace(":25", ":{share}")])
       == refused("bad_message", `"compare.max_removed_percent": ` + reason, 1)
+  })
+}
+
+// A batch in which every row has changed. Its first change is too large for the network to hold,
+// and a row follows that for each mebibyte, padded with spaces.
+fn changed_rows(mebibytes: Int) -> Text {
+  padding = " ".repeat((1 << 20) - 200)
+  var lines = "{setup}\n{old_row("00")}\n" + `{"new":["` + "x".repeat(1 << 17) + `","00","Bolt"]}`
+  for at in 1..=mebibytes {
+    sku = at.zero_pad(2)
+    lines.add("\n{old_row(sku)}\n{new_row(sku).replace("Bolt", "Nut")}")
+    lines.add(padding)
+  }
+
+  lines + "\n{end_old}\n{end_new}\n"
+}
+
+// Reads until the server closes the connection.
+fn read_rest(job: net.Conn) -> Text {
+  var received = List<u8>()
+  while Net.read(job, edit received, 1 << 20) is :ok(_) {}
+  received.utf8_lossy()
+}
+
+test "a job can write 16 MiB before it reads anything" with scenarios {
+  with_server(() => {
+    job = net.connect("127.0.0.1", 8090)
+    job.add(changed_rows(16))
+    expect read_rest(job).lines().last()
+      == `{"verdict":{"approved":true,"warnings":[],"rows":{"old":17,"new":17,"added":0,"removed":0,"changed":17,"unchanged":0}}}`
+  })
+}
+
+test "a job that writes more and never reads is reset after a minute" with scenarios {
+  with_server(() => {
+    job = net.connect("127.0.0.1", 8090)
+    began = Clock.monotonic()
+    _ = net.write_counted(job, changed_rows(18), 10m)
+    expect 60s <= Clock.monotonic() - began <= 61s
+    expect not read_rest(job).contains(`"verdict"`)
+    expect Net.peek(job) is :broken
+    expect send("next job", lone_removal("A")) == lone_removal_replies("A")
+  })
+}
+
+test "a job that writes more and reads late loses nothing" with scenarios {
+  with_server(() => {
+    job = net.connect("127.0.0.1", 8090)
+    (_, received) = tasks.all(
+      () => net.write_counted(job, changed_rows(18), 10m),
+      () => {
+        _ = tasks.sleep(55s)
+        read_rest(job)
+      },
+    )
+    expect received.lines().count(line => line.starts_with(`{"changed"`)) == 19
+    expect received.lines().last()
+      == `{"verdict":{"approved":true,"warnings":[],"rows":{"old":19,"new":19,"added":0,"removed":0,"changed":19,"unchanged":0}}}`
   })
 }

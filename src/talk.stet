@@ -9,9 +9,10 @@ import ./protocol { Refusal, Reply, Request }
 import ./verdict { Verdict }
 import ./wire { Wire }
 
-// A connection with a full backlog of the widest rows was measured at 56 MB. Its limit leaves room
-// to spare, so that no batch within the protocol's limits is stopped for its memory.
-const peak_memory = 64 << 20
+// A connection with a full backlog of the widest rows was measured at 56 MB, and it may also hold
+// 16 MiB of unread lines. Its limit leaves room to spare, so that no batch within the protocol's
+// limits is stopped for its memory.
+const peak_memory = 80 << 20
 
 pub const options: listener.Options = listener.Options {
   shutdown_timeout: 4s,

@@ -5,9 +5,10 @@ import ./protocol { Refusal, Reply, Request }
 
 pub const max_line_size = 1 << 20
 
-// How much we take in while a job isn't reading, so that one that writes a while before it reads
-// doesn't leave both sides waiting.
-const max_read_ahead = 2 << 20
+// How much we take in while a job isn't reading, so that one that writes before it reads doesn't
+// leave both sides waiting. README.md promises this much. Beyond it we just stop reading, since a
+// job that reads slowly looks the same as one that never will, until the write times out.
+const max_read_ahead = 16 << 20
 
 const write_size = 64 << 10
 

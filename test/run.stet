@@ -123,6 +123,20 @@ fn sparse_row(id: Size, width: Size) -> Text {
   row("old", List.filled_by(width, at => if at == 0 { id.to_radix(36, 4) } else { "" }))
 }
 
+// Writes a whole batch of 16 MiB, in step and all changed, before it reads any change.
+fn write_before_reading(port: net.Port) {
+  count = 16 * mebibyte / repriced_row(0).size - 1
+  var job = Job(port, ["sku", "name", "price"])
+  job.send(List.filled_by(count, id => repriced_row(id)).join("") + end("old") + end("new"))
+  for id in 0..count { job.await(`{"changed":{"key":{"sku":"` + id.zero_pad(9)) }
+  job.await(`{"verdict":{"approved":true`)
+}
+
+fn repriced_row(id: Size) -> Text {
+  row("old", [id.zero_pad(9), "Hex bolt, zinc plated", "1.00"])
+    + row("new", [id.zero_pad(9), "Hex bolt, zinc plated", "2.00"])
+}
+
 // The end of the job's input isn't the end of an export.
 fn stop_sending_early(port: net.Port) {
   var job = Job(port, ["sku"])
@@ -145,6 +159,7 @@ fn main() {
 
   // A setup line fits few more columns.
   for width in [1, 100, 78_000] { fill_backlog(port, width) }
+  write_before_reading(port)
   stop_sending_early(port)
 
   if exec.stop(server, :term, 10s) is not :exited(0) { panic("the server didn't stop cleanly") }
