@@ -26,4 +26,7 @@
 - A cell has to be a string. A null or a number is refused, so the job chooses how to spell it.
 - An empty line is refused, and a last line with no line ending isn't read.
 - A job that closes its side of the connection before both exports end gets no closing message.
+- On a full server, a connection that hasn't sent its setup may be told `busy` to make room for
+  another. A batch that has begun keeps its place, unless a line of it trickles in for over a minute.
+- Lines that follow the end of both exports aren't read, so they can't spoil the verdict.
 - A shutdown doesn't wait for a batch to finish.

@@ -107,7 +107,8 @@ wait and the job reads none for 60 seconds, its connection is reset, with no ver
 `error`, since that couldn't reach it. The job above never gets that far ahead.
 
 A million rows a side, of ten columns, take about two seconds and 3 MB when the exports keep in step.
-The server admits as many jobs as it could give 80 MiB each, and tells any more that it's `busy`.
+The server admits one job for each 160 MiB of its memory limit, and tells any more that it's `busy`.
+That limit is the machine's or the container's, unless you set one, as in `STET_MEMORY=2G`.
 
 ## What's proved, and what's tested
 
@@ -125,4 +126,4 @@ Those proofs run from the parsed cells to the changes and the verdict as values.
 tested: reading and writing the JSON, the loop that passes each line in and each reply out, which
 setups and rows are accepted, the errors, the warnings' contents, the counts, and the limits. The
 tests compare the whole server with a plain model on generated catalogs, and run the built server on
-two million rows and on the largest lines and backlogs. No test reaches `busy`.
+two million rows and on the largest lines and backlogs.

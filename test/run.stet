@@ -8,21 +8,29 @@ import streams
 import tasks
 
 const mebibyte = 1 << 20
+const catalog_columns: List<Text> = ["sku", "name", "price"]
 
 unique type Job { socket: net.Conn, lines: streams.LineReader }
 
 // Starts a batch whose key is its first column.
 fn Job.new(port: net.Port, names: [Text]) -> Job {
-  var job = Job {
+  var job = connect(port)
+  job.send(setup(names))
+  job.await(`{"ready":`)
+  job
+}
+
+fn connect(port: net.Port) -> Job {
+  Job {
     socket: net.connect("127.0.0.1", port),
     lines: streams.LineReader.new_fail_fast(8 * mebibyte),
   }
+}
 
+fn setup(names: [Text]) -> Text {
   columns = json.object().texts("old", names).texts("new", names).texts("key", names[..1])
-  setup = json.object().object("columns", columns).int("max_removed_percent", 10)
-  job.send("{json.object().object("compare", setup).finish()}\n")
-  job.await(`{"ready":`)
-  job
+  terms = json.object().object("columns", columns).int("max_removed_percent", 10)
+  "{json.object().object("compare", terms).finish()}\n"
 }
 
 fn Job.send(self, text: Str) { @socket.add(text) }
@@ -35,6 +43,11 @@ fn Job.receive(edit self) -> Text {
 fn Job.await(edit self, start: Str) {
   line = @receive()
   if not line.starts_with(start) { panic("expected {start} but got {line.first_bytes(300)}") }
+}
+
+fn Job.await_last(edit self, start: Str) {
+  @await(start)
+  if @socket.next_line(edit @lines) { panic("the server went on after {start}") }
 }
 
 fn row(side: Str, cells: [Text]) -> Text { "{json.object().texts(side, cells).finish()}\n" }
@@ -63,7 +76,7 @@ fn Catalog.next_chunk(edit self) -> Text {
 
 // Sends whichever export the server asks for, and checks every change. `size` is a multiple of 400.
 fn compare_catalogs(port: net.Port, size: Int) {
-  var job = Job(port, ["sku", "name", "price"])
+  var job = Job(port, catalog_columns)
   var olds = Catalog { side: "old", size }, news = Catalog { side: "new", size }
   job.send(next)
   for id in 0..size {
@@ -124,9 +137,8 @@ fn sparse_row(id: Size, width: Size) -> Text {
 }
 
 // Writes a whole batch of 16 MiB, in step and all changed, before it reads any change.
-fn write_before_reading(port: net.Port) {
+fn write_before_reading(edit job: Job) {
   count = 16 * mebibyte / repriced_row(0).size - 1
-  var job = Job(port, ["sku", "name", "price"])
   job.send(List.filled_by(count, id => repriced_row(id)).join("") + end("old") + end("new"))
   for id in 0..count { job.await(`{"changed":{"key":{"sku":"` + id.zero_pad(9)) }
   job.await(`{"verdict":{"approved":true`)
@@ -145,22 +157,62 @@ fn stop_sending_early(port: net.Port) {
   if job.socket.next_line(edit job.lines) { panic("an unfinished batch got an answer") }
 }
 
-fn main() {
+const busy = `{"error":{"code":"busy","message":"the server is full, so try again later"}}`
+
+// This server has room for two jobs.
+fn fill_server(port: net.Port) {
+  // A connection that has sent nothing yet can lose its place, but a running batch can't.
+  var silent = connect(port)
+  var jobs: List<Job> = [Job(port, catalog_columns)]
+  jobs.push(await_place(port))
+  silent.await_last(busy)
+
+  var turned_away = connect(port)
+  turned_away.send(setup(catalog_columns) + end("old") + end("new"))
+  turned_away.await_last(busy)
+
+  // A full server keeps its promises to the jobs that it admitted, and then has room again.
+  tasks.each(edit jobs, (_, job) => write_before_reading(edit job))
+  jobs.clear()
+  _ = [await_place(port), await_place(port)]
+}
+
+// Tries again while the server is busy, as a job would.
+fn await_place(port: net.Port) -> Job {
+  for _ in 0..150 {
+    var job = connect(port)
+    job.send(setup(catalog_columns))
+    line = job.receive()
+    if line.starts_with(`{"ready":`) { return job }
+    if line != busy { panic("expected to be ready or busy, but got {line}") }
+    _ = tasks.sleep(200ms)
+  }
+
+  panic("the server stayed busy")
+}
+
+fn with_server<E>(port: net.Port, variables: [exec.EnvVar], work: fn() fails E) {
   program = Env.get("PROGRAM") else panic("PROGRAM isn't set")
-  port = settings.port("PORT") else panic("PORT isn't set")
   command = exec.any_program(program, ["--listen", "127.0.0.1:{port}"])
-  :started(server) = exec.start(command, exec.Start { output: :pipe, error: :inherit })
-    else panic("the server didn't start")
+  options = exec.Start { output: :pipe, error: :inherit, settings: variables }
+  :started(server) = exec.start(command, options) else panic("the server didn't start")
   if Exec.stream(server, :output)?.next() is none { panic("the server didn't start") }
 
-  compare_catalogs(port, 2_000_000)
-  _ = tasks.map_index(8, job => compare_catalogs(port, 40_000 + 400 * job))
-  send_longest_lines(port)
-
-  // A setup line fits few more columns.
-  for width in [1, 100, 78_000] { fill_backlog(port, width) }
-  write_before_reading(port)
-  stop_sending_early(port)
-
+  work()
   if exec.stop(server, :term, 10s) is not :exited(0) { panic("the server didn't stop cleanly") }
+}
+
+fn main() {
+  port = settings.port("PORT") else panic("PORT isn't set")
+  with_server(port, [], () => {
+    compare_catalogs(port, 2_000_000)
+    _ = tasks.map_index(8, job => compare_catalogs(port, 40_000 + 400 * job))
+    send_longest_lines(port)
+
+    // A setup line fits few more columns.
+    for width in [1, 100, 78_000] { fill_backlog(port, width) }
+    stop_sending_early(port)
+  })
+
+  with_server(port, [exec.EnvVar { name: "STET_MEMORY", value: "320M" }], () => fill_server(port))
 }
