@@ -2,7 +2,7 @@
 import ./applying { apply_all, changes_to, explains_all, fields_at, listed }
 import ./layout { Layout, Side }
 import ./row { Change, Key, Row }
-import ./verdict { Percent, Tally, Verdict, is_blanked, is_within_share }
+import ./verdict { Percent, Tally, Verdict, Warning, is_blanked, is_within_share }
 import ./walk { Walk }
 
 pub type Batch {
@@ -14,7 +14,7 @@ pub type Batch {
 }
   claim explains_all(@reported, @walk.old_export.taken, @walk.new_export.taken)
   claim @tally.olds() == @walk.old_export.taken and @tally.news() == @walk.new_export.taken
-  claim @tally.columns.size == @layout.key.size + @layout.compared.size
+  claim @tally.columns == @layout.names()
   // What was agreed at the start is what the verdict goes by.
   claim every method {
     @max_removed == old @max_removed and identical(@layout, old @layout)
@@ -96,6 +96,16 @@ pub fn Batch.verdict(self) -> Verdict? {
           not is_blanked(@olds(), @news(), at)
         })
   }
+
+  // It has every warning that the rows call for and no other, and its counts are true.
+  claim if result is some(closing) {
+    every warning: Warning {
+      closing.warnings.has(warning)
+        == warning.is_due(@olds(), @news(), @layout.names(), @max_removed)
+    }
+  }
+
+  claim if result is some(closing) { closing.rows.are_of(@olds(), @news()) }
 
   // An empty export never gets a catalog wiped out, unless the job agreed to lose all of it.
   claim if result is some(closing) and @olds().size > 0 and @news().size == 0 {

@@ -46,6 +46,9 @@ pub type Layout {
   new_width: Size,
 }
 
+// The names of a row's cells, with the key's first.
+pub spec fn Layout.names(self) -> [Text] { (@key + @compared).map(column => column.name) }
+
 // Whether every column that isn't ignored is in both exports, and is compared or part of the key.
 spec fn Layout.fits(self, columns: Columns) -> Bool {
   every column in @key { column.is_in(columns) }

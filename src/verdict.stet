@@ -1,4 +1,6 @@
 // Counts what happened to the rows, and decides whether the batch is safe to apply.
+part proofs/verdict
+
 import ./applying { fields_at }
 import ./filled { Filled, any_value }
 import ./row { Pair, Row }
@@ -29,8 +31,8 @@ pub type Tally {
   missing_from_end: Size = 0,
 }
   claim @in_old.columns.size == @columns.size and @in_new.columns.size == @columns.size
-  claim @rows.old == @olds().size and @rows.new == @news().size
-  claim @rows.removed == missing_rows(@olds(), @news())
+  claim @rows.are_of(@olds(), @news())
+  claim @missing_from_end == rows_past_end(@olds(), @news())
 
 // The rows that have been counted.
 pub spec fn Tally.olds(self) -> [Row] { @in_old.rows }
@@ -41,6 +43,28 @@ pub spec fn missing_rows(olds: [Row], news: [Row]) -> Int {
   olds.count(row => fields_at(news, row.key) is none)
 }
 
+// How many of the old rows have a later key than every new row.
+pub spec fn rows_past_end(olds: [Row], news: [Row]) -> Int {
+  olds.count(row => every other in news { other.key < row.key })
+}
+
+spec fn changed_rows(olds: [Row], news: [Row]) -> Int {
+  olds.count(row => fields_at(news, row.key) is some(fields) and fields != row.fields)
+}
+
+spec fn unchanged_rows(olds: [Row], news: [Row]) -> Int {
+  olds.count(row => fields_at(news, row.key) == row.fields)
+}
+
+pub spec fn Counts.are_of(self, olds: [Row], news: [Row]) -> Bool {
+  @old == olds.size
+    and @new == news.size
+    and @added == missing_rows(news, olds)
+    and @removed == missing_rows(olds, news)
+    and @changed == changed_rows(olds, news)
+    and @unchanged == unchanged_rows(olds, news)
+}
+
 // A share of 2.5% has 25,000 units.
 pub spec fn is_within_share(olds: [Row], news: [Row], share: Percent) -> Bool {
   missing_rows(olds, news) * 100 * 10_000 <= olds.size * share.units
@@ -48,6 +72,23 @@ pub spec fn is_within_share(olds: [Row], news: [Row], share: Percent) -> Bool {
 
 pub spec fn is_blanked(olds: [Row], news: [Row], at: Int) -> Bool {
   any_value(olds, at) and news.size > 0 and not any_value(news, at)
+}
+
+// Whether these rows call for this very warning. `columns` names their cells.
+pub spec fn Warning.is_due(
+  self,
+  olds: [Row],
+  news: [Row],
+  columns: [Text],
+  share: Percent,
+) -> Bool {
+  match self {
+    :cut_short(tail) =>
+      not is_within_share(olds, news, share) and tail.missing_from_end == rows_past_end(olds, news)
+    :blank_column(name) => any at in 0..columns.size {
+      columns[at] == name and is_blanked(olds, news, at)
+    }
+  }
 }
 
 // `columns` names a row's cells.
@@ -62,6 +103,10 @@ pub fn Tally.count(edit self, pair: Pair) {
   claim @columns == old @columns
 
   proof missing_after(@olds(), @news(), pair)
+  proof added_after(@olds(), @news(), pair)
+  proof changed_after(@olds(), @news(), pair)
+  proof unchanged_after(@olds(), @news(), pair)
+  proof past_end_after(@olds(), @news(), pair)
   match pair {
     :only_old(row) => {
       @in_old.add(row)
@@ -85,17 +130,14 @@ pub fn Tally.count(edit self, pair: Pair) {
   @missing_from_end = if pair is :only_old(_) { @missing_from_end + 1 } else { 0 }
 }
 
-// A later key can't bring back a row that was counted as missing.
-proof fn missing_after(olds: [Row], news: [Row], pair: Pair) {
-  require pair.follows(olds, news)
-  claim missing_rows(olds + pair.olds(), news + pair.news())
-    == missing_rows(olds, news) + if pair is :only_old(_) { 1 } else { 0 }
-}
-
 pub fn Tally.verdict(self, max_removed: Percent) -> Verdict {
   claim result.approved
     == (is_within_share(@olds(), @news(), max_removed)
       and every at in 0..@columns.size { not is_blanked(@olds(), @news(), at) })
+  claim result.rows.are_of(@olds(), @news())
+  claim every warning: Warning {
+    result.warnings.has(warning) == warning.is_due(@olds(), @news(), @columns, max_removed)
+  }
 
   var warnings = List<Warning>()
   if removes_too_many(@rows, max_removed) {
