@@ -17,6 +17,45 @@ pub data Columns is Json {
 
 spec fn Columns.new_name(self, old_name: Text) -> Text { @renamed.get(old_name) else old_name }
 
+// One export's columns in the order of its cells, by their new names.
+spec fn Columns.names(self, side: Side) -> [Text] {
+  match side {
+    :old => @old.map(name => @new_name(name))
+    :new => @new
+  }
+}
+
+// All that README.md and NOTES.md ask of a setup's columns.
+pub spec fn Columns.is_good(self) -> Bool {
+  olds = @names(:old)
+  @key.size > 0
+    and has_no_repeats(@old)
+    and has_no_repeats(olds)
+    and has_no_repeats(@new)
+    and has_no_repeats(@key)
+    and every name, _ in @renamed { @old.has(name) }
+    and every name in @key { olds.has(name) and @new.has(name) and not @ignore.has(name) }
+    and every name in @numeric { @key.has(name) }
+    and every name in @ignore { olds.has(name) or @new.has(name) }
+    and every name in olds { @new.has(name) or @ignore.has(name) }
+    and every name in @new { olds.has(name) or @ignore.has(name) }
+}
+
+spec fn has_no_repeats(names: [Text]) -> Bool {
+  every i in 0..names.size, j in i + 1..names.size { names[i] != names[j] }
+}
+
+// All that they ask of a row: a cell for each column, and a whole number in each numeric one.
+pub spec fn Columns.is_good_row(self, side: Side, cells: [Text]) -> Bool {
+  cells.size == @names(side).size and every at, name in @names(side) {
+    if @numeric.has(name) { spells_number(cells[at]) }
+  }
+}
+
+spec fn spells_number(text: [u8]) -> Bool {
+  text.size > 0 and every byte in text { '0' <= byte <= '9' } and (text[0] != '0' or text.size == 1)
+}
+
 pub type Side = old | new
 
 // A column that both exports have, and its position in each.
@@ -45,6 +84,8 @@ pub type Layout {
   old_width: Size,
   new_width: Size,
 }
+  claim every column in @key { column.old_at < @old_width and column.new_at < @new_width }
+  claim every column in @compared { column.old_at < @old_width and column.new_at < @new_width }
 
 // The names of a row's cells, with the key's first.
 pub spec fn Layout.names(self) -> [Text] { (@key + @compared).map(column => column.name) }
@@ -87,6 +128,12 @@ BadColumns is Shown {
 pub fn Layout.new(columns: Columns) -> Layout {
   claim if succeeds { result.key.map(column => column.name) == columns.key }
   claim if succeeds { result.fits(columns) }
+  claim succeeds == columns.is_good()
+  claim if succeeds {
+    result.old_width == columns.old.size
+      and result.new_width == columns.new.size
+      and every name: Text { result.numeric.has(name) == columns.numeric.has(name) }
+  }
 
   if columns.key.is_empty() { fail BadColumns.no_key }
   old_names = columns.old_after_renaming()
@@ -98,6 +145,9 @@ pub fn Layout.new(columns: Columns) -> Layout {
   for name in columns.numeric {
     if not key_positions.has(name) { fail BadColumns.numeric_outside_key(name) }
   }
+
+  prove every name in columns.numeric { key_positions.has(name) }
+  prove every name in columns.numeric { columns.key.has(name) }
 
   for name in columns.ignore {
     if key_positions.has(name) { fail BadColumns.ignored_key(name) }
@@ -131,7 +181,8 @@ pub fn Layout.new(columns: Columns) -> Layout {
 
 // The renames all happen at once, so two columns can swap names.
 fn Columns.old_after_renaming(self) -> List<Text> {
-  claim if succeeds { result == @old.map(name => @new_name(name)) }
+  claim if succeeds { result == @names(:old) }
+  claim succeeds == (has_no_repeats(@old) and every name, _ in @renamed { @old.has(name) })
 
   old_positions = positions(@old)
   for name, _ in @renamed {
@@ -148,6 +199,7 @@ spec fn is_index(index: Map<Text, Size>, names: [Text]) -> Bool {
 
 fn positions(names: [Text]) -> Map<Text, Size> {
   claim if succeeds { is_index(result, names) }
+  claim succeeds == has_no_repeats(names)
 
   var found = Map<Text, Size>()
   for at, name in names {
@@ -171,6 +223,8 @@ fn locate(
     }
   }
 
+  claim succeeds == every name in names { old_positions.has(name) and new_positions.has(name) }
+
   names.map(name => Column {
     name,
     old_at: old_positions.get(name) else fail BadColumns.missing(name, :old),
@@ -193,6 +247,7 @@ BadRow is Shown {
 // Picks a row's key and compared fields from its cells, which are in that export's own order.
 pub fn Layout.row(self, side: Side, cells: [Text]) -> Row {
   claim if succeeds { @picks(side, cells, result) }
+  claim succeeds == @can_read(side, cells)
 
   width = match side {
     :old => @old_width
@@ -203,6 +258,14 @@ pub fn Layout.row(self, side: Side, cells: [Text]) -> Row {
   Row {
     key: @key.map(column => @key_part(column, cells[column.position(side)])),
     fields: @compared.map(column => cells[column.position(side)]),
+  }
+}
+
+pub spec fn Layout.can_read(self, side: Side, cells: [Text]) -> Bool {
+  cells.size == (if side is :old { @old_width } else { @new_width }) and every column in @key {
+    if @numeric.has(column.name) {
+      cells.get(column.position(side)) is some(cell) and spells_number(cell)
+    }
   }
 }
 
@@ -224,7 +287,16 @@ fn Layout.key_part(self, column: Column, text: Str) -> KeyPart {
 
 // Each number has just one such spelling, and a longer one is always the larger.
 fn is_whole_number(text: Str) -> Bool {
+  claim result == spells_number(text)
+
   text == "0" or (text.get(0) is some('1'..='9') and text.bytes.all(byte => byte.is_digit()))
+}
+
+// Every good row can be read, and no other can.
+pub proof fn reads_just_good_rows(columns: Columns, side: Side, cells: [Text]) {
+  claim if Layout(columns) returns layout {
+    layout.can_read(side, cells) == columns.is_good_row(side, cells)
+  }
 }
 
 // Whether two rows have the same cell under every name that isn't ignored, wherever it is in each.
