@@ -1,5 +1,6 @@
 // One night's comparison: cells go in, and changes and then a verdict come out.
 import ./applying { apply_all, changes_to, explains_all, fields_at, listed }
+import ./export { Export, keys_rise }
 import ./layout { Layout, Side }
 import ./row { Change, Key, Row }
 import ./verdict { Percent, Tally, Verdict, Warning, is_blanked, is_within_share }
@@ -24,8 +25,15 @@ pub type Batch {
 spec fn Batch.olds(self) -> [Row] { @walk.old_export.received() }
 spec fn Batch.news(self) -> [Row] { @walk.new_export.received() }
 
+spec fn Batch.export(self, side: Side) -> Export {
+  if side is :old { @walk.old_export } else { @walk.new_export }
+}
+
+pub spec fn Batch.has_ended(self, side: Side) -> Bool { @export(side).has_ended }
+
 pub fn Batch.new(take layout: Layout, max_removed: Percent) -> Batch {
   claim result.olds() == [] and result.news() == [] and result.reported == []
+  claim not result.has_ended(:old) and not result.has_ended(:new)
   claim identical(result.layout, old layout) and result.max_removed == max_removed
 
   tally = Tally((layout.key + layout.compared).map(column => column.name))
@@ -40,13 +48,21 @@ pub fn Batch.add(edit self, side: Side, cells: [Text]) {
     }
   }
 
+  claim succeeds
+    == (@layout.can_read(side, cells)
+      and (old self).export(side).can_take(@layout.row(side, cells)))
   claim @reported == old @reported
+  claim every each: Side { @has_ended(each) == (old self).has_ended(each) }
 
   @walk.add(side, @layout.row(side, cells))
 }
 
 pub fn Batch.end(edit self, side: Side) {
   claim @olds() == old @olds() and @news() == old @news() and @reported == old @reported
+  claim succeeds == not (old self).has_ended(side)
+  claim every each: Side {
+    @has_ended(each) == (each == side or (old self).has_ended(each))
+  }
 
   @walk.end(side)
 }
@@ -55,6 +71,7 @@ pub fn Batch.end(edit self, side: Side) {
 pub fn Batch.next_change(edit self) -> Change? {
   claim @reported == old @reported + listed(result)
   claim @olds() == old @olds() and @news() == old @news()
+  claim every side: Side { @has_ended(side) == (old self).has_ended(side) }
   claim if result is none { @awaited() is not none or @walk.is_finished() }
 
   loop {
@@ -77,6 +94,11 @@ pub fn Batch.awaited(self) -> Side? { @walk.awaited() }
 // Returns none until both exports have ended and every change has been taken.
 pub fn Batch.verdict(self) -> Verdict? {
   claim (result is not none) == (@walk.old_export.is_finished() and @walk.new_export.is_finished())
+
+  // Only a finished batch of sorted exports gets one.
+  claim if result is not none {
+    @has_ended(:old) and @has_ended(:new) and keys_rise(@olds()) and keys_rise(@news())
+  }
 
   // Applying the changes to the old rows gives the new rows.
   claim if result is not none {

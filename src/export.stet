@@ -15,9 +15,15 @@ pub type Export {
   claim @backlog == @waiting.items().sum(row => exact_weight(row)) and @backlog <= max_backlog
   claim every row in @waiting.items() { @has_reached(row.key) }
   claim keys_rise(@waiting.items())
+  claim keys_rise_to(@received(), @last_key)
 
-spec fn keys_rise(rows: [Row]) -> Bool {
+pub spec fn keys_rise(rows: [Row]) -> Bool {
   every i in 0..rows.size, j in i + 1..rows.size { rows[i].key < rows[j].key }
+}
+
+spec fn keys_rise_to(rows: [Row], last_key: Key?) -> Bool {
+  opaque  // The walk's proofs don't need it, and are far slower if they look inside.
+  keys_rise(rows) and last_key == rows.last()?.key
 }
 
 pub spec fn Export.received(self) -> [Row] { @taken + @waiting.items() }
@@ -27,6 +33,13 @@ pub spec fn Export.has_reached(self, key: Key) -> Bool { @last_key is some(last)
 // Whether all of its waiting and future rows have later keys.
 pub spec fn Export.is_past(self, key: Key) -> Bool {
   (@has_ended or @has_reached(key)) and every row in @waiting.items() { key < row.key }
+}
+
+// Whether this row may come next, and there's room for it to wait.
+pub spec fn Export.can_take(self, row: Row) -> Bool {
+  not @has_ended
+    and every earlier in @received() { earlier.key < row.key }
+    and @waiting.items().sum(each => exact_weight(each)) + exact_weight(row) <= max_backlog
 }
 
 pub fn Export.new() -> Export { Export {} }
@@ -39,6 +52,7 @@ pub fn Export.add(edit self, take row: Row) {
     == (not old @has_ended
       and not (old self).has_reached((old row).key)
       and old @backlog + exact_weight(old row) <= max_backlog)
+  claim succeeds == (old self).can_take(old row)
   claim if fails { identical(self, old self) }
 
   if @has_ended { fail Misplaced.after_end }
