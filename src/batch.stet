@@ -16,6 +16,7 @@ pub type Batch {
   claim explains_all(@reported, @walk.old_export.taken, @walk.new_export.taken)
   claim @tally.olds() == @walk.old_export.taken and @tally.news() == @walk.new_export.taken
   claim @tally.columns == @layout.names()
+  claim @layout.shapes(@olds()) and @layout.shapes(@news())
   // What was agreed at the start is what the verdict goes by.
   claim every method {
     @max_removed == old @max_removed and identical(@layout, old @layout)
@@ -70,6 +71,7 @@ pub fn Batch.end(edit self, side: Side) {
 // Returns none when the rows so far settle nothing more.
 pub fn Batch.next_change(edit self) -> Change? {
   claim @reported == old @reported + listed(result)
+  claim if result is some(change) { change.has_size(@layout.key.size, @layout.compared.size) }
   claim @olds() == old @olds() and @news() == old @news()
   claim every side: Side { @has_ended(side) == (old self).has_ended(side) }
   claim if result is none { @awaited() is not none or @walk.is_finished() }

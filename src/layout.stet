@@ -18,7 +18,7 @@ pub data Columns is Json {
 spec fn Columns.new_name(self, old_name: Text) -> Text { @renamed.get(old_name) else old_name }
 
 // One export's columns in the order of its cells, by their new names.
-spec fn Columns.names(self, side: Side) -> [Text] {
+pub spec fn Columns.names(self, side: Side) -> [Text] {
   match side {
     :old => @old.map(name => @new_name(name))
     :new => @new
@@ -70,7 +70,7 @@ spec fn Column.is_in(self, columns: Columns) -> Bool {
     and every at, name in columns.new { (name == @name) == (at == @new_at) }
 }
 
-fn Column.position(self, side: Side) -> Size {
+pub fn Column.position(self, side: Side) -> Size {
   match side {
     :old => @old_at
     :new => @new_at
@@ -86,12 +86,27 @@ pub type Layout {
 }
   claim every column in @key { column.old_at < @old_width and column.new_at < @new_width }
   claim every column in @compared { column.old_at < @old_width and column.new_at < @new_width }
+  claim names_differ(@key) and names_differ(@compared)
+
+pub spec fn names_differ(columns: [Column]) -> Bool {
+  every i in 0..columns.size, j in i + 1..columns.size { columns[i].name != columns[j].name }
+}
 
 // The names of a row's cells, with the key's first.
 pub spec fn Layout.names(self) -> [Text] { (@key + @compared).map(column => column.name) }
 
+// Whether it says all that the job said of its columns.
+pub spec fn Layout.is_for(self, columns: Columns) -> Bool {
+  @fits(columns)
+    and @key.map(column => column.name) == columns.key
+    and every column in @compared { not columns.key.has(column.name) }
+    and @old_width == columns.old.size
+    and @new_width == columns.new.size
+    and every name: Text { @numeric.has(name) == columns.numeric.has(name) }
+}
+
 // Whether every column that isn't ignored is in both exports, and is compared or part of the key.
-spec fn Layout.fits(self, columns: Columns) -> Bool {
+pub spec fn Layout.fits(self, columns: Columns) -> Bool {
   every column in @key { column.is_in(columns) }
     and every column in @compared { column.is_in(columns) }
     and every name in columns.new { columns.ignore.has(name) or @covers(name) }
@@ -126,14 +141,8 @@ BadColumns is Shown {
 }
 
 pub fn Layout.new(columns: Columns) -> Layout {
-  claim if succeeds { result.key.map(column => column.name) == columns.key }
-  claim if succeeds { result.fits(columns) }
+  claim if succeeds { result.is_for(columns) }
   claim succeeds == columns.is_good()
-  claim if succeeds {
-    result.old_width == columns.old.size
-      and result.new_width == columns.new.size
-      and every name: Text { result.numeric.has(name) == columns.numeric.has(name) }
-  }
 
   if columns.key.is_empty() { fail BadColumns.no_key }
   old_names = columns.old_after_renaming()
@@ -269,9 +278,12 @@ pub spec fn Layout.can_read(self, side: Side, cells: [Text]) -> Bool {
   }
 }
 
-spec fn Layout.picks(self, side: Side, cells: [Text], row: Row) -> Bool {
-  row.key.size == @key.size
-    and row.fields.size == @compared.size
+pub spec fn Layout.shapes(self, rows: [Row]) -> Bool {
+  every row in rows { row.has_size(@key.size, @compared.size) }
+}
+
+pub spec fn Layout.picks(self, side: Side, cells: [Text], row: Row) -> Bool {
+  row.has_size(@key.size, @compared.size)
     and every at, column in @compared { cells.get(column.position(side)) == row.fields[at] }
     and every at, column in @key {
       cells.get(column.position(side)) == row.key[at].text

@@ -1,7 +1,7 @@
 // The messages on the wire. Each is one line of JSON.
 import json { Json }
-import ./layout { Column, Columns, Layout, Side }
-import ./row { Change, Key, Row }
+import ./layout { Column, Columns, Layout, Side, names_differ, places_each_name }
+import ./row { Change, Edit, Key, Row }
 import ./verdict { Percent, Verdict }
 
 pub type Request = compare(Setup) | old(List<Text>) | new(List<Text>) | end(Side) | next
@@ -39,13 +39,28 @@ pub type Code =
   | busy
   | shutting_down
 
+// Whether the line is JSON for this request, with no other members. It may have a byte-order mark.
+pub spec fn spells(line: [u8], request: Request) -> Bool {
+  is_utf8(json.unmarked(line)) and json.means_strictly(json.unmarked(line), request)
+}
+
 pub fn parse_request(line: [u8]) -> Request {
+  claim if succeeds { spells(line, result) }
+  claim every request: Request {
+    if spells(line, request) { succeeds }
+  }
+
   json.decode_strict<Request>(line) catch e {
     fail Refusal { code: :bad_message, message: e.public_message() }
   }
 }
 
-pub fn Reply.line(self) -> Text { "{json.encode(self)}\n" }
+pub fn Reply.line(self) -> Text {
+  claim json.means(result, self)
+  claim result.find('\n') == result.size - 1
+
+  "{json.encode(self)}\n"
+}
 
 pub fn ready(layout: Layout) -> Reply {
   :ready(Ready {
@@ -54,8 +69,47 @@ pub fn ready(layout: Layout) -> Reply {
   })
 }
 
+// Whether it's this very change, with each value under its own column's name, and nothing more.
+pub spec fn Reply.tells(self, change: Change, layout: Layout) -> Bool {
+  match change {
+    :added(row) => self is :added(told) and told.tells(row, layout)
+    :removed(row) => self is :removed(told) and told.tells(row, layout)
+    :changed(key, edits) => self is :changed(told)
+      and is_named(told.key, key.map(part => part.text), layout.key)
+      and are_named(told.fields, edits, layout.compared)
+  }
+}
+
+spec fn NamedRow.tells(self, row: Row, layout: Layout) -> Bool {
+  is_named(@key, row.key.map(part => part.text), layout.key)
+    and is_named(@fields, row.fields, layout.compared)
+}
+
+spec fn is_named(by_name: Map<Text, Text>, values: [Text], columns: [Column]) -> Bool {
+  values.size == columns.size
+    and every at, column in columns { by_name.get(column.name) == values[at] }
+    and every name, _ in by_name {
+      any column in columns { column.name == name }
+    }
+}
+
+spec fn are_named(by_name: Map<Text, FromTo>, edits: [Edit], columns: [Column]) -> Bool {
+  every each in edits {
+    each.at < columns.size
+      and by_name.get(columns[each.at].name) is some(told)
+      and told.from == each.from
+      and told.to == each.to
+  }
+    and every name, _ in by_name {
+      any each in edits { columns.get(each.at)?.name == name }
+    }
+}
+
 // Puts the columns' names on a change's values.
 pub fn describe(change: Change, layout: Layout) -> Reply {
+  proved require change.has_size(layout.key.size, layout.compared.size)
+  claim result.tells(change, layout)
+
   match change {
     :added(row) => :added(named_row(row, layout))
     :removed(row) => :removed(named_row(row, layout))
@@ -78,7 +132,37 @@ fn named_key(key: Key, layout: Layout) -> Map<Text, Text> {
 }
 
 fn named(values: [Text], columns: [Column]) -> Map<Text, Text> {
+  claim if values.size == columns.size and names_differ(columns) {
+    is_named(result, values, columns)
+  }
+
   var by_name = Map<Text, Text>()
   for at, column in columns { by_name[column.name] = values[at] }
   by_name
+}
+
+// An added or removed row has each cell under the name that the job gave its column, wherever that
+// was in the export.
+pub proof fn rows_keep_their_names(
+  columns: Columns,
+  layout: Layout,
+  side: Side,
+  cells: [Text],
+  row: Row,
+  told: NamedRow,
+) {
+  require layout.is_for(columns), layout.picks(side, cells, row), told.tells(row, layout)
+  claim every at, name in columns.names(side) {
+    columns.ignore.has(name) or (told.key.get(name) else told.fields.get(name)) == cells.get(at)
+  }
+
+  places_each_name(layout, columns, side)
+  prove every column in layout.key {
+    told.key.get(column.name) == cells.get(column.position(side))
+  }
+
+  prove every column in layout.compared { told.key.get(column.name) is none }
+  prove every column in layout.compared {
+    told.fields.get(column.name) == cells.get(column.position(side))
+  }
 }

@@ -11,6 +11,10 @@ pub type Key = List<KeyPart>
 // A row's key and its compared fields. Both exports' rows have these in the same order.
 pub data Row { key: Key, fields: List<Text> }
 
+pub spec fn Row.has_size(self, key_size: Int, field_count: Int) -> Bool {
+  @key.size == key_size and @fields.size == field_count
+}
+
 // Numbers the key's columns first, and then the fields.
 pub fn Row.cell(self, at: Size) -> Str {
   if at < @key.size { @key[at].text } else { @fields[at - @key.size] }
@@ -26,6 +30,19 @@ pub spec fn Change.key(self) -> Key {
     :added(row) | :removed(row) => row.key
     :changed(key, _) => key
   }
+}
+
+// Whether it could be a change to a row of this size, and edits no field twice.
+pub spec fn Change.has_size(self, key_size: Int, field_count: Int) -> Bool {
+  match self {
+    :added(row) | :removed(row) => row.has_size(key_size, field_count)
+    :changed(key, edits) => key.size == key_size and are_in_order(edits, field_count)
+  }
+}
+
+spec fn are_in_order(edits: [Edit], field_count: Int) -> Bool {
+  every each in edits { each.at < field_count }
+    and every i in 0..edits.size, j in i + 1..edits.size { edits[i].at < edits[j].at }
 }
 
 // What the two exports have under one key.
@@ -61,6 +78,11 @@ pub spec fn Pair.follows(self, olds: [Row], news: [Row]) -> Bool {
 pub fn Pair.change(take self) -> Change? {
   proved require if self is :both(before, after) { before.key == after.key }
   claim explains_pair(listed(result), old self)
+  claim if result is some(change) {
+    every row in (old self).olds() + (old self).news() {
+      change.has_size(row.key.size, row.fields.size)
+    }
+  }
 
   match take self {
     :only_old(row) => :removed(row)
@@ -76,10 +98,12 @@ fn edits_between(before: [Text], after: [Text]) -> List<Edit> {
   require before.size == after.size
   claim edited(before, result) == after
   claim every each in result { differs(each, before, after) }
+  claim are_in_order(result, before.size)
 
   var edits = List<Edit>()
   for at, from in before {
     invariant edited(before, edits) == after[..at] + before[at..]
+    invariant are_in_order(edits, at)
 
     if from != after[at] { edits.push(Edit { at, from, to: after[at] }) }
   }
