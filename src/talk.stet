@@ -22,6 +22,16 @@ pub const options: listener.Options = listener.Options {
 }
 
 pub fn handle_connection(edit connection: Connection) {
+  // All that's read or written goes through the Wire, so its record of the talk is complete.
+  claim never uses network.io except [Wire.flush, Connection.read_line]
+  claim never uses Connection.read_line except [Wire.receive]
+  claim Wire.new.calls.size == 1
+
+  // The last reply is never left unsent.
+  claim if succeeds {
+    after Wire.send returned _ { Wire.flush returned _ }
+  }
+
   var link = Wire()
   closing = Reply.verdict(compare(edit connection, edit link)) catch Refusal(refusal) {
     Reply.error(Refusal { ..refusal, line: link.line_number })

@@ -1,5 +1,6 @@
 // Reads a job's requests and writes its replies. Replies are joined into large writes, but none is
 // held back while we wait for the job.
+import json
 import server/listener { Connection }
 import ./protocol { Refusal, Reply, Request }
 
@@ -12,11 +13,45 @@ const max_read_ahead = 16 << 20
 
 const write_size = 64 << 10
 
-pub type Wire { pub readonly line_number: Size = 0, unsent: Text = "" }
+pub type Wire {
+  pub readonly line_number: Size = 0,
+  unsent: Text = "",
+  // all that receive has returned
+  pub readonly requests: ProofOnly<List<Request>> = proof_only([]),
+  pub readonly replies: ProofOnly<List<Reply>> = proof_only([]),  // all that send was given
+  lines: ProofOnly<List<Text>> = proof_only([]),  // the text of each reply
+  written: ProofOnly<List<u8>> = proof_only([]),  // all that the connection has accepted
+}
+  claim @requests.size <= @line_number
+  claim @lines.size == @replies.size
+    and every at, reply in @replies { json.means(@lines[at], reply) }
+  // Each reply is written once, whole and in order.
+  claim @written + @unsent.bytes == @lines.flat_map(line => line.bytes)
 
-pub fn Wire.new() -> Wire { Wire {} }
+// Whether a line has failed to become a request.
+pub spec fn Wire.has_lost_a_line(self) -> Bool { @requests.size < @line_number }
+
+pub spec fn Wire.is_flushed(self) -> Bool { @unsent.is_empty() }
+
+pub fn Wire.new() -> Wire {
+  claim result.requests.is_empty() and result.replies.is_empty() and not result.has_lost_a_line()
+
+  Wire {}
+}
 
 pub fn Wire.receive(edit self, edit connection: Connection) -> Request {
+  claim Connection.read_line.calls.size <= 1
+  claim if succeeds {
+    last Connection.read_line returned line and protocol.spells(line, result)
+  }
+
+  claim if succeeds { identical(@requests, old @requests + [result]) }
+  claim if Connection.read_line called {
+    @has_lost_a_line() == (fails or (old self).has_lost_a_line())
+  }
+
+  claim identical(@replies, old @replies)
+
   if not connection.buffered().has('\n') { @flush(edit connection) }
   connection.mark_idle()  // A shutdown doesn't wait for the rest of a batch, which may take hours.
 
@@ -25,16 +60,31 @@ pub fn Wire.receive(edit self, edit connection: Connection) -> Request {
     fail Refusal { code: :line_too_long, message: "the line is over {max_line_size} bytes" }
   }
 
-  protocol.parse_request(line)
+  request = protocol.parse_request(line)
+  @requests = proof_only(@requests + [request])
+  request
 }
 
 pub fn Wire.send(edit self, edit connection: Connection, reply: Reply) {
-  @unsent.add(reply.line())
+  claim identical(@replies, old @replies + [reply])
+  claim identical(@requests, old @requests) and @line_number == old @line_number
+
+  line = reply.line()
+  @unsent.add(line)
+  @replies = proof_only(@replies + [reply])
+  @lines = proof_only(@lines + [line])
   if @unsent.size >= write_size { @flush(edit connection) }
 }
 
 pub fn Wire.flush(edit self, edit connection: Connection) {
+  claim before Connection.send_while_reading(_, bytes, _) { bytes == old @unsent }
+  claim Connection.send_while_reading.calls.size <= 1
+  claim if succeeds {
+    @is_flushed() and ((old self).is_flushed() or Connection.send_while_reading returned _)
+  }
+
   if @unsent.is_empty() { return }
   connection.send_while_reading(@unsent, max_read_ahead)
+  @written = proof_only(@written + @unsent.bytes)
   @unsent.clear()
 }
