@@ -3,15 +3,16 @@ import ./applying { apply_all, changes_to, explains_all, fields_at, listed }
 import ./export { Export, keys_rise }
 import ./layout { Layout, Side }
 import ./row { Change, Key, Row }
-import ./verdict { Percent, Tally, Verdict, Warning, is_blanked, is_within_share }
+import ./verdict { Percent, Tally, Verdict, is_blanked, is_within_share }
 import ./walk { Walk }
 
 pub type Batch {
   pub readonly layout: Layout,
-  max_removed: Percent,
+  pub readonly max_removed: Percent,
   walk: Walk,
   tally: Tally,
-  reported: ProofOnly<List<Change>> = proof_only([]),  // all that next_change has returned
+  // all that next_change has returned
+  pub readonly reported: ProofOnly<List<Change>> = proof_only([]),
 }
   claim explains_all(@reported, @walk.old_export.taken, @walk.new_export.taken)
   claim @tally.olds() == @walk.old_export.taken and @tally.news() == @walk.new_export.taken
@@ -23,8 +24,8 @@ pub type Batch {
   }
 
 // All the rows that have been added to each export.
-spec fn Batch.olds(self) -> [Row] { @walk.old_export.received() }
-spec fn Batch.news(self) -> [Row] { @walk.new_export.received() }
+pub spec fn Batch.olds(self) -> [Row] { @walk.old_export.received() }
+pub spec fn Batch.news(self) -> [Row] { @walk.new_export.received() }
 
 spec fn Batch.export(self, side: Side) -> Export {
   if side is :old { @walk.old_export } else { @walk.new_export }
@@ -123,13 +124,8 @@ pub fn Batch.verdict(self) -> Verdict? {
 
   // It has every warning that the rows call for and no other, and its counts are true.
   claim if result is some(closing) {
-    every warning: Warning {
-      closing.warnings.has(warning)
-        == warning.is_due(@olds(), @news(), @layout.names(), @max_removed)
-    }
+    closing.judges(@olds(), @news(), @layout.names(), @max_removed)
   }
-
-  claim if result is some(closing) { closing.rows.are_of(@olds(), @news()) }
 
   // An empty export never gets a catalog wiped out, unless the job agreed to lose all of it.
   claim if result is some(closing) and @olds().size > 0 and @news().size == 0 {

@@ -1,11 +1,14 @@
 // Handles one connection, which carries one batch.
+part proofs/talk
+
 import net
 import tasks
 import server/listener { Connection }
 import ./batch { Batch }
 import ./export { Misplaced }
-import ./layout { BadRow, Layout }
+import ./layout { BadRow, Columns, Layout, Side }
 import ./protocol { Refusal, Reply, Request }
+import ./transcript { has_verdict, is_earned }
 import ./verdict { Verdict }
 import ./wire { Wire }
 
@@ -42,20 +45,48 @@ pub fn handle_connection(edit connection: Connection) {
 }
 
 fn compare(edit connection: Connection, edit link: Wire) -> Verdict {
+  proved require link.requests.is_empty() and link.replies.is_empty() and not link.has_lost_a_line()
+  claim if succeeds {
+    not link.has_lost_a_line() and is_earned(result, link.requests, link.replies)
+  }
+
+  claim not has_verdict(link.replies)
+
+  // A batch is only refused for a line that's bad, or for a lack of room.
+  claim if fails Refusal { Wire.receive failed _ or start failed _ or feed failed _ }
+
   var batch = start(link.receive(edit connection))
+  proof heard_setup(batch, link.requests)
   link.send(edit connection, protocol.ready(batch.layout))
   loop {
-    answer = feed(edit batch, link.receive(edit connection))
+    invariant has_heard(batch, link.requests) and not link.has_lost_a_line()
+    invariant has_told(batch, link.replies)
+    invariant batch.awaited() is not none
+
+    spec before = batch
+    spec heard = link.requests
+    request = link.receive(edit connection)
+    answer = feed(edit batch, request)
+    proof heard_one_more(before, batch, heard, request)
     if answer is some(reply) { link.send(edit connection, reply) }
     while batch.next_change() is some(change) {
+      invariant has_heard(batch, link.requests) and not link.has_lost_a_line()
+      invariant has_told(batch, link.replies)
+
       link.send(edit connection, protocol.describe(change, batch.layout))
     }
 
-    if batch.verdict() is some(closing) { return closing }
+    if batch.verdict() is some(closing) {
+      proof verdict_is_earned(batch, closing, link.requests, link.replies)
+      return closing
+    }
   }
 }
 
 fn start(request: Request) -> Batch {
+  claim succeeds == (request is :compare(setup) and setup.columns.is_good())
+  claim if succeeds { has_begun(result, request) }
+
   :compare(setup) = request
     else fail Refusal { code: :bad_message, message: "the first message has to be compare" }
   columns = Layout(setup.columns) catch e { fail Refusal { code: :bad_columns, message: "{e}" } }
@@ -64,6 +95,10 @@ fn start(request: Request) -> Batch {
 
 // Gives the batch a request, and returns the reply if it's a question.
 fn feed(edit batch: Batch, request: Request) -> Reply? {
+  claim fails == (request is :compare(_) or Batch.add failed _ or Batch.end failed _)
+  claim if succeeds { has_taken(old batch, batch, request) }
+  claim if succeeds { result is none or result is some(:need(_)) }
+
   {
     match request {
       :old(cells) => batch.add(:old, cells)
@@ -103,6 +138,8 @@ fn misplaced(reason: Misplaced) -> Refusal {
 
 // The listener calls this whenever a connection ends, unless handle_connection returned normally.
 pub fn send_goodbye(socket: net.Conn, reason: listener.EndReason) {
+  claim before Reply.line(reply) { reply is :error(_) }
+
   refusal = match reason {
     :idle => Refusal { code: :idle, message: "nothing arrived for {options.idle_timeout}" }
     :full => Refusal { code: :busy, message: "the server is full, so try again later" }

@@ -91,6 +91,23 @@ pub spec fn Warning.is_due(
   }
 }
 
+// Whether all that it says of these rows is right.
+pub spec fn Verdict.judges(
+  self,
+  olds: [Row],
+  news: [Row],
+  columns: [Text],
+  share: Percent,
+) -> Bool {
+  @approved
+      == (is_within_share(olds, news, share)
+        and every at in 0..columns.size { not is_blanked(olds, news, at) })
+    and every warning: Warning {
+      @warnings.has(warning) == warning.is_due(olds, news, columns, share)
+    }
+    and @rows.are_of(olds, news)
+}
+
 // `columns` names a row's cells.
 pub fn Tally.new(take columns: List<Text>) -> Tally {
   unfilled = Filled(columns.size)

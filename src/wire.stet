@@ -3,6 +3,7 @@
 import json
 import server/listener { Connection }
 import ./protocol { Refusal, Reply, Request }
+import ./transcript { has_ended, has_verdict, is_earned }
 
 pub const max_line_size = 1 << 20
 
@@ -40,6 +41,9 @@ pub fn Wire.new() -> Wire {
 }
 
 pub fn Wire.receive(edit self, edit connection: Connection) -> Request {
+  // A finished batch isn't kept waiting for its verdict.
+  proved require not (has_ended(@requests, :old) and has_ended(@requests, :new))
+
   claim Connection.read_line.calls.size <= 1
   claim if succeeds {
     last Connection.read_line returned line and protocol.spells(line, result)
@@ -66,6 +70,13 @@ pub fn Wire.receive(edit self, edit connection: Connection) -> Request {
 }
 
 pub fn Wire.send(edit self, edit connection: Connection, reply: Reply) {
+  // A job is only ever sent the right verdict, after all of its changes, and nothing follows that.
+  proved require if reply is :verdict(closing) {
+    not @has_lost_a_line() and is_earned(closing, @requests, @replies)
+  }
+
+  proved require not has_verdict(@replies)
+
   claim identical(@replies, old @replies + [reply])
   claim identical(@requests, old @requests) and @line_number == old @line_number
 
