@@ -70,7 +70,7 @@ spec fn Column.is_in(self, columns: Columns) -> Bool {
     and every at, name in columns.new { (name == @name) == (at == @new_at) }
 }
 
-pub fn Column.position(self, side: Side) -> Size {
+fn Column.position(self, side: Side) -> Size {
   match side {
     :old => @old_at
     :new => @new_at
@@ -106,7 +106,7 @@ pub spec fn Layout.is_for(self, columns: Columns) -> Bool {
 }
 
 // Whether every column that isn't ignored is in both exports, and is compared or part of the key.
-pub spec fn Layout.fits(self, columns: Columns) -> Bool {
+spec fn Layout.fits(self, columns: Columns) -> Bool {
   every column in @key { column.is_in(columns) }
     and every column in @compared { column.is_in(columns) }
     and every name in columns.new { columns.ignore.has(name) or @covers(name) }

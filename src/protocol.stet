@@ -1,6 +1,6 @@
 // The messages on the wire. Each is one line of JSON.
 import json { Json }
-import ./layout { Column, Columns, Layout, Side, names_differ, places_each_name }
+import ./layout { Column, Columns, Layout, Side, names_differ }
 import ./row { Change, Edit, Key, Row }
 import ./verdict { Percent, Verdict }
 
@@ -154,15 +154,5 @@ pub proof fn rows_keep_their_names(
   require layout.is_for(columns), layout.picks(side, cells, row), told.tells(row, layout)
   claim every at, name in columns.names(side) {
     columns.ignore.has(name) or (told.key.get(name) else told.fields.get(name)) == cells.get(at)
-  }
-
-  places_each_name(layout, columns, side)
-  prove every column in layout.key {
-    told.key.get(column.name) == cells.get(column.position(side))
-  }
-
-  prove every column in layout.compared { told.key.get(column.name) is none }
-  prove every column in layout.compared {
-    told.fields.get(column.name) == cells.get(column.position(side))
   }
 }

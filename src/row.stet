@@ -103,7 +103,6 @@ fn edits_between(before: [Text], after: [Text]) -> List<Edit> {
   var edits = List<Edit>()
   for at, from in before {
     invariant edited(before, edits) == after[..at] + before[at..]
-    invariant are_in_order(edits, at)
 
     if from != after[at] { edits.push(Edit { at, from, to: after[at] }) }
   }

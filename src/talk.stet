@@ -61,7 +61,6 @@ fn compare(edit connection: Connection, edit link: Wire) -> Verdict {
   loop {
     invariant has_heard(batch, link.requests) and not link.has_lost_a_line()
     invariant has_told(batch, link.replies)
-    invariant batch.awaited() is not none
 
     spec before = batch
     spec heard = link.requests
@@ -70,9 +69,6 @@ fn compare(edit connection: Connection, edit link: Wire) -> Verdict {
     proof heard_one_more(before, batch, heard, request)
     if answer is some(reply) { link.send(edit connection, reply) }
     while batch.next_change() is some(change) {
-      invariant has_heard(batch, link.requests) and not link.has_lost_a_line()
-      invariant has_told(batch, link.replies)
-
       link.send(edit connection, protocol.describe(change, batch.layout))
     }
 

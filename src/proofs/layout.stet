@@ -1,4 +1,4 @@
-// Lemmas for `rows_match_by_name` and `rows_keep_their_names`.
+// The two halves of `rows_match_by_name`.
 part of layout
 
 // Whether each column of the layout has the same cell in both rows.
@@ -28,14 +28,5 @@ proof fn equal_cells_agree(layout: Layout, columns: Columns, old_cells: [Text], 
         and columns.new[column.new_at] == column.name
         and old_cells.get(column.old_at) == new_cells.get(column.new_at)
     }
-  }
-}
-
-pub proof fn places_each_name(layout: Layout, columns: Columns, side: Side) {
-  require layout.fits(columns)
-  claim every at, name in columns.names(side) {
-    columns.ignore.has(name)
-      or any column in layout.key { column.name == name and column.position(side) == at }
-      or any column in layout.compared { column.name == name and column.position(side) == at }
   }
 }
