@@ -61,6 +61,7 @@ fn compare(edit connection: Connection, edit link: Wire) -> Verdict {
   loop {
     invariant has_heard(batch, link.requests) and not link.has_lost_a_line()
     invariant has_told(batch, link.replies)
+    invariant batch.awaited() is not none  // so "next" always has an answer
 
     spec before = batch
     spec heard = link.requests
@@ -69,6 +70,11 @@ fn compare(edit connection: Connection, edit link: Wire) -> Verdict {
     proof heard_one_more(before, batch, heard, request)
     if answer is some(reply) { link.send(edit connection, reply) }
     while batch.next_change() is some(change) {
+      // Each change is sent as it's taken, so the batch and the replies keep in step.
+      invariant has_heard(batch, link.requests)
+        and not link.has_lost_a_line()
+        and has_told(batch, link.replies)
+
       link.send(edit connection, protocol.describe(change, batch.layout))
     }
 

@@ -56,6 +56,14 @@ pub fn Wire.receive(edit self, edit connection: Connection) -> Request {
 
   claim identical(@replies, old @replies)
 
+  // A line of up to 1 MiB is only refused if it isn't a request.
+  claim fails
+    == (Wire.flush failed _ or Connection.read_line failed _ or protocol.parse_request failed _)
+  claim before Connection.read_line(_, max_bytes) { max_bytes == 1_048_576 }
+  claim before protocol.parse_request(line) {
+    last Connection.read_line returned read and read == line
+  }
+
   if not connection.buffered().has('\n') { @flush(edit connection) }
   connection.mark_idle()  // A shutdown doesn't wait for the rest of a batch, which may take hours.
 
