@@ -15,6 +15,8 @@
 4. A batch that removes more than the agreed share of rows is never approved, however many it adds.
 5. A batch in which a column has gone blank throughout is never approved.
 6. A batch that's unsorted, malformed or unfinished gets no verdict at all.
+7. A verdict's warnings and counts are true, and it comes after all of the changes.
+8. A good setup or row isn't refused, within the limits that README.md gives.
 
 ## Other rules
 

@@ -112,18 +112,41 @@ That limit is the machine's or the container's, unless you set one, as in `STET_
 
 ## What's proved, and what's tested
 
-Proved, for any batch that reaches a verdict, however its rows were mixed:
+Proved of every verdict that's sent, however the rows were mixed:
 
-- Applying the changes to the old rows gives the new rows, in every compared field.
+- The batch was good and finished: a good setup came first, every line was a message, every row had
+  its cells, each export's keys rose, and both exports ended. Any other batch gets no verdict.
+- All of the changes were sent before it, with each value under its own column's name.
+- Applying those changes to the old rows gives the new rows, in every compared field.
 - A key whose row is the same has no change. Any other has exactly one, which lists only fields that
   differ, with their true old and new values.
 - The batch is approved exactly when no more than the agreed share of the old rows is missing from
   the new export, and no column has gone blank.
+- It has every warning that the rows call for and no other, with the right column or the right
+  `missing_from_end`, and all six counts are true.
+
+Also proved:
+
 - An old and a new row read as equal exactly when their cells agree by name, after renaming and
   apart from the ignored columns. So reordered columns alone never count as a change.
+- A setup is accepted exactly when it keeps the rules above and in NOTES.md. A row is accepted
+  exactly when it has the right cells, its key is later than all before it, its export hasn't ended,
+  and the waiting rows would stay within 16 MiB.
+- Once both exports have ended, the server waits for no further line.
 
-Those proofs run from the parsed cells to the changes and the verdict as values. The rest is only
-tested: reading and writing the JSON, the loop that passes each line in and each reply out, which
-setups and rows are accepted, the errors, the warnings' contents, the counts, and the limits. The
-tests compare the whole server with a plain model on generated catalogs, and run the built server on
-two million rows and on the largest lines and backlogs.
+The proofs run from each line that Stet's listener hands over, through its JSON, to the bytes that
+the listener is given to send. src/transcript.stet states the main rule. They don't show that a batch
+gets to its verdict: a broken connection, a timeout, a shutdown or a panic ends it with none.
+
+Only tested:
+
+- That a numeric key sorts by its value. The proofs order it by its length, and then by its digits.
+- That changes come in key order and as soon as they're known, and that each warning comes once.
+- What `ready` and `need` say, each error's code, message and line, and the names in the JSON.
+- `busy`, `idle`, shutting down, the 16 MiB that a job may write without reading, the reset of one
+  that never reads, and that the largest batches fit in a connection's memory.
+
+The tests compare the whole server with a plain model on generated batches, both good and damaged.
+Their keys have up to three columns, text or numeric, and their shares are often a last decimal place
+from the other verdict. A script runs the built server on two million rows, on the largest lines and
+backlogs, and with more jobs than it has room for. The times and sizes above were measured by hand.
