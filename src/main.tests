@@ -310,3 +310,16 @@ test "a job that writes more and reads late loses nothing" with scenarios {
       == `{"verdict":{"approved":true,"warnings":[],"rows":{"old":19,"new":19,"added":0,"removed":0,"changed":19,"unchanged":0}}}`
   })
 }
+
+test "a job that takes minutes to write its batch before it reads loses nothing" with scenarios {
+  with_server(() => {
+    job = net.connect("127.0.0.1", 8090)
+    for line in changed_rows(3).lines() {
+      job.add("{line}\n")
+      _ = tasks.sleep(20s)
+    }
+
+    expect read_rest(job).lines().last()
+      == `{"verdict":{"approved":true,"warnings":[],"rows":{"old":4,"new":4,"added":0,"removed":0,"changed":4,"unchanged":0}}}`
+  })
+}
