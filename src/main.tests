@@ -323,3 +323,39 @@ test "a job that takes minutes to write its batch before it reads loses nothing"
       == `{"verdict":{"approved":true,"warnings":[],"rows":{"old":4,"new":4,"added":0,"removed":0,"changed":4,"unchanged":0}}}`
   })
 }
+
+// A job waits, writes some more of its batch, and then perhaps reads what has arrived.
+type Seconds = Int where 0 <= it <= 55
+type Kilobytes = Int where 1 <= it <= 100
+data Turn { pause: Seconds, size: Kilobytes, reads: Bool }
+
+test "a job that's never still for a minute gets every reply, whatever its pace" (turns: List<Turn>)
+    with scenarios {
+  // Two of these changes are more than the network holds.
+  name = "x".repeat(40_000)
+  skus = ["A", "B", "C", "D", "E", "F"]
+  rows = skus.map(sku => "{old_row(sku)}\n{new_row(sku).replace("Bolt", name)}\n")
+  batch = "{setup}\n{rows.join("")}{end_old}\n{end_new}\n"
+  change = `{"changed":{"key":{"sku":"SKU"},"fields":{"name":{"from":"Bolt","to":"NAME"}}}}`
+  changes = skus.map(sku => change.replace("SKU", sku).replace("NAME", name))
+  closing = `{"verdict":{"approved":true,"warnings":[],"rows":{"old":6,"new":6,"added":0,"removed":0,"changed":6,"unchanged":0}}}`
+
+  with_server(() => {
+    job = net.connect("127.0.0.1", 8090)
+    var written = 0, received = List<u8>()
+    for turn in turns {
+      if written == batch.size { break }
+      _ = tasks.sleep(Duration.from_seconds(turn.pause))
+      piece = batch.bytes[written..].first_items(turn.size * 1000)
+      job.add(piece)
+      written += piece.size
+      if turn.reads { _ = Net.read_some(job, edit received, 1 << 20) }
+    }
+
+    if written < batch.size { job.add(batch.bytes[written..]) }
+
+    // What's left is read just as slowly.
+    while Net.read(job, edit received, 1 << 16) is :ok(_) { _ = tasks.sleep(55s) }
+    expect received == "{ready}\n{changes.join("\n")}\n{closing}\n"
+  })
+}
