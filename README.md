@@ -103,8 +103,9 @@ for line in server.makefile("rb"):
 
 **Read the replies as you write.** A job may write up to 16 MiB while it reads nothing, so a batch of
 that size can be sent whole. Beyond that, the server takes no more until the job reads. If replies
-wait and the job reads none for 60 seconds, its connection is reset, with no verdict, and with no
-`error`, since that couldn't reach it. The job above never gets that far ahead.
+wait, and for 60 seconds the job reads none and the server takes nothing from it, its connection is
+reset, with no verdict, and with no `error`, since that couldn't reach it. The job above never gets
+that far ahead.
 
 A million rows a side, of ten columns, take about two seconds and 3 MB when the exports keep in step.
 The server admits one job for each 160 MiB of its memory limit, and tells any more that it's `busy`.
@@ -135,7 +136,7 @@ Also proved:
 - Once both exports have ended, the server waits for no further line.
 
 The proofs run from each line that Stet's listener hands over, through its JSON, to the bytes that
-the listener is given to send. src/transcript.stet states the main rule. They don't show that a batch
+the socket accepts. src/transcript.stet states the main rule. They don't show that a batch
 gets to its verdict: a broken connection, a timeout, a shutdown or a panic ends it with none.
 
 Only tested:
@@ -143,8 +144,8 @@ Only tested:
 - That a numeric key sorts by its value. The proofs order it by its length, and then by its digits.
 - That changes come in key order and as soon as they're known, and that each warning comes once.
 - What `ready` and `need` say, each error's code, message and line, and the names in the JSON.
-- `busy`, `idle`, shutting down, the 16 MiB that a job may write without reading, the reset of one
-  that never reads, and that the largest batches fit in a connection's memory.
+- `busy`, `idle`, shutting down, the 16 MiB that a job may write without reading, at any pace, the
+  reset of one that stalls, and that the largest batches fit in a connection's memory.
 
 The tests compare the whole server with a plain model on generated batches, both good and damaged.
 Their keys have up to three columns, text or numeric, and their shares are often a last decimal place

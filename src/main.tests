@@ -324,6 +324,41 @@ test "a job that takes minutes to write its batch before it reads loses nothing"
   })
 }
 
+test "a job that neither writes nor reads is reset after a minute" with scenarios {
+  with_server(() => {
+    job = net.connect("127.0.0.1", 8090)
+    job.add(changed_rows(1))
+    if each(false, true) { _ = Net.shutdown(job) }
+    _ = tasks.sleep(62s)
+    expect not read_rest(job).contains(`"verdict"`)
+    expect Net.peek(job) is :broken
+  })
+}
+
+test "a job that closes its side and reads late loses nothing" with scenarios {
+  with_server(() => {
+    job = net.connect("127.0.0.1", 8090)
+    job.add(changed_rows(1))
+    _ = Net.shutdown(job)
+    _ = tasks.sleep(55s)
+    expect read_rest(job).lines().last()
+      == `{"verdict":{"approved":true,"warnings":[],"rows":{"old":2,"new":2,"added":0,"removed":0,"changed":2,"unchanged":0}}}`
+  })
+}
+
+test "a shutdown doesn't wait for a job that isn't reading, or add to half a line" with scenarios {
+  with_server(() => {
+    job = net.connect("127.0.0.1", 8090)
+    job.add(changed_rows(1))
+    since = checkpoint()
+    send_sigterm()
+    wait(5s)
+    expect since.exit_codes() == [0]
+    expect not read_rest(job).contains(`"error"`)
+    expect Net.peek(job) is :broken
+  })
+}
+
 // A job waits, writes some more of its batch, and then perhaps reads what has arrived.
 type Seconds = Int where 0 <= it <= 55
 type Kilobytes = Int where 1 <= it <= 100

@@ -3,14 +3,10 @@
 import json
 import server/listener { Connection }
 import ./protocol { Refusal, Reply, Request }
+import ./sending
 import ./transcript { has_ended, has_verdict, is_earned }
 
 pub const max_line_size = 1 << 20
-
-// How much we take in while a job isn't reading, so that one that writes before it reads doesn't
-// leave both sides waiting. README.md promises this much. Beyond it we just stop reading, since a
-// job that reads slowly looks the same as one that never will, until the write times out.
-const max_read_ahead = 16 << 20
 
 const write_size = 64 << 10
 
@@ -96,14 +92,14 @@ pub fn Wire.send(edit self, edit connection: Connection, reply: Reply) {
 }
 
 pub fn Wire.flush(edit self, edit connection: Connection) {
-  claim before Connection.send_while_reading(_, bytes, _) { bytes == old @unsent }
-  claim Connection.send_while_reading.calls.size <= 1
+  claim before sending.send_all(_, bytes) { bytes == old @unsent }
+  claim sending.send_all.calls.size <= 1
   claim if succeeds {
-    @is_flushed() and ((old self).is_flushed() or Connection.send_while_reading returned _)
+    @is_flushed() and ((old self).is_flushed() or sending.send_all returned _)
   }
 
   if @unsent.is_empty() { return }
-  connection.send_while_reading(@unsent, max_read_ahead)
+  sending.send_all(edit connection, @unsent)
   @written = proof_only(@written + @unsent.bytes)
   @unsent.clear()
 }
