@@ -35,11 +35,11 @@ pub spec fn Export.is_past(self, key: Key) -> Bool {
   (@has_ended or @has_reached(key)) and every row in @waiting.items() { key < row.key }
 }
 
-// Whether this row may come next, and there's room for it to wait.
+// Whether this row may come next, and can wait within the 16 MiB that README.md promises.
 pub spec fn Export.can_take(self, row: Row) -> Bool {
   not @has_ended
     and every earlier in @received() { earlier.key < row.key }
-    and @waiting.items().sum(each => exact_weight(each)) + exact_weight(row) <= max_backlog
+    and @waiting.items().sum(each => exact_weight(each)) + exact_weight(row) <= 16_777_216
 }
 
 pub fn Export.new() -> Export { Export {} }
