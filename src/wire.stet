@@ -22,6 +22,7 @@ pub type Wire {
   claim @requests.size <= @line_number
   claim @lines.size == @replies.size
     and every at, reply in @replies { json.means(@lines[at], reply) }
+  claim every line in @lines { line.find('\n') == line.size - 1 }
   // Each reply is written once, whole and in order.
   claim @written + @unsent.bytes == @lines.flat_map(line => line.bytes)
 
