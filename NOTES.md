@@ -6,6 +6,12 @@
   is missing from it, wherever they were. An export that lost a smaller tail than that is approved.
 - **What if a column is in only one export?** The batch is refused until the job renames or ignores
   that column. Otherwise a column that the supplier dropped would go unnoticed.
+- **Should a batch with no old rows be approved?** It always is, as a first load, so an old export
+  that came out empty by mistake passes. The alternative is a warning that the job can turn off.
+- **Does one value save a column that has otherwise gone blank?** Yes, even in an added row, since the
+  spec says "throughout". The alternative is an agreed share of blanked cells.
+- **Should a job be told that it closed its side too early?** If it does so before both exports end,
+  or its last line has no line ending, it gets no closing message. The alternative is an `error`.
 
 ## Rules that must always hold
 
@@ -22,13 +28,12 @@
 
 - A column that was already blank in every old row gets no warning, and nor does an ignored one.
 - A new export with no rows gets no warning of blank columns. Only its removals are judged.
-- A batch with no old rows is always approved.
 - All renames happen at once, so two columns can swap names.
 - A name in the setup that matches no column is refused, and so is an unknown member of a message.
 - A cell has to be a string. A null or a number is refused, so the job chooses how to spell it.
 - An empty line is refused, and a last line with no line ending isn't read.
-- A job that closes its side of the connection before both exports end gets no closing message.
 - On a full server, a connection that hasn't sent its setup may be told `busy` to make room for
   another. A batch that has begun keeps its place, unless a line of it trickles in for over a minute.
 - Lines that follow the end of both exports aren't read, so they can't spoil the verdict.
+- A batch has no time limit, so a job keeps its place for as long as it sends a line every minute.
 - A shutdown doesn't wait for a batch to finish.

@@ -102,14 +102,18 @@ for line in server.makefile("rb"):
 ```
 
 **Read the replies as you write.** A job may write up to 16 MiB while it reads nothing, so a batch of
-that size can be sent whole. Beyond that, the server takes no more until the job reads. If replies
-wait, and for 60 seconds the job reads none and the server takes nothing from it, its connection is
-reset, with no verdict, and with no `error`, since that couldn't reach it. The job above never gets
-that far ahead.
+that size can be sent whole, if its exports keep in step. Beyond that, the server takes no more until
+the job reads. If replies wait, and for 60 seconds the job reads none and the server takes nothing
+from it, its connection is reset, with no verdict, and with no `error`, since that couldn't reach it.
+The job above never gets that far ahead.
+
+The server can't see a job working through replies that it has already sent. So a job that may take
+over a minute between two writes should save its replies for later, or it will be told `idle`.
 
 A million rows a side, of ten columns, take about two seconds and 3 MB when the exports keep in step.
 The server admits one job for each 160 MiB of its memory limit, and tells any more that it's `busy`.
-That limit is the machine's or the container's, unless you set one, as in `STET_MEMORY=2G`.
+That limit is the machine's or the container's, unless you set one, as in `STET_MEMORY=2G`. Give it
+at least 160 MiB: with less it still admits one job, but the largest batches may stall or be reset.
 
 ## What's proved, and what's tested
 
@@ -142,6 +146,8 @@ gets to its verdict: a broken connection, a timeout, a shutdown or a panic ends 
 Only tested:
 
 - That a numeric key sorts by its value. The proofs order it by its length, and then by its digits.
+- That a share is from 0 to 100 with up to four decimal places, and that any 1 MiB of lines fits in
+  the 16 MiB of waiting rows.
 - That changes come in key order and as soon as they're known, and that each warning comes once.
 - What `ready` and `need` say, each error's code, message and line, and the names in the JSON.
 - `busy`, `idle`, shutting down, the 16 MiB that a job may write without reading, at any pace, the
