@@ -63,11 +63,8 @@ fn compare(edit connection: Connection, edit link: Wire) -> Verdict {
     invariant has_told(batch, link.replies)
     invariant batch.awaited() is not none  // so "next" always has an answer
 
-    spec before = batch
-    spec heard = link.requests
     request = link.receive(edit connection)
     answer = feed(edit batch, request)
-    proof heard_one_more(before, batch, heard, request)
     if answer is some(reply) { link.send(edit connection, reply) }
     while batch.next_change() is some(change) {
       // Each change is sent as it's taken, so the batch and the replies keep in step.

@@ -77,11 +77,6 @@ proof fn heard_setup(batch: Batch, requests: [Request]) {
   claim has_heard(batch, requests)
 }
 
-proof fn heard_one_more(before: Batch, after: Batch, requests: [Request], request: Request) {
-  require has_heard(before, requests), has_taken(before, after, request)
-  claim has_heard(after, requests + [request])
-}
-
 proof fn verdict_is_earned(batch: Batch, closing: Verdict, requests: [Request], replies: [Reply]) {
   require has_heard(batch, requests), has_told(batch, replies)
   require batch.has_ended(:old),
