@@ -3,12 +3,12 @@ import ./applying { apply_all, changes_to, explains_all, fields_at, listed }
 import ./export { Export, keys_rise }
 import ./layout { Layout, Side }
 import ./row { Change, Key, Row }
-import ./verdict { Percent, Tally, Verdict, is_blanked, is_within_share }
+import ./verdict { Allowances, Tally, Verdict, is_blanked, is_within }
 import ./walk { Walk }
 
 pub type Batch {
   pub readonly layout: Layout,
-  pub readonly max_removed: Percent,
+  pub readonly allowed: Allowances,
   walk: Walk,
   tally: Tally,
   // all that next_change has returned
@@ -19,9 +19,7 @@ pub type Batch {
   claim @tally.columns == @layout.names()
   claim @layout.shapes(@olds()) and @layout.shapes(@news())
   // What was agreed at the start is what the verdict goes by.
-  claim every method {
-    @max_removed == old @max_removed and identical(@layout, old @layout)
-  }
+  claim every method { @allowed == old @allowed and identical(@layout, old @layout) }
 
 // All the rows that have been added to each export.
 pub spec fn Batch.olds(self) -> [Row] { @walk.old_export.received() }
@@ -33,13 +31,13 @@ spec fn Batch.export(self, side: Side) -> Export {
 
 pub spec fn Batch.has_ended(self, side: Side) -> Bool { @export(side).has_ended }
 
-pub fn Batch.new(take layout: Layout, max_removed: Percent) -> Batch {
+pub fn Batch.new(take layout: Layout, allowed: Allowances) -> Batch {
   claim result.olds() == [] and result.news() == [] and result.reported == []
   claim not result.has_ended(:old) and not result.has_ended(:new)
-  claim identical(result.layout, old layout) and result.max_removed == max_removed
+  claim identical(result.layout, old layout) and result.allowed == allowed
 
   tally = Tally((layout.key + layout.compared).map(column => column.name))
-  Batch { layout, max_removed, walk: Walk(), tally }
+  Batch { layout, allowed, walk: Walk(), tally }
 }
 
 pub fn Batch.add(edit self, side: Side, cells: [Text]) {
@@ -113,24 +111,30 @@ pub fn Batch.verdict(self) -> Verdict? {
   // A key that's the same has no change, and any other has one, which lists just what differs.
   claim if result is not none { explains_all(@reported, @olds(), @news()) }
 
-  // It's approved exactly if no more than the agreed share is gone, and no column has gone blank.
+  // It's approved exactly if what's gone is within both allowances, and no column has gone blank.
   claim if result is some(closing) {
     closing.approved
-      == (is_within_share(@olds(), @news(), @max_removed)
+      == (is_within(@olds(), @news(), @allowed)
         and every at in 0..@layout.key.size + @layout.compared.size {
           not is_blanked(@olds(), @news(), at)
         })
   }
 
   // It has every warning that the rows call for and no other, and its counts are true.
-  claim if result is some(closing) {
-    closing.judges(@olds(), @news(), @layout.names(), @max_removed)
-  }
+  claim if result is some(closing) { closing.judges(@olds(), @news(), @layout.names(), @allowed) }
 
   // An empty export never gets a catalog wiped out, unless the job agreed to lose all of it.
   claim if result is some(closing) and @olds().size > 0 and @news().size == 0 {
-    not closing.approved or @max_removed == 100
+    not closing.approved or (@allowed.share == 100 and @olds().size <= @allowed.tail)
   }
 
-  if @walk.is_finished() { @tally.verdict(@max_removed) } else { none }
+  // Nor does one that broke off. It has to get as far as every old row but the last few.
+  claim if result is some(closing) and closing.approved {
+    every at in 0..@olds().size - @allowed.tail {
+      any row in @news() { row.key >= @olds()[at].key }
+    }
+  }
+
+  proof verdict.only_the_tail_is_unreached(@olds(), @news())
+  if @walk.is_finished() { @tally.verdict(@allowed) } else { none }
 }

@@ -2,10 +2,16 @@
 import json { Json }
 import ./layout { Column, Columns, Layout, Side, names_differ }
 import ./row { Change, Edit, Key, Row }
-import ./verdict { Percent, Verdict }
+import ./verdict { Percent, RowCount, Verdict }
 
 pub type Request = compare(Setup) | old(List<Text>) | new(List<Text>) | end(Side) | next
-pub data Setup { columns: Columns, max_removed_percent: Percent }
+
+pub data Setup {
+  columns: Columns,
+  max_removed_percent: Percent,
+  max_missing_from_end: RowCount = 100,
+}
+
 pub Request is Json
 
 pub type Reply =

@@ -9,7 +9,7 @@ import ./export { Misplaced }
 import ./layout { BadRow, Columns, Layout, Side }
 import ./protocol { Refusal, Reply, Request }
 import ./transcript { has_verdict, is_earned }
-import ./verdict { Verdict }
+import ./verdict { Allowances, Verdict }
 import ./wire { Wire }
 
 // A connection with a full backlog of the widest rows was measured at 56 MB, and it may also hold
@@ -89,7 +89,7 @@ fn start(request: Request) -> Batch {
   :compare(setup) = request
     else fail Refusal { code: :bad_message, message: "the first message has to be compare" }
   columns = Layout(setup.columns) catch e { fail Refusal { code: :bad_columns, message: "{e}" } }
-  Batch(columns, setup.max_removed_percent)
+  Batch(columns, Allowances { share: setup.max_removed_percent, tail: setup.max_missing_from_end })
 }
 
 // Gives the batch a request, and returns the reply if it's a question.

@@ -1,6 +1,6 @@
 // Compares the whole server with a plain model, which has both catalogs in memory and is written
 // from the spec. The catalogs, their key, the order of their columns, the mix of their rows and the
-// agreed share are all generated, and so is the damage that makes a batch bad.
+// allowances are all generated, and so is the damage that makes a batch bad.
 import json
 import server/scenarios { wait, write_bytes }
 import ./main as server
@@ -121,7 +121,28 @@ fn Share.millionths(self, olds: Catalog, news: Catalog) -> Int {
   }
 }
 
-fn Plan.setup_line(self, millionths: Int) -> Text {
+// How many rows may be missing from the end. Again, the last two cases are either side of the
+// batch.
+type Rows = Int where it >= 0
+type Tail = unstated | exact(Rows) | just_enough | just_too_little
+
+fn Tail.rows(self, olds: Catalog, news: Catalog) -> Int? {
+  match self {
+    :unstated => none
+    :exact(rows) => rows
+    :just_enough => lost_from_end(olds, news)
+    :just_too_little => max(lost_from_end(olds, news) - 1, 0)
+  }
+}
+
+fn lost_from_end(olds: Catalog, news: Catalog) -> Int {
+  olds.count((key, _) => news.all((other, _) => other < key))
+}
+
+// What a setup allows.
+data Terms { millionths: Int, tail: Int? }
+
+fn Plan.setup_line(self, terms: Terms) -> Text {
   columns = json.object()
     .texts("old", @columns("old").map(name => name.replace("name", "title")))
     .texts("new", @columns("new"))
@@ -129,8 +150,10 @@ fn Plan.setup_line(self, millionths: Int) -> Text {
     .texts("key", @key())
     .texts("numeric", @numeric())
     .texts("ignore", ["seen"])
+  millionths = terms.millionths
   percent = "{millionths / 10_000}.{(millionths % 10_000).zero_pad(4)}".trim_suffix(".0000")
-  setup = json.object().object("columns", columns).raw("max_removed_percent", percent)
+  var setup = json.object().object("columns", columns).raw("max_removed_percent", percent)
+  if terms.tail is some(rows) { setup = setup.int("max_missing_from_end", rows) }
   json.object().object("compare", setup).finish()
 }
 
@@ -216,14 +239,14 @@ fn has_value_in(rows: [Cells], column: Str) -> Bool {
   rows.any(row => cell(row, column) != "" and cell(row, column) != " ")
 }
 
-fn Plan.verdict_line(self, old_rows: [Cells], new_rows: [Cells], millionths: Int) -> Text {
+fn Plan.verdict_line(self, old_rows: [Cells], new_rows: [Cells], terms: Terms) -> Text {
   olds = @catalog(old_rows)
   news = @catalog(new_rows)
   removed = olds.keys().filter(key => not news.has(key))
 
   var warnings = List<Text>()
-  if removed.size * 1_000_000 > olds.size * millionths {
-    from_end = removed.count(key => news.all((other, _) => other < key))
+  from_end = lost_from_end(olds, news)
+  if removed.size * 1_000_000 > olds.size * terms.millionths or from_end > (terms.tail else 100) {
     warnings.push(`{"cut_short":{"missing_from_end":N}}`.replace("N", "{from_end}"))
   }
 
@@ -247,33 +270,38 @@ fn Plan.verdict_line(self, old_rows: [Cells], new_rows: [Cells], millionths: Int
 }
 
 // Checks all the replies to a good batch.
-fn Plan.expect_answer(self, replies: [Str], olds: [Cells], news: [Cells], millionths: Int) {
+fn Plan.expect_answer(self, replies: [Str], olds: [Cells], news: [Cells], terms: Terms) {
   expect replies[0] == @ready_line()
 
   var catalog = @catalog(olds)
   keys = replies[1..replies.size - 1].map(line => @apply(edit catalog, line))
   expect catalog == @catalog(news)
   expect keys == Set.of(keys).keys().sorted()
-  expect replies[replies.size - 1] == @verdict_line(olds, news, millionths)
+  expect replies[replies.size - 1] == @verdict_line(olds, news, terms)
 }
 
-fn Plan.request(self, millionths: Int, messages: [Message]) -> Text {
-  "{@setup_line(millionths)}\n" + messages.map(message => "{@line(message)}\n").join("")
+fn Plan.request(self, terms: Terms, messages: [Message]) -> Text {
+  "{@setup_line(terms)}\n" + messages.map(message => "{@line(message)}\n").join("")
 }
 
 test "the server agrees with a plain model" (
   plan: Plan,
   slots: List<Slot>,
   share: Share,
+  tail: Tail,
   turns: List<Bool>,
 ) with scenarios {
   scenarios.run(server.main, settings: ["--listen", "127.0.0.1:8090"], () => {
     olds = plan.export(slots, "old")
     news = plan.export(slots, "new")
-    millionths = share.millionths(plan.catalog(olds), plan.catalog(news))
+    terms = Terms {
+      millionths: share.millionths(plan.catalog(olds), plan.catalog(news)),
+      tail: tail.rows(plan.catalog(olds), plan.catalog(news)),
+    }
+
     messages = interleave(messages_of("old", olds), messages_of("new", news), turns)
-    received = write_bytes("job", plan.request(millionths, messages), 1s).bytes().utf8_lossy()
-    plan.expect_answer(received.lines(), olds, news, millionths)
+    received = write_bytes("job", plan.request(terms, messages), 1s).bytes().utf8_lossy()
+    plan.expect_answer(received.lines(), olds, news, terms)
   })
 }
 
@@ -353,10 +381,11 @@ test "a damaged batch is refused at its first bad line, and never gets a verdict
     damage.apply(edit messages)
 
     // Any share may be removed, so only the damage stands between this batch and a verdict.
-    reply = write_bytes("job", plan.request(1_000_000, messages), 1s)
+    terms = Terms { millionths: 1_000_000, tail: none }
+    reply = write_bytes("job", plan.request(terms, messages), 1s)
     received = reply.bytes().utf8_lossy()
     match plan.outcome(messages) {
-      :good(olds, news) => plan.expect_answer(received.lines(), olds, news, 1_000_000)
+      :good(olds, news) => plan.expect_answer(received.lines(), olds, news, terms)
       :refused(code, line) =>
         expect error_in(received.lines()) == (code, line) and reply.is_closed()
       :unfinished => {

@@ -5,7 +5,7 @@ import ./export { keys_rise }
 import ./layout { Layout, Side }
 import ./protocol { Reply, Request }
 import ./row { Change, Row }
-import ./verdict { Verdict }
+import ./verdict { Allowances, Verdict }
 
 // What a talk's messages amount to.
 pub spec data Contents { layout: Layout, olds: List<Row>, news: List<Row>, changes: List<Change> }
@@ -30,7 +30,10 @@ pub spec fn Contents.earn(self, closing: Verdict, requests: [Request], replies: 
     and keys_rise(@news)
     and are_changes_told(@changes, replies, @layout)
     and explains_all(@changes, @olds, @news)
-    and closing.judges(@olds, @news, @layout.names(), setup.max_removed_percent)
+    and closing.judges(@olds, @news, @layout.names(), Allowances {
+      share: setup.max_removed_percent,
+      tail: setup.max_missing_from_end,
+    })
 }
 
 // Whether only the first request is a setup, and no export goes on after its end.

@@ -6,6 +6,10 @@ import ./filled { Filled, any_value }
 import ./row { Pair, Row }
 
 pub type Percent = Decimal(4) where 0 <= it <= 100
+pub type RowCount = Int where it >= 0
+
+// How much of the old export a job agrees to lose. A batch has to keep within both.
+pub data Allowances { share: Percent, tail: RowCount }
 
 pub data Counts {
   old: Size = 0,
@@ -70,6 +74,10 @@ pub spec fn is_within_share(olds: [Row], news: [Row], share: Percent) -> Bool {
   missing_rows(olds, news) * 100 * 10_000 <= olds.size * share.units
 }
 
+pub spec fn is_within(olds: [Row], news: [Row], allowed: Allowances) -> Bool {
+  is_within_share(olds, news, allowed.share) and rows_past_end(olds, news) <= allowed.tail
+}
+
 pub spec fn is_blanked(olds: [Row], news: [Row], at: Int) -> Bool {
   any_value(olds, at) and news.size > 0 and not any_value(news, at)
 }
@@ -80,11 +88,11 @@ pub spec fn Warning.is_due(
   olds: [Row],
   news: [Row],
   columns: [Text],
-  share: Percent,
+  allowed: Allowances,
 ) -> Bool {
   match self {
     :cut_short(tail) =>
-      not is_within_share(olds, news, share) and tail.missing_from_end == rows_past_end(olds, news)
+      not is_within(olds, news, allowed) and tail.missing_from_end == rows_past_end(olds, news)
     :blank_column(name) => any at in 0..columns.size {
       columns[at] == name and is_blanked(olds, news, at)
     }
@@ -97,13 +105,13 @@ pub spec fn Verdict.judges(
   olds: [Row],
   news: [Row],
   columns: [Text],
-  share: Percent,
+  allowed: Allowances,
 ) -> Bool {
   @approved
-      == (is_within_share(olds, news, share)
+      == (is_within(olds, news, allowed)
         and every at in 0..columns.size { not is_blanked(olds, news, at) })
     and every warning: Warning {
-      @warnings.has(warning) == warning.is_due(olds, news, columns, share)
+      @warnings.has(warning) == warning.is_due(olds, news, columns, allowed)
     }
     and @rows.are_of(olds, news)
 }
@@ -147,17 +155,17 @@ pub fn Tally.count(edit self, pair: Pair) {
   @missing_from_end = if pair is :only_old(_) { @missing_from_end + 1 } else { 0 }
 }
 
-pub fn Tally.verdict(self, max_removed: Percent) -> Verdict {
+pub fn Tally.verdict(self, allowed: Allowances) -> Verdict {
   claim result.approved
-    == (is_within_share(@olds(), @news(), max_removed)
+    == (is_within(@olds(), @news(), allowed)
       and every at in 0..@columns.size { not is_blanked(@olds(), @news(), at) })
   claim result.rows.are_of(@olds(), @news())
   claim every warning: Warning {
-    result.warnings.has(warning) == warning.is_due(@olds(), @news(), @columns, max_removed)
+    result.warnings.has(warning) == warning.is_due(@olds(), @news(), @columns, allowed)
   }
 
   var warnings = List<Warning>()
-  if removes_too_many(@rows, max_removed) {
+  if removes_too_many(@rows, allowed.share) {
     warnings.push(:cut_short(CutShort { missing_from_end: @missing_from_end }))
   }
 

@@ -1,7 +1,7 @@
 import ./row { KeyPart }
 
 // Each letter is a row in key order: - was removed, + added, ~ changed, and = is the same.
-fn judge(rows: Str, max_removed: Percent) -> Verdict {
+fn judge(rows: Str, share: Percent, tail: RowCount = 100) -> Verdict {
   before = Row { key: [KeyPart { text: "k" }], fields: ["before"] }
   after = Row { key: [KeyPart { text: "k" }], fields: ["after"] }
   var tally = Tally(["id", "note"])
@@ -14,7 +14,7 @@ fn judge(rows: Str, max_removed: Percent) -> Verdict {
     })
   }
 
-  tally.verdict(max_removed)
+  tally.verdict(Allowances { share, tail })
 }
 
 expect judge("-++~~~====", 50).rows
@@ -40,6 +40,12 @@ test "a warning says how many rows are missing from the end" {
   expect judge("--", 99.9999).warnings == [:cut_short(CutShort { missing_from_end: 2 })]
 }
 
+test "only removals after the last new row count against the tail's allowance" {
+  expect judge("---=--", 100, tail: 2).approved
+  expect judge("=---+", 100, tail: 0).approved
+  expect judge("=+---", 100, tail: 2).warnings == [:cut_short(CutShort { missing_from_end: 3 })]
+}
+
 test "with no old rows, nothing can be missing" { expect judge(each("", "+++"), 0).approved }
 
 test "the share is exact for the largest counts" {
@@ -53,7 +59,7 @@ fn warnings_for(olds: [Str], news: [Str]) -> List<Warning> {
   var tally = Tally(["id", "note"])
   for line in olds { tally.count(:only_old(row_of(line))) }
   for line in news { tally.count(:only_new(row_of(line))) }
-  tally.verdict(100).warnings
+  tally.verdict(Allowances { share: 100, tail: 100 }).warnings
 }
 
 fn row_of(line: Str) -> Row {
