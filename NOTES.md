@@ -2,8 +2,6 @@
 
 ## Open questions about the spec
 
-- **When does an export "look cut short"?** We say: when more than the agreed share of the old rows
-  is missing from it, wherever they were. An export that lost a smaller tail than that is approved.
 - **What if a column is in only one export?** The batch is refused until the job renames or ignores
   that column. Otherwise a column that the supplier dropped would go unnoticed.
 - **Should a batch with no old rows be approved?** It always is, as a first load, so an old export
@@ -18,7 +16,8 @@
 1. Applying the returned changes to the old rows gives the new rows, in every compared field.
 2. I'm told only what changed: each key at most once, and never a row or a field that stayed the same.
 3. Reordered columns alone never count as a change.
-4. A batch that removes more than the agreed share of rows is never approved, however many it adds.
+4. A batch is never approved when more rows than I allow are missing from its end, or when it removes
+   more than the agreed share, however many it adds. One within both never gets `cut_short`.
 5. A batch in which a column has gone blank throughout is never approved.
 6. A batch that's unsorted, malformed or unfinished gets no verdict at all.
 7. A verdict's warnings and counts are true, and it comes after all of the changes.
@@ -30,6 +29,7 @@
 - A new export with no rows gets no warning of blank columns. Only its removals are judged.
 - All renames happen at once, so two columns can swap names.
 - A name in the setup that matches no column is refused, and so is an unknown member of a message.
+- `max_missing_from_end` is written in plain digits, and fits in 63 bits. `100.0` and `"100"` are refused.
 - A cell has to be a string. A null or a number is refused, so the job chooses how to spell it.
 - An empty line is refused, and a last line with no line ending isn't read.
 - On a full server, a connection that hasn't sent its setup may be told `busy` to make room for

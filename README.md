@@ -42,7 +42,7 @@ A connection carries one batch. Each message is one line of JSON, of at most 1 M
 
 | The job sends | Meaning |
 |-|-|
-| `{"compare":{"columns":{…},"max_removed_percent":2.5}}` | The first line. The share is from 0 to 100, with up to four decimal places. |
+| `{"compare":{"columns":{…},"max_removed_percent":2.5,"max_missing_from_end":20}}` | The first line. The share is from 0 to 100, with up to four decimal places. `max_missing_from_end` is a whole number of rows, 0 or more, and is 100 if left out. |
 | `{"old":[…]}`, `{"new":[…]}` | A row, with a string for each of that export's columns. |
 | `{"end":"old"}`, `{"end":"new"}` | That export has no more rows. |
 | `"next"` | Asks which export the server is waiting for. |
@@ -68,11 +68,28 @@ Cells are compared exactly, so `1.0` differs from `1.00`.
 
 | Warning | Meaning |
 |-|-|
-| `{"cut_short":{"missing_from_end":7}}` | More than the agreed share of the old rows was removed. Seven of them sort after every new row. |
+| `{"cut_short":{"missing_from_end":7}}` | More than the agreed share of the old rows was removed, or too many are missing from the end. Seven old rows sort after every new row. |
 | `{"blank_column":"price"}` | This compared or key column had a value in some old row, and is empty or whitespace in every new one. |
 
 The error codes are `bad_message`, `bad_columns`, `bad_row`, `out_of_order`, `duplicate_key`,
 `line_too_long`, `too_far_ahead`, `idle` (60 seconds of silence), `busy` and `shutting_down`.
+
+## When an export is cut short
+
+A verdict has one `cut_short` warning if either of these is so, or both:
+
+- More than `max_missing_from_end` old rows sort after every new row. If the new export is empty,
+  they all do.
+- More than `max_removed_percent` of the old rows were removed, wherever they were.
+
+Neither allowance excuses going over the other. So a share of 100 allows any removals but a long tail.
+
+The rows can't show whether they were lost or withdrawn. **A shorter tail, or a loss at the start or
+in the middle, can't be told from real removals,** and is approved if it's within the share.
+
+If the supplier really has withdrawn its last products, confirm that with them, and run that batch
+again with `max_missing_from_end` set to the warning's `missing_from_end`. Raise the share too if the
+removals are over it. Go back to the usual allowances for the next batch.
 
 ## Large exports
 
@@ -126,7 +143,8 @@ Proved of every verdict that's sent, however the rows were mixed:
 - A key whose row is the same has no change. Any other has exactly one, which lists only fields that
   differ, with their true old and new values.
 - The batch is approved exactly when no more than the agreed share of the old rows is missing from
-  the new export, and no column has gone blank.
+  the new export, no more than `max_missing_from_end` are missing from its end, and no column has
+  gone blank.
 - It has every warning that the rows call for and no other, with the right column or the right
   `missing_from_end`, and all six counts are true.
 
@@ -146,14 +164,16 @@ gets to its verdict: a broken connection, a timeout, a shutdown or a panic ends 
 Only tested:
 
 - That a numeric key sorts by its value. The proofs order it by its length, and then by its digits.
-- That a share is from 0 to 100 with up to four decimal places, and that any 1 MiB of lines fits in
-  the 16 MiB of waiting rows.
+- That a share is from 0 to 100 with up to four decimal places, and that `max_missing_from_end` is a
+  whole number, 0 or more, and 100 if left out.
+- That any 1 MiB of lines fits in the 16 MiB of waiting rows.
 - That changes come in key order and as soon as they're known, and that each warning comes once.
 - What `ready` and `need` say, each error's code, message and line, and the names in the JSON.
 - `busy`, `idle`, shutting down, the 16 MiB that a job may write without reading, at any pace, the
   reset of one that stalls, and that the largest batches fit in a connection's memory.
 
 The tests compare the whole server with a plain model on generated batches, both good and damaged.
-Their keys have up to three columns, text or numeric, and their shares are often a last decimal place
-from the other verdict. A script runs the built server on two million rows, on the largest lines and
-backlogs, and with more jobs than it has room for. The times and sizes above were measured by hand.
+Their keys have up to three columns, text or numeric, and their allowances are often one row or a last
+decimal place from the other verdict. A script runs the built server on two million rows, on the
+largest lines and backlogs, and with more jobs than it has room for. The times and sizes above were
+measured by hand.

@@ -165,7 +165,7 @@ pub fn Tally.verdict(self, allowed: Allowances) -> Verdict {
   }
 
   var warnings = List<Warning>()
-  if removes_too_many(@rows, allowed.share) {
+  if removes_too_many(@rows, allowed.share) or @missing_from_end > allowed.tail {
     warnings.push(:cut_short(CutShort { missing_from_end: @missing_from_end }))
   }
 
