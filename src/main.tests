@@ -501,3 +501,76 @@ test "a tail's allowance that's negative or a fraction is refused" with scenario
       == refused("bad_message", `"compare.max_missing_from_end": ` + reason, 1)
   })
 }
+
+fn unfinished(exports: Str) -> Text {
+  message = "the input stopped before the end of {exports}"
+  json
+    .object()
+    .object("error", json.object().text("code", "unfinished").text("message", message))
+    .finish()
+}
+
+fn unterminated(line: Int) -> Text {
+  refused("unfinished", "the line ending is missing, so the last line wasn't read", line)[0]
+}
+
+// A batch that lacks only the end of its new export.
+fn repricing() -> Text {
+  priced_setup(5, none) + [`{"old":["A","1"]}`, `{"new":["A","2"]}`, end_old, ""].join("\n")
+}
+
+const repriced = `{"changed":{"key":{"sku":"A"},"fields":{"price":{"from":"1","to":"2"}}}}`
+
+test "a job that closes its side early is told which exports hadn't ended" with scenarios {
+  with_server(() => {
+    expect send_and_close(repricing()) == [priced_ready, repriced, unfinished("the new export")]
+    expect send_and_close("{setup}\n{end_new}\n") == [ready, unfinished("the old export")]
+    expect send_and_close("{setup}\n") == [ready, unfinished("the old export and the new export")]
+  })
+}
+
+test "a last line with no line ending isn't read, and the job is told so" with scenarios {
+  with_server(() => {
+    expect send_and_close(repricing() + end_new) == [priced_ready, repriced, unterminated(5)]
+    expect send_and_close("{repricing()}{end_new}\r") == [priced_ready, repriced, unterminated(5)]
+    expect send_and_close(setup) == [unterminated(1)]
+    expect send_and_close("{repricing()}{end_new}\n") == [
+      priced_ready,
+      repriced,
+      `{"verdict":{"approved":true,"warnings":[],"rows":{"old":1,"new":1,"added":0,"removed":0,"changed":1,"unchanged":0}}}`,
+    ]
+  })
+}
+
+test "a batch that has met another error keeps that error alone" with scenarios {
+  with_server(() => {
+    expect send_and_close("{setup}\n{setup}\n{each("", end_old)}")
+      == [ready, refused("bad_message", "the batch has already begun", 2)[0]]
+  })
+}
+
+test "a connection that closes without sending a byte gets nothing" with scenarios {
+  with_server(() => { expect send_and_close("") == [] })
+}
+
+test "a job that speaks another protocol is told what's wrong too" with scenarios {
+  with_server(() => {
+    expect send_and_close("POST / HTTP/1.1\r\n\r\n{setup}\n")
+      == [refused("bad_message", "must be JSON, but has a syntax error at byte 0", 1)[0]]
+    tls_hello: List<u8> = [0x16, 3, 1, 2, 0, 1, 0, 1, 0xfc, 3, 3]
+    expect send_and_close(tls_hello) == [unterminated(1)]
+  })
+}
+
+test "a job that stops early and reads late gets its changes, and then the error" with scenarios {
+  (ending, closing) = each(("", unfinished("the new export")), (end_new, unterminated(7)))
+  with_server(() => {
+    job = net.connect("127.0.0.1", 8090)
+    job.add(changed_rows(1).trim_suffix("{end_new}\n") + ending)
+    _ = Net.shutdown(job)
+    _ = tasks.sleep(55s)
+    received = read_rest(job)
+    expect received.lines().count(line => line.starts_with(`{"changed"`)) == 2
+    expect received.lines()[3..] == [closing]
+  })
+}

@@ -154,7 +154,7 @@ fn stop_sending_early(port: net.Port) {
   var job = Job(port, ["sku"])
   job.send(row("old", ["A"]) + row("new", ["A"]) + end("old"))
   _ = Net.shutdown(job.socket)
-  if job.socket.next_line(edit job.lines) { panic("an unfinished batch got an answer") }
+  job.await_last(`{"error":{"code":"unfinished"`)
 }
 
 const busy = `{"error":{"code":"busy","message":"the server is full, so try again later"}}`
