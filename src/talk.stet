@@ -8,7 +8,7 @@ import ./batch { Batch }
 import ./export { Misplaced }
 import ./layout { BadRow, Columns, Layout, Side }
 import ./protocol { Refusal, Reply, Request }
-import ./transcript { has_verdict, is_earned }
+import ./transcript { has_closing, is_earned }
 import ./verdict { Allowances, Verdict }
 import ./wire { Wire }
 
@@ -30,6 +30,16 @@ pub fn handle_connection(edit connection: Connection) {
   claim never uses Connection.read_line except [Wire.receive]
   claim Wire.new.calls.size == 1
 
+  // The last reply is a verdict or an error. A job that closes its side is owed one too, unless it
+  // has sent nothing at all.
+  claim if succeeds {
+    last Wire.send(reply: reply) returned _ and reply is :verdict(_) | :error(_)
+  }
+
+  claim if fails :closed {
+    connection.consumed == old connection.consumed and connection.buffered().is_empty()
+  }
+
   // The last reply is never left unsent.
   claim if succeeds {
     after Wire.send returned _ { Wire.flush returned _ }
@@ -50,7 +60,7 @@ fn compare(edit connection: Connection, edit link: Wire) -> Verdict {
     not link.has_lost_a_line() and is_earned(result, link.requests, link.replies)
   }
 
-  claim not has_verdict(link.replies)
+  claim not has_closing(link.replies)
 
   // A batch is only refused for a line that's bad, or for a lack of room.
   claim if fails Refusal { Wire.receive failed _ or start failed _ or feed failed _ }

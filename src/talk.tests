@@ -2,6 +2,7 @@
 // from the spec. The catalogs, their key, the order of their columns, the mix of their rows and the
 // allowances are all generated, and so is the damage that makes a batch bad.
 import json
+import net
 import server/scenarios { wait, write_bytes }
 import ./main as server
 
@@ -324,7 +325,7 @@ fn Damage.apply(self, edit messages: List<Message>) {
 type Outcome =
   | good(olds: List<Cells>, news: List<Cells>)
   | refused(code: Text, line: Int)
-  | unfinished
+  | unfinished(ended: Set<Text>)
 
 // What should come of a batch. Its first line is the setup, and nothing is read after both ends.
 fn Plan.outcome(self, messages: [Message]) -> Outcome {
@@ -356,14 +357,23 @@ fn Plan.outcome(self, messages: [Message]) -> Outcome {
     if ended.size == 2 { return :good(olds, news) }
   }
 
-  :unfinished
+  :unfinished(ended)
 }
 
-// Checks that the replies end with an error and have no verdict, and returns its code and line.
+// Checks that the replies end with their only error and have no verdict. Returns its code and line.
 fn error_in(replies: [Str]) -> (Text, Int?) {
   expect not replies.any(line => line.starts_with(`{"verdict"`))
+  expect replies.count(line => line.starts_with(`{"error"`)) == 1
   closing = json.parse(replies[replies.size - 1])
   (closing.at("error").at("code").text(), closing.at("error").at("line").opt_int())
+}
+
+fn Plan.messages(self, slots: [Slot], turns: [Bool]) -> List<Message> {
+  interleave(
+    messages_of("old", @export(slots, "old")),
+    messages_of("new", @export(slots, "new")),
+    turns,
+  )
 }
 
 test "a damaged batch is refused at its first bad line, and never gets a verdict" (
@@ -373,11 +383,7 @@ test "a damaged batch is refused at its first bad line, and never gets a verdict
   damage: Damage,
 ) with scenarios {
   scenarios.run(server.main, settings: ["--listen", "127.0.0.1:8090"], () => {
-    var messages = interleave(
-      messages_of("old", plan.export(slots, "old")),
-      messages_of("new", plan.export(slots, "new")),
-      turns,
-    )
+    var messages = plan.messages(slots, turns)
     damage.apply(edit messages)
 
     // Any share may be removed, so only the damage stands between this batch and a verdict.
@@ -388,12 +394,76 @@ test "a damaged batch is refused at its first bad line, and never gets a verdict
       :good(olds, news) => plan.expect_answer(received.lines(), olds, news, terms)
       :refused(code, line) =>
         expect error_in(received.lines()) == (code, line) and reply.is_closed()
-      :unfinished => {
+      :unfinished(_) => {
         expect not reply.is_closed()
         wait(60s)
         everything = received + write_bytes("job", "", 1s).bytes().utf8_lossy()
         expect error_in(everything.lines()) == ("idle", none)
       }
     }
+  })
+}
+
+// Sends all of this, closes its sending side, and reads on.
+fn send_and_close(input: [u8]) -> Text {
+  job = net.connect("127.0.0.1", 8090)
+  job.add(input)
+  _ = Net.shutdown(job)
+  var received = List<u8>()
+  while Net.read(job, edit received, 1 << 20) is :ok(_) {}
+  received.utf8_lossy()
+}
+
+// How much a job sends of the line at which it stops.
+type Rest = nothing | bytes(u8) | all_but_the_ending
+
+fn Rest.of_line(self, line: [u8]) -> [u8] {
+  match self {
+    :nothing => []
+    :bytes(count) => line.first_items(count)
+    :all_but_the_ending => line
+  }
+}
+
+test "wherever a job stops, it gets the replies to its whole lines, and one closing message" (
+  plan: Plan,
+  slots: List<Slot>,
+  turns: List<Bool>,
+  damage: Damage?,
+  stop: u8,
+  rest: Rest,
+) with scenarios {
+  scenarios.run(server.main, settings: ["--listen", "127.0.0.1:8090"], () => {
+    var messages = plan.messages(slots, turns)
+    if damage is some(harm) { harm.apply(edit messages) }
+    count = Int(stop) % messages.size
+    whole = plan.request(Terms { millionths: 1_000_000, tail: none }, messages[..count])
+    part = rest.of_line(plan.line(messages[count]))
+
+    // The tests above check what a job that stays is told.
+    so_far = write_bytes("stays", whole, 1s).bytes().utf8_lossy()
+    received = send_and_close(concat([whole, part]))
+    if plan.outcome(messages[..count]) is :unfinished(ended) {
+      expect received.starts_with(so_far) and received.count("\n") == so_far.count("\n") + 1
+      message = json.parse(received[so_far.size..]).at("error").at("message").text()
+      if part.is_empty() {
+        expect error_in(received.lines()) == ("unfinished", none)
+        expect ["old", "new"].all(side => message.contains(side) != ended.has(side))
+      } else {
+        expect error_in(received.lines()) == ("unfinished", count + 2)
+        expect message.contains("line ending is missing")
+      }
+    } else {
+      expect received == so_far
+    }
+  })
+}
+
+test "a job that sends anything but a setup gets just an error" (first: u8, others: List<u8>)
+    with scenarios {
+  scenarios.run(server.main, settings: ["--listen", "127.0.0.1:8090"], () => {
+    received = send_and_close(concat([[first], others]))
+    code = if first == '\n' or others.has('\n') { "bad_message" } else { "unfinished" }
+    expect received.count("\n") == 1 and error_in(received.lines()) == (code, 1)
   })
 }

@@ -80,6 +80,6 @@ pub spec fn are_changes_told(changes: [Change], replies: [Reply], layout: Layout
     and are_changes_told(changes[..changes.size - 1], earlier, layout)
 }
 
-pub spec fn has_verdict(replies: [Reply]) -> Bool {
-  any reply in replies { reply is :verdict(_) }
+pub spec fn has_closing(replies: [Reply]) -> Bool {
+  any reply in replies { reply is :verdict(_) | :error(_) }
 }

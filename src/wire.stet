@@ -4,7 +4,7 @@ import json
 import server/listener { Connection }
 import ./protocol { Refusal, Reply, Request }
 import ./sending
-import ./transcript { has_ended, has_verdict, is_earned }
+import ./transcript { has_ended, has_closing, is_earned }
 
 pub const max_line_size = 1 << 20
 
@@ -75,12 +75,12 @@ pub fn Wire.receive(edit self, edit connection: Connection) -> Request {
 }
 
 pub fn Wire.send(edit self, edit connection: Connection, reply: Reply) {
-  // A job is only ever sent the right verdict, after all of its changes, and nothing follows that.
+  // A job is only ever sent the right verdict, after all of its changes.
   proved require if reply is :verdict(closing) {
     not @has_lost_a_line() and is_earned(closing, @requests, @replies)
   }
 
-  proved require not has_verdict(@replies)
+  proved require not has_closing(@replies)  // Nothing follows a verdict or an error.
 
   claim identical(@replies, old @replies + [reply])
   claim identical(@requests, old @requests) and @line_number == old @line_number

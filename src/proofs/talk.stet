@@ -19,7 +19,7 @@ spec fn has_heard(batch: Batch, requests: [Request]) -> Bool {
 
 // Whether the replies say all that the batch has reported, and no more.
 spec fn has_told(batch: Batch, replies: [Reply]) -> Bool {
-  are_changes_told(batch.reported, replies, batch.layout) and not has_verdict(replies)
+  are_changes_told(batch.reported, replies, batch.layout) and not has_closing(replies)
 }
 
 spec fn is_set_up_by(batch: Batch, request: Request) -> Bool {
