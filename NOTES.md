@@ -8,8 +8,6 @@
   that came out empty by mistake passes. The alternative is a warning that the job can turn off.
 - **Does one value save a column that has otherwise gone blank?** Yes, even in an added row, since the
   spec says "throughout". The alternative is an agreed share of blanked cells.
-- **Should a job be told that it closed its side too early?** If it does so before both exports end,
-  or its last line has no line ending, it gets no closing message. The alternative is an `error`.
 
 ## Rules that must always hold
 
@@ -22,6 +20,8 @@
 6. A batch that's unsorted, malformed or unfinished gets no verdict at all.
 7. A verdict's warnings and counts are true, and it comes after all of the changes.
 8. A good setup or row isn't refused, within the limits that README.md gives.
+9. While the server is up, a job that has sent anything, closes its sending side and reads on gets
+   exactly one closing message, a verdict or an error, as its last line.
 
 ## Other rules
 
@@ -31,7 +31,7 @@
 - A name in the setup that matches no column is refused, and so is an unknown member of a message.
 - `max_missing_from_end` is written in plain digits, and fits in 63 bits. `100.0` and `"100"` are refused.
 - A cell has to be a string. A null or a number is refused, so the job chooses how to spell it.
-- An empty line is refused, and a last line with no line ending isn't read.
+- An empty line is refused. HTTP or TLS is answered like any other input that isn't a setup.
 - On a full server, a connection that hasn't sent its setup may be told `busy` to make room for
   another. A batch that has begun keeps its place, unless a line of it trickles in for over a minute.
 - Lines that follow the end of both exports aren't read, so they can't spoil the verdict.

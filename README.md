@@ -34,11 +34,12 @@ cat <&3
 ```
 
 **Changes arrive before the verdict, so hold them until it says `"approved":true`.** If the
-connection ends with no verdict, discard them and run the batch again.
+connection ends with no verdict, discard them, mend whatever the `error` names, and run the batch again.
 
 ## The protocol
 
-A connection carries one batch. Each message is one line of JSON, of at most 1 MiB.
+A connection carries one batch. Each message is one line of JSON, of at most 1 MiB, and needs its line
+ending.
 
 | The job sends | Meaning |
 |-|-|
@@ -72,7 +73,14 @@ Cells are compared exactly, so `1.0` differs from `1.00`.
 | `{"blank_column":"price"}` | This compared or key column had a value in some old row, and is empty or whitespace in every new one. |
 
 The error codes are `bad_message`, `bad_columns`, `bad_row`, `out_of_order`, `duplicate_key`,
-`line_too_long`, `too_far_ahead`, `idle` (60 seconds of silence), `busy` and `shutting_down`.
+`line_too_long`, `too_far_ahead`, `unfinished`, `idle` (60 seconds of silence), `busy` and
+`shutting_down`.
+
+A job that closes its sending side before both exports have ended gets the replies to all of its whole
+lines, and then `unfinished`. If its last line has no line ending, that line isn't read: the message
+says so, and `line` is its number. Otherwise there's no `line`, and the message names each export that
+hadn't ended. A batch that has already met another error keeps that error alone, and a connection
+that closes without sending a byte, such as a health check, gets nothing.
 
 ## When an export is cut short
 
@@ -156,6 +164,8 @@ Also proved:
   exactly when it has the right cells, its key is later than all before it, its export hasn't ended,
   and the waiting rows would stay within 16 MiB.
 - Once both exports have ended, the server waits for no further line.
+- A job that closes its side is only dropped for that without a word if no line, or part of one, had
+  arrived. A connection that's served to its end has one verdict or error, as its last reply.
 
 The proofs run from each line that Stet's listener hands over, through its JSON, to the bytes that
 the socket accepts. src/transcript.stet states the main rule. They don't show that a batch
@@ -168,11 +178,12 @@ Only tested:
   whole number, 0 or more, and 100 if left out.
 - That any 1 MiB of lines fits in the 16 MiB of waiting rows.
 - That changes come in key order and as soon as they're known, and that each warning comes once.
+- That a job that stops early gets the replies to all of its whole lines before `unfinished`.
 - What `ready` and `need` say, each error's code, message and line, and the names in the JSON.
 - `busy`, `idle`, shutting down, the 16 MiB that a job may write without reading, at any pace, the
   reset of one that stalls, and that the largest batches fit in a connection's memory.
 
-The tests compare the whole server with a plain model on generated batches, both good and damaged.
+The tests compare the whole server with a plain model on generated batches, good, damaged and cut off.
 Their keys have up to three columns, text or numeric, and their allowances are often one row or a last
 decimal place from the other verdict. A script runs the built server on two million rows, on the
 largest lines and backlogs, and with more jobs than it has room for. The times and sizes above were

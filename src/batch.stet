@@ -29,7 +29,9 @@ spec fn Batch.export(self, side: Side) -> Export {
   if side is :old { @walk.old_export } else { @walk.new_export }
 }
 
-pub spec fn Batch.has_ended(self, side: Side) -> Bool { @export(side).has_ended }
+pub fn Batch.has_ended(self, side: Side) -> Bool {
+  if side is :old { @walk.old_export.has_ended } else { @walk.new_export.has_ended }
+}
 
 pub fn Batch.new(take layout: Layout, allowed: Allowances) -> Batch {
   claim result.olds() == [] and result.news() == [] and result.reported == []

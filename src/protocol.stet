@@ -41,6 +41,7 @@ pub type Code =
   | duplicate_key
   | too_far_ahead
   | line_too_long
+  | unfinished
   | idle
   | busy
   | shutting_down

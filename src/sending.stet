@@ -24,6 +24,7 @@ pub fn send_all(edit connection: Connection, bytes: [u8]) {
     Net.write_some.calls.flat_map(call => accepted(call)) == bytes
   }
 
+  claim succeeds or fails :aborted
   claim connection.consumed == old connection.consumed  // What it reads is kept for read_line.
 
   var rest = bytes, last_moved = Clock.monotonic(), can_read = true

@@ -3,7 +3,7 @@ part proofs/talk
 
 import net
 import tasks
-import server/listener { Connection }
+import server/listener { Connection, EndReason }
 import ./batch { Batch }
 import ./export { Misplaced }
 import ./layout { BadRow, Columns, Layout, Side }
@@ -22,7 +22,13 @@ pub const options: listener.Options = listener.Options {
   files_per_connection: 0,
   memory_per_connection: peak_memory,
   limits: tasks.Limits { cpu: :per_slice(10s), memory: 2 * peak_memory },
+  // Otherwise input that looks like HTTP or TLS reads as a closed connection. A web page still
+  // can't run a batch, since its first line isn't a setup, and we read no further.
+  http: true,
 }
+
+// The job closed its side between two lines, before these exports had ended.
+data Unfinished { exports: List<Side> }
 
 pub fn handle_connection(edit connection: Connection) {
   // All that's read or written goes through the Wire, so its record of the talk is complete.
@@ -36,9 +42,7 @@ pub fn handle_connection(edit connection: Connection) {
     last Wire.send(reply: reply) returned _ and reply is :verdict(_) | :error(_)
   }
 
-  claim if fails :closed {
-    connection.consumed == old connection.consumed and connection.buffered().is_empty()
-  }
+  claim if fails :closed { wire.has_read_nothing(connection) }
 
   // The last reply is never left unsent.
   claim if succeeds {
@@ -46,8 +50,12 @@ pub fn handle_connection(edit connection: Connection) {
   }
 
   var link = Wire()
-  closing = Reply.verdict(compare(edit connection, edit link)) catch Refusal(refusal) {
-    Reply.error(Refusal { ..refusal, line: link.line_number })
+  closing = Reply.verdict(compare(edit connection, edit link)) catch e {
+    match e {
+      Refusal(refusal) => Reply.error(Refusal { ..refusal, line: link.line_number })
+      Unfinished(stop) => Reply.error(unfinished(stop.exports))
+      EndReason(reason) => fail reason
+    }
   }
 
   link.send(edit connection, closing)
@@ -62,8 +70,10 @@ fn compare(edit connection: Connection, edit link: Wire) -> Verdict {
 
   claim not has_closing(link.replies)
 
-  // A batch is only refused for a line that's bad, or for a lack of room.
+  // A batch is only refused for a line that's bad, for a lack of room, or if its input stops.
   claim if fails Refusal { Wire.receive failed _ or start failed _ or feed failed _ }
+  claim if fails Unfinished { Wire.receive failed :closed }
+  claim if fails :closed { wire.has_read_nothing(connection) }
 
   var batch = start(link.receive(edit connection))
   proof heard_setup(batch, link.requests)
@@ -73,7 +83,10 @@ fn compare(edit connection: Connection, edit link: Wire) -> Verdict {
     invariant has_told(batch, link.replies)
     invariant batch.awaited() is not none  // so "next" always has an answer
 
-    request = link.receive(edit connection)
+    request = link.receive(edit connection) catch EndReason.closed {
+      fail Unfinished { exports: Side.all.filter(side => not batch.has_ended(side)) }
+    }
+
     answer = feed(edit batch, request)
     if answer is some(reply) { link.send(edit connection, reply) }
     while batch.next_change() is some(change) {
@@ -145,8 +158,13 @@ fn misplaced(reason: Misplaced) -> Refusal {
   }
 }
 
+fn unfinished(exports: [Side]) -> Refusal {
+  names = exports.map(side => "the {side.name} export").join(" and ")
+  Refusal { code: :unfinished, message: "the input stopped before the end of {names}" }
+}
+
 // The listener calls this whenever a connection ends, unless handle_connection returned normally.
-pub fn send_goodbye(socket: net.Conn, reason: listener.EndReason) {
+pub fn send_goodbye(socket: net.Conn, reason: EndReason) {
   claim before Reply.line(reply) { reply is :error(_) }
 
   refusal = match reason {

@@ -31,12 +31,18 @@ pub spec fn Wire.has_lost_a_line(self) -> Bool { @requests.size < @line_number }
 
 pub spec fn Wire.is_flushed(self) -> Bool { @unsent.is_empty() }
 
+// Whether the call that claims this has read no line, and no part of one is waiting.
+pub spec fn has_read_nothing(connection: Connection) -> Bool {
+  Connection.read_line never returned _ and connection.buffered_size() == 0
+}
+
 pub fn Wire.new() -> Wire {
   claim result.requests.is_empty() and result.replies.is_empty() and not result.has_lost_a_line()
 
   Wire {}
 }
 
+// Fails with :closed if the job has closed its side after its last whole line.
 pub fn Wire.receive(edit self, edit connection: Connection) -> Request {
   // A finished batch isn't kept waiting for its verdict.
   proved require not (has_ended(@requests, :old) and has_ended(@requests, :new))
@@ -52,6 +58,7 @@ pub fn Wire.receive(edit self, edit connection: Connection) -> Request {
   }
 
   claim identical(@replies, old @replies)
+  claim if fails :closed { has_read_nothing(connection) }
 
   // A line of up to 1 MiB is only refused if it isn't a request.
   claim fails
@@ -65,8 +72,18 @@ pub fn Wire.receive(edit self, edit connection: Connection) -> Request {
   connection.mark_idle()  // A shutdown doesn't wait for the rest of a batch, which may take hours.
 
   @line_number += 1
-  line = connection.read_line(max_line_size) catch :too_long {
-    fail Refusal { code: :line_too_long, message: "the line is over {max_line_size} bytes" }
+  line = connection.read_line(max_line_size) catch reason {
+    match reason {
+      :too_long => fail Refusal {
+        code: :line_too_long,
+        message: "the line is over {max_line_size} bytes",
+      }
+      :closed if connection.buffered_size() > 0 => fail Refusal {
+        code: :unfinished,
+        message: "the line ending is missing, so the last line wasn't read",
+      }
+      else => fail reason
+    }
   }
 
   request = protocol.parse_request(line)
@@ -84,6 +101,7 @@ pub fn Wire.send(edit self, edit connection: Connection, reply: Reply) {
 
   claim identical(@replies, old @replies + [reply])
   claim identical(@requests, old @requests) and @line_number == old @line_number
+  claim succeeds or fails :aborted
 
   line = reply.line()
   @unsent.add(line)
@@ -95,6 +113,7 @@ pub fn Wire.send(edit self, edit connection: Connection, reply: Reply) {
 pub fn Wire.flush(edit self, edit connection: Connection) {
   claim before sending.send_all(_, bytes) { bytes == old @unsent }
   claim sending.send_all.calls.size <= 1
+  claim succeeds or fails :aborted
   claim if succeeds {
     @is_flushed() and ((old self).is_flushed() or sending.send_all returned _)
   }
