@@ -574,3 +574,18 @@ test "a job that stops early and reads late gets its changes, and then the error
     expect received.lines()[3..] == [closing]
   })
 }
+
+test "a job that's still writing after its batch was refused gets the error" with scenarios {
+  with_server(() => {
+    job = net.connect("127.0.0.1", 8090)
+    job.add("{repricing()}{end_old}\n")
+    for sku in ["B", "C", "D"] {
+      _ = tasks.sleep(5s)
+      job.add("{json.object().texts("new", [sku, "1"]).finish()}\n")
+    }
+
+    _ = Net.shutdown(job)
+    expect read_rest(job).lines()
+      == [priced_ready, repriced, refused("bad_message", "that export has already ended", 5)[0]]
+  })
+}
