@@ -589,3 +589,30 @@ test "a job that's still writing after its batch was refused gets the error" wit
       == [priced_ready, repriced, refused("bad_message", "that export has already ended", 5)[0]]
   })
 }
+
+// Each of these settles a batch at once, whatever follows it.
+type Ending = verdict | error
+
+test "a job gets its closing message, whatever it goes on to write, and at any pace" (
+  ending: Ending,
+  writes: List<(Seconds, Kilobytes)>,
+) with scenarios {
+  (last_line, closing) = match ending {
+    :verdict => (end_new, `{"verdict":{"approved":true,`)
+    :error => (end_old, `{"error":{"code":"bad_message",`)
+  }
+
+  with_server(() => {
+    job = net.connect("127.0.0.1", 8090)
+    job.add("{repricing()}{last_line}\n")
+    for (pause, size) in writes {
+      _ = tasks.sleep(Duration.from_seconds(pause))
+      job.add("{next.pad_end(size * 1000)}\n")
+    }
+
+    _ = Net.shutdown(job)
+    received = read_rest(job)
+    expect received.lines().size == 3
+      and received.starts_with("{priced_ready}\n{repriced}\n{closing}")
+  })
+}
