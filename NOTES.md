@@ -8,6 +8,9 @@
   that came out empty by mistake passes. The alternative is a warning that the job can turn off.
 - **Does one value save a column that has otherwise gone blank?** Yes, even in an added row, since the
   spec says "throughout". The alternative is an agreed share of blanked cells.
+- **Should a job that has been told `idle` or `busy` be able to write on?** Stet's listener resets one
+  that does within seconds, so its write fails, and it may miss that error despite rule 9. Likewise a
+  refused job that pauses while its place is needed. The alternative is to hold places for such jobs.
 
 ## Rules that must always hold
 
@@ -35,5 +38,7 @@
 - On a full server, a connection that hasn't sent its setup may be told `busy` to make room for
   another. A batch that has begun keeps its place, unless a line of it trickles in for over a minute.
 - Lines that follow the end of both exports aren't read, so they can't spoil the verdict.
+- Once a batch has its verdict or is refused, whatever else the job writes is taken and thrown away
+  until it closes, so that it can still read that message. It's only cut off to make room for others.
 - A batch has no time limit, so a job keeps its place for as long as it sends a line every minute.
 - A shutdown doesn't wait for a batch to finish.

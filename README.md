@@ -178,7 +178,8 @@ Only tested:
   whole number, 0 or more, and 100 if left out.
 - That any 1 MiB of lines fits in the 16 MiB of waiting rows.
 - That changes come in key order and as soon as they're known, and that each warning comes once.
-- That a job that stops early gets the replies to all of its whole lines before `unfinished`.
+- That a job that stops early gets the replies to all of its whole lines before `unfinished`, and
+  that one that writes on after its verdict or error can still read it.
 - What `ready` and `need` say, each error's code, message and line, and the names in the JSON.
 - `busy`, `idle`, shutting down, the 16 MiB that a job may write without reading, at any pace, the
   reset of one that stalls, and that the largest batches fit in a connection's memory.

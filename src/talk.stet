@@ -25,6 +25,9 @@ pub const options: listener.Options = listener.Options {
   // Otherwise input that looks like HTTP or TLS reads as a closed connection. A web page still
   // can't run a batch, since its first line isn't a setup, and we read no further.
   http: true,
+  // Closing on a job that's still writing resets it, and it may lose its closing message. The
+  // listener ends this wait itself if it needs the place.
+  close_wait: forever,
 }
 
 // The job closed its side between two lines, before these exports had ended.
