@@ -2,12 +2,6 @@
 
 ## Open questions about the spec
 
-- **What if a column is in only one export?** The batch is refused until the job renames or ignores
-  that column. Otherwise a column that the supplier dropped would go unnoticed.
-- **Should a batch with no old rows be approved?** It always is, as a first load, so an old export
-  that came out empty by mistake passes. The alternative is a warning that the job can turn off.
-- **Does one value save a column that has otherwise gone blank?** Yes, even in an added row, since the
-  spec says "throughout". The alternative is an agreed share of blanked cells.
 - **Should a job that has been told `idle` or `busy` be able to write on?** Stet's listener resets one
   that does within seconds, so its write fails, and it may miss that error despite rule 9. Likewise a
   refused job that pauses while its place is needed. The alternative is to hold places for such jobs.
@@ -28,6 +22,9 @@
 
 ## Other rules
 
+- A column in only one export is refused until it's renamed or ignored.
+- A batch with no old rows is approved, as a first load.
+- One value, even in an added row, keeps a column from being `blank_column`.
 - A column that was already blank in every old row gets no warning, and nor does an ignored one.
 - A new export with no rows gets no warning of blank columns. Only its removals are judged.
 - All renames happen at once, so two columns can swap names.
@@ -41,4 +38,5 @@
 - Once a batch has its verdict or is refused, whatever else the job writes is taken and thrown away
   until it closes, so that it can still read that message. It's only cut off to make room for others.
 - A batch has no time limit, so a job keeps its place for as long as it sends a line every minute.
+- A column's name has no limit on its length, apart from the line's.
 - A shutdown doesn't wait for a batch to finish.
