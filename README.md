@@ -164,8 +164,8 @@ Also proved:
   exactly when it has the right cells, its key is later than all before it, its export hasn't ended,
   and the waiting rows would stay within 16 MiB.
 - Once both exports have ended, the server waits for no further line.
-- A job that closes its side is only dropped for that without a word if no line, or part of one, had
-  arrived. A connection that's served to its end has one verdict or error, as its last reply.
+- If the server reads to the end of a job's input, and there was any, it goes on to write exactly one
+  verdict or error, as its last reply. Only a failed write or a panic stops that.
 
 The proofs run from each line that Stet's listener hands over, through its JSON, to the bytes that
 the socket accepts. src/transcript.stet states the main rule. They don't show that a batch
