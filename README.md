@@ -164,8 +164,8 @@ Also proved:
   exactly when it has the right cells, its key is later than all before it, its export hasn't ended,
   and the waiting rows would stay within 16 MiB.
 - Once both exports have ended, the server waits for no further line.
-- If the server reads to the end of a job's input, and there was any, it goes on to write exactly one
-  verdict or error, as its last reply. Only a failed write or a panic stops that.
+- A connection that ends normally has exactly one verdict or error, as its last reply. One is only
+  dropped as "closed by the job" if no line had been read, and no part of one was waiting.
 
 The proofs run from each line that Stet's listener hands over, through its JSON, to the bytes that
 the socket accepts. src/transcript.stet states the main rule. They don't show that a batch
@@ -178,8 +178,8 @@ Only tested:
   whole number, 0 or more, and 100 if left out.
 - That any 1 MiB of lines fits in the 16 MiB of waiting rows.
 - That changes come in key order and as soon as they're known, and that each warning comes once.
-- That a job that stops early gets the replies to all of its whole lines before `unfinished`, and
-  that one that writes on after its verdict or error can still read it.
+- That a job that stops early gets the replies to all of its whole lines and then `unfinished`, and
+  that one that writes on after its verdict or refusal can still read it.
 - What `ready` and `need` say, each error's code, message and line, and the names in the JSON.
 - `busy`, `idle`, shutting down, the 16 MiB that a job may write without reading, at any pace, the
   reset of one that stalls, and that the largest batches fit in a connection's memory.
