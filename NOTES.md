@@ -2,9 +2,7 @@
 
 ## Open questions about the spec
 
-- **Should a job that has been told `idle` or `busy` be able to write on?** Stet's listener resets one
-  that does within seconds, so its write fails, and it may miss that error despite rule 9. Likewise a
-  refused job that pauses while its place is needed. The alternative is to hold places for such jobs.
+None.
 
 ## Rules that must always hold
 
@@ -13,23 +11,33 @@
 3. Reordered columns alone never count as a change.
 4. A batch is never approved when more rows than I allow are missing from its end, or when it removes
    more than the agreed share, however many it adds. One within both never gets `cut_short`.
-5. A batch in which a column has gone blank throughout is never approved.
+5. A batch in which a column has gone blank throughout, placeholders included, is never approved,
+   unless I said that this column may.
 6. A batch that's unsorted, malformed or unfinished gets no verdict at all.
-7. A verdict's warnings and counts are true, and it comes after all of the changes.
+7. A verdict's warnings and counts are true, by column too, and it comes after all of the changes.
 8. A good setup or row isn't refused, within the limits that README.md gives.
 9. While the server is up, a job that has sent anything, closes its sending side and reads on gets
-   exactly one closing message, a verdict or an error, as its last line.
+   exactly one closing message, a verdict or an error, as its last line. The exception is a job that
+   writes on after `idle` or `busy`, or a refused job whose place is needed. It may be reset and miss
+   its error, and no place is held for it.
+10. A batch is never approved when a column goes over a limit that I set, however many rows it adds or
+    removes. A column that's within a limit never gets that limit's warning.
+11. `checks` never alters which changes I'm sent or what they say.
 
 ## Other rules
 
 - A column in only one export is refused until it's renamed or ignored.
 - A batch with no old rows is approved, as a first load.
 - One value, even in an added row, keeps a column from being `blank_column`.
-- A column that was already blank in every old row gets no warning, and nor does an ignored one.
+- A column that was already blank in every old row, placeholders included, gets no `blank_column`, and
+  nor does an ignored one.
 - A new export with no rows gets no warning of blank columns. Only its removals are judged.
 - All renames happen at once, so two columns can swap names.
 - A name in the setup that matches no column is refused, and so is an unknown member of a message.
 - `max_missing_from_end` is written in plain digits, and fits in 63 bits. `100.0` and `"100"` are refused.
+- A null in `checks` is refused, and doesn't mean "no limit". So is a column or a setting that's given
+  twice. A placeholder may be listed twice, and a column's settings may be `{}`.
+- A verdict's `columns` are in the order of `ready`'s `compared`.
 - A cell has to be a string. A null or a number is refused, so the job chooses how to spell it.
 - An empty line is refused. HTTP or TLS is answered like any other input that isn't a setup.
 - On a full server, a connection that hasn't sent its setup may be told `busy` to make room for
