@@ -82,6 +82,10 @@ says so, and `line` is its number. Otherwise there's no `line`, and the message 
 hadn't ended. A batch that has already met another error keeps that error alone, and a connection
 that closes without sending a byte, such as a health check, gets nothing.
 
+There's one exception to getting a closing message. A job that writes on after `idle` or `busy`, or a
+refused job whose place is needed for another, may be reset and miss its error. **If the connection is
+reset, discard the changes and run the batch again.**
+
 ## When an export is cut short
 
 A verdict has one `cut_short` warning if either of these is so, or both:
