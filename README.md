@@ -30,7 +30,7 @@ cat <&3
 {"ready":{"key":["sku"],"compared":["price","name"]}}
 {"changed":{"key":{"sku":"A1"},"fields":{"price":{"from":"0.10","to":"0.12"}}}}
 {"removed":{"key":{"sku":"B2"},"fields":{"price":"0.05","name":"Nut"}}}
-{"verdict":{"approved":false,"warnings":[{"cut_short":{"missing_from_end":1}}],"rows":{"old":2,"new":1,"added":0,"removed":1,"changed":1,"unchanged":0}}}
+{"verdict":{"approved":false,"warnings":[{"cut_short":{"missing_from_end":1}}],"rows":{"old":2,"new":1,"added":0,"removed":1,"changed":1,"unchanged":0},"columns":{"price":{"changed":1,"had_value":1,"blanked":0}}}}
 ```
 
 **Changes arrive before the verdict, so hold them until it says `"approved":true`.** If the
@@ -102,6 +102,18 @@ in the middle, can't be told from real removals,** and is approved if it's withi
 If the supplier really has withdrawn its last products, confirm that with them, and run that batch
 again with `max_missing_from_end` set to the warning's `missing_from_end`. Raise the share too if the
 removals are over it. Go back to the usual allowances for the next batch.
+
+## Counts by column
+
+A verdict's `columns` has an entry for each compared column in which some field changed, and is `{}` if
+none did. It counts only the *kept* rows, whose key is in both exports. A cell is blank if it's empty or
+whitespace.
+
+| Count | The kept rows in which |
+|-|-|
+| `changed` | the cell differs. |
+| `had_value` | the old cell isn't blank. |
+| `blanked` | the old cell isn't blank, and the new one is. |
 
 ## Large exports
 

@@ -45,7 +45,7 @@ test "each change is sent as soon as it's known, and the verdict comes last" wit
     ]
     expect send("job", [end_new]) == []
     expect send("job", [end_old]) == [
-      `{"verdict":{"approved":true,"warnings":[],"rows":{"old":4,"new":4,"added":1,"removed":1,"changed":1,"unchanged":2}}}`,
+      `{"verdict":{"approved":true,"warnings":[],"rows":{"old":4,"new":4,"added":1,"removed":1,"changed":1,"unchanged":2},"columns":{"price":{"changed":1,"had_value":3,"blanked":0}}}}`,
       "closed",
     ]
   })
@@ -62,7 +62,7 @@ test "renamed, reordered and ignored columns aren't changes" with scenarios {
     ])
       == [
         `{"ready":{"key":["sku"],"compared":["name"]}}`,
-        `{"verdict":{"approved":true,"warnings":[],"rows":{"old":1,"new":1,"added":0,"removed":0,"changed":0,"unchanged":1}}}`,
+        `{"verdict":{"approved":true,"warnings":[],"rows":{"old":1,"new":1,"added":0,"removed":0,"changed":0,"unchanged":1},"columns":{}}}`,
         "closed",
       ]
   })
@@ -76,7 +76,7 @@ test "a job can ask which export to send next" with scenarios {
     expect send("job", [new_row("B"), next]) == [`{"need":"old"}`]
     expect send("job", [end_old, next]) == [`{"need":"new"}`]
     expect send("job", [end_new, next]) == [
-      `{"verdict":{"approved":true,"warnings":[],"rows":{"old":2,"new":2,"added":0,"removed":0,"changed":0,"unchanged":2}}}`,
+      `{"verdict":{"approved":true,"warnings":[],"rows":{"old":2,"new":2,"added":0,"removed":0,"changed":0,"unchanged":2},"columns":{}}}`,
       "closed",
     ]
   })
@@ -87,7 +87,7 @@ test "an export that was cut short isn't approved" with scenarios {
     expect send("job", [setup, old_row("A"), new_row("A"), end_new, old_row("B"), end_old]) == [
       ready,
       `{"removed":{"key":{"sku":"B"},"fields":{"price":"0.10","name":"Bolt"}}}`,
-      `{"verdict":{"approved":false,"warnings":[{"cut_short":{"missing_from_end":1}}],"rows":{"old":2,"new":1,"added":0,"removed":1,"changed":0,"unchanged":1}}}`,
+      `{"verdict":{"approved":false,"warnings":[{"cut_short":{"missing_from_end":1}}],"rows":{"old":2,"new":1,"added":0,"removed":1,"changed":0,"unchanged":1},"columns":{}}}`,
       "closed",
     ]
   })
@@ -98,7 +98,7 @@ test "a column that has gone blank isn't approved" with scenarios {
     expect send("job", [setup, old_row("A"), `{"new":["","A","Bolt"]}`, end_old, end_new]) == [
       ready,
       `{"changed":{"key":{"sku":"A"},"fields":{"price":{"from":"0.10","to":""}}}}`,
-      `{"verdict":{"approved":false,"warnings":[{"blank_column":"price"}],"rows":{"old":1,"new":1,"added":0,"removed":0,"changed":1,"unchanged":0}}}`,
+      `{"verdict":{"approved":false,"warnings":[{"blank_column":"price"}],"rows":{"old":1,"new":1,"added":0,"removed":0,"changed":1,"unchanged":0},"columns":{"price":{"changed":1,"had_value":1,"blanked":1}}}}`,
       "closed",
     ]
   })
@@ -169,7 +169,7 @@ fn lone_removal_replies(sku: Str) -> List<Text> {
   [
     ready,
     `{"removed":{"key":{"sku":"SKU"},"fields":{"price":"0.10","name":"Bolt"}}}`.replace("SKU", sku),
-    `{"verdict":{"approved":false,"warnings":[{"cut_short":{"missing_from_end":1}}],"rows":{"old":1,"new":0,"added":0,"removed":1,"changed":0,"unchanged":0}}}`,
+    `{"verdict":{"approved":false,"warnings":[{"cut_short":{"missing_from_end":1}}],"rows":{"old":1,"new":0,"added":0,"removed":1,"changed":0,"unchanged":0},"columns":{}}}`,
     "closed",
   ]
 }
@@ -236,7 +236,8 @@ test "a share's last decimal place decides the verdict" with scenarios {
     expect send("job", [old_row("A"), new_row("A"), old_row("B"), new_row("B"), old_row("C")]) == []
     expect send("job", [end_old, end_new]) == [
       `{"removed":{"key":{"sku":"C"},"fields":{"price":"0.10","name":"Bolt"}}}`,
-      closing + `"rows":{"old":3,"new":2,"added":0,"removed":1,"changed":0,"unchanged":2}}}`,
+      closing
+        + `"rows":{"old":3,"new":2,"added":0,"removed":1,"changed":0,"unchanged":2},"columns":{}}}`,
       "closed",
     ]
   })
@@ -279,7 +280,7 @@ test "a job can write 16 MiB before it reads anything" with scenarios {
     job = net.connect("127.0.0.1", 8090)
     job.add(changed_rows(16))
     expect read_rest(job).lines().last()
-      == `{"verdict":{"approved":true,"warnings":[],"rows":{"old":17,"new":17,"added":0,"removed":0,"changed":17,"unchanged":0}}}`
+      == `{"verdict":{"approved":true,"warnings":[],"rows":{"old":17,"new":17,"added":0,"removed":0,"changed":17,"unchanged":0},"columns":{"price":{"changed":1,"had_value":17,"blanked":0},"name":{"changed":16,"had_value":17,"blanked":0}}}}`
   })
 }
 
@@ -307,7 +308,7 @@ test "a job that writes more and reads late loses nothing" with scenarios {
     )
     expect received.lines().count(line => line.starts_with(`{"changed"`)) == 19
     expect received.lines().last()
-      == `{"verdict":{"approved":true,"warnings":[],"rows":{"old":19,"new":19,"added":0,"removed":0,"changed":19,"unchanged":0}}}`
+      == `{"verdict":{"approved":true,"warnings":[],"rows":{"old":19,"new":19,"added":0,"removed":0,"changed":19,"unchanged":0},"columns":{"price":{"changed":1,"had_value":19,"blanked":0},"name":{"changed":18,"had_value":19,"blanked":0}}}}`
   })
 }
 
@@ -320,7 +321,7 @@ test "a job that takes minutes to write its batch before it reads loses nothing"
     }
 
     expect read_rest(job).lines().last()
-      == `{"verdict":{"approved":true,"warnings":[],"rows":{"old":4,"new":4,"added":0,"removed":0,"changed":4,"unchanged":0}}}`
+      == `{"verdict":{"approved":true,"warnings":[],"rows":{"old":4,"new":4,"added":0,"removed":0,"changed":4,"unchanged":0},"columns":{"price":{"changed":1,"had_value":4,"blanked":0},"name":{"changed":3,"had_value":4,"blanked":0}}}}`
   })
 }
 
@@ -342,7 +343,7 @@ test "a job that closes its side and reads late loses nothing" with scenarios {
     _ = Net.shutdown(job)
     _ = tasks.sleep(55s)
     expect read_rest(job).lines().last()
-      == `{"verdict":{"approved":true,"warnings":[],"rows":{"old":2,"new":2,"added":0,"removed":0,"changed":2,"unchanged":0}}}`
+      == `{"verdict":{"approved":true,"warnings":[],"rows":{"old":2,"new":2,"added":0,"removed":0,"changed":2,"unchanged":0},"columns":{"price":{"changed":1,"had_value":2,"blanked":0},"name":{"changed":1,"had_value":2,"blanked":0}}}}`
   })
 }
 
@@ -373,7 +374,7 @@ test "a job that's never still for a minute gets every reply, whatever its pace"
   batch = "{setup}\n{rows.join("")}{end_old}\n{end_new}\n"
   change = `{"changed":{"key":{"sku":"SKU"},"fields":{"name":{"from":"Bolt","to":"NAME"}}}}`
   changes = skus.map(sku => change.replace("SKU", sku).replace("NAME", name))
-  closing = `{"verdict":{"approved":true,"warnings":[],"rows":{"old":6,"new":6,"added":0,"removed":0,"changed":6,"unchanged":0}}}`
+  closing = `{"verdict":{"approved":true,"warnings":[],"rows":{"old":6,"new":6,"added":0,"removed":0,"changed":6,"unchanged":0},"columns":{"name":{"changed":6,"had_value":6,"blanked":0}}}}`
 
   with_server(() => {
     job = net.connect("127.0.0.1", 8090)
@@ -448,12 +449,15 @@ fn counts(removed: Int) -> Text {
 }
 
 fn approved(removed: Int) -> Text {
-  `{"verdict":{"approved":true,"warnings":[],"rows":ROWS}}`.replace("ROWS", counts(removed))
+  `{"verdict":{"approved":true,"warnings":[],"rows":ROWS,"columns":{}}}`.replace(
+    "ROWS",
+    counts(removed),
+  )
 }
 
 // The verdict on an export that lacks just this many rows, all at its end.
 fn cut_short(tail: Int) -> Text {
-  `{"verdict":{"approved":false,"warnings":[{"cut_short":{"missing_from_end":TAIL}}],"rows":ROWS}}`
+  `{"verdict":{"approved":false,"warnings":[{"cut_short":{"missing_from_end":TAIL}}],"rows":ROWS,"columns":{}}}`
     .replace("TAIL", "{tail}")
     .replace("ROWS", counts(tail))
 }
@@ -461,7 +465,7 @@ fn cut_short(tail: Int) -> Text {
 test "a lost tail of over 100 rows is cut short, even within the share" with scenarios {
   with_server(() => {
     expect verdict_on(5, none, id => id <= 9899)
-      == `{"verdict":{"approved":false,"warnings":[{"cut_short":{"missing_from_end":101}}],"rows":{"old":10000,"new":9899,"added":0,"removed":101,"changed":0,"unchanged":9899}}}`
+      == `{"verdict":{"approved":false,"warnings":[{"cut_short":{"missing_from_end":101}}],"rows":{"old":10000,"new":9899,"added":0,"removed":101,"changed":0,"unchanged":9899},"columns":{}}}`
     expect verdict_on(5, "101", id => id <= 9899) == approved(101)
   })
 }
@@ -537,7 +541,7 @@ test "a last line with no line ending isn't read, and the job is told so" with s
     expect send_and_close("{repricing()}{end_new}\n") == [
       priced_ready,
       repriced,
-      `{"verdict":{"approved":true,"warnings":[],"rows":{"old":1,"new":1,"added":0,"removed":0,"changed":1,"unchanged":0}}}`,
+      `{"verdict":{"approved":true,"warnings":[],"rows":{"old":1,"new":1,"added":0,"removed":0,"changed":1,"unchanged":0},"columns":{"price":{"changed":1,"had_value":1,"blanked":0}}}}`,
     ]
   })
 }
@@ -614,5 +618,64 @@ test "a job gets its closing message, whatever it goes on to write, and at any p
     received = read_rest(job)
     expect received.lines().size == 3
       and received.starts_with("{priced_ready}\n{repriced}\n{closing}")
+  })
+}
+
+// The cells of a row of a small shop's catalog.
+data Product { sku: Text, price: Text = "5.00", note: Text = "" }
+
+// K01 to K10. Only the first has a note.
+fn shop() -> List<Product> {
+  List.filled_by(10, at => Product {
+    sku: "K{(at + 1).zero_pad(2)}",
+    note: if at == 0 { "sale" } else { "" },
+  })
+}
+
+// One price has risen, and another is empty.
+fn repriced_shop() -> List<Product> {
+  var products = shop()
+  products[0].price = "6.00"
+  products[1].price = ""
+  products
+}
+
+const shop_columns = `{"old":["sku","price","note"],"new":["sku","price","note"],"key":["sku"]}`
+
+// All the replies to a batch of the shop's.
+fn night(news: [Product], olds: [Product] = shop(), columns: Str = shop_columns) -> List<Text> {
+  terms = json.object().raw("columns", columns).int("max_removed_percent", 50)
+  first = json.object().object("compare", terms).finish()
+  send_and_close("{first}\n{shop_export("old", olds)}{shop_export("new", news)}")
+}
+
+fn shop_export(side: Str, products: [Product]) -> Text {
+  rows = products.map(row => json.object().texts(side, [row.sku, row.price, row.note]).finish())
+  (rows + [json.object().text("end", side).finish()]).map(line => "{line}\n").join("")
+}
+
+// One member of the verdict that ends these replies, as JSON.
+fn verdict_part(replies: [Text], member: Str) -> Text {
+  json.parse(replies[replies.size - 1]).at("verdict").at(member).json()
+}
+
+test "a verdict counts the fields of each column that changed" with scenarios {
+  with_server(() => {
+    expect night(repriced_shop()).last()
+      == `{"verdict":{"approved":true,"warnings":[],"rows":{"old":10,"new":10,"added":0,"removed":0,"changed":2,"unchanged":8},"columns":{"price":{"changed":2,"had_value":10,"blanked":1}}}}`
+    expect verdict_part(night(shop()), "columns") == `{}`
+  })
+}
+
+// K03 to K07 are gone too, and 90 rows with no price or note are added.
+fn restocked_shop() -> List<Product> {
+  additions = List.filled_by(90, at => Product { sku: "L{(at + 1).zero_pad(2)}", price: "" })
+  repriced_shop().filter(product => not ("K03" <= product.sku <= "K07")) + additions
+}
+
+test "added and removed rows count in no column" with scenarios {
+  with_server(() => {
+    expect verdict_part(night(restocked_shop()), "columns")
+      == `{"price":{"changed":2,"had_value":5,"blanked":1}}`
   })
 }

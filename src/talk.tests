@@ -236,8 +236,24 @@ fn Plan.apply(self, edit catalog: Catalog, line: Str) -> Rank {
   key
 }
 
-fn has_value_in(rows: [Cells], column: Str) -> Bool {
-  rows.any(row => cell(row, column) != "" and cell(row, column) != " ")
+fn has_value(row: Cells, column: Str) -> Bool {
+  cell(row, column) != "" and cell(row, column) != " "
+}
+
+fn has_value_in(rows: [Cells], column: Str) -> Bool { rows.any(row => has_value(row, column)) }
+
+// What became of one column in the rows that both catalogs have.
+data Movement { changed: Int, had_value: Int, blanked: Int }
+
+fn movement(olds: Catalog, news: Catalog, column: Str) -> Movement {
+  kept = olds.filter_map((key, before) => news.get(key).map(after => (copy before, copy after)))
+  Movement {
+    changed: kept.count(((before, after)) => cell(before, column) != cell(after, column)),
+    had_value: kept.count(((before, _)) => has_value(before, column)),
+    blanked: kept.count(
+      ((before, after)) => has_value(before, column) and not has_value(after, column)
+    ),
+  }
 }
 
 fn Plan.verdict_line(self, old_rows: [Cells], new_rows: [Cells], terms: Terms) -> Text {
@@ -259,6 +275,15 @@ fn Plan.verdict_line(self, old_rows: [Cells], new_rows: [Cells], terms: Terms) -
     }
   }
 
+  var columns = json.object()
+  for column in @compared() {
+    Movement { changed, had_value, blanked } = movement(olds, news, column)
+    if changed > 0 {
+      counts = json.object().int("changed", changed).int("had_value", had_value)
+      columns = columns.object(column, counts.int("blanked", blanked))
+    }
+  }
+
   rows = json.object()
     .int("old", olds.size)
     .int("new", news.size)
@@ -267,7 +292,7 @@ fn Plan.verdict_line(self, old_rows: [Cells], new_rows: [Cells], terms: Terms) -
     .int("changed", olds.count((key, item) => news.has(key) and news.get(key) != item))
     .int("unchanged", olds.count((key, item) => news.get(key) == item))
   closing = json.object().bool("approved", warnings.is_empty()).raw_list("warnings", warnings)
-  json.object().object("verdict", closing.object("rows", rows)).finish()
+  json.object().object("verdict", closing.object("rows", rows).object("columns", columns)).finish()
 }
 
 // Checks all the replies to a good batch.

@@ -2,7 +2,7 @@
 part proofs/verdict
 
 import ./applying { fields_at }
-import ./filled { Filled, any_value }
+import ./column { ColumnCounts, ColumnTally, any_value, changed_cells }
 import ./row { Pair, Row }
 
 pub type Percent = Decimal(4) where 0 <= it <= 100
@@ -25,22 +25,29 @@ pub data CutShort { missing_from_end: Size }
 
 pub type Warning = cut_short(CutShort) | blank_column(Text)
 
-pub data Verdict { approved: Bool, warnings: List<Warning>, rows: Counts }
+pub data Verdict {
+  approved: Bool,
+  warnings: List<Warning>,
+  rows: Counts,
+  columns: Map<Text, ColumnCounts>,  // only those in which some field changed
+}
 
 pub type Tally {
   pub readonly columns: List<Text>,
-  in_old: Filled,
-  in_new: Filled,
+  by_column: List<ColumnTally>,
   rows: Counts = Counts {},
   missing_from_end: Size = 0,
+  old_rows: ProofOnly<List<Row>> = proof_only([]),
+  new_rows: ProofOnly<List<Row>> = proof_only([]),
 }
-  claim @in_old.columns.size == @columns.size and @in_new.columns.size == @columns.size
+  claim @by_column.size == @columns.size
+  claim every at, tally in @by_column { tally.is_of(@olds(), @news(), at) }
   claim @rows.are_of(@olds(), @news())
   claim @missing_from_end == rows_past_end(@olds(), @news())
 
 // The rows that have been counted.
-pub spec fn Tally.olds(self) -> [Row] { @in_old.rows }
-pub spec fn Tally.news(self) -> [Row] { @in_new.rows }
+pub spec fn Tally.olds(self) -> [Row] { @old_rows }
+pub spec fn Tally.news(self) -> [Row] { @new_rows }
 
 // How many of the old rows have a key that no new row has.
 pub spec fn missing_rows(olds: [Row], news: [Row]) -> Int {
@@ -99,6 +106,16 @@ pub spec fn Warning.is_due(
   }
 }
 
+// Whether it has the true counts of each column in which a field changed, and has no others.
+spec fn Verdict.counts_columns(self, olds: [Row], news: [Row], columns: [Text]) -> Bool {
+  every name, _ in @columns { columns.has(name) } and every at, name in columns {
+    match @columns.get(name) {
+      some(counts) => counts.changed > 0 and counts.are_of(olds, news, at)
+      none => changed_cells(olds, news, at) == 0
+    }
+  }
+}
+
 // Whether all that it says of these rows is right.
 pub spec fn Verdict.judges(
   self,
@@ -114,12 +131,13 @@ pub spec fn Verdict.judges(
       @warnings.has(warning) == warning.is_due(olds, news, columns, allowed)
     }
     and @rows.are_of(olds, news)
+    and @counts_columns(olds, news, columns)
 }
 
 // `columns` names a row's cells.
 pub fn Tally.new(take columns: List<Text>) -> Tally {
-  unfilled = Filled(columns.size)
-  Tally { columns, in_old: unfilled, in_new: unfilled }
+  by_column = List.filled_by(columns.size, at => ColumnTally(at))
+  Tally { columns, by_column }
 }
 
 pub fn Tally.count(edit self, pair: Pair) {
@@ -133,19 +151,15 @@ pub fn Tally.count(edit self, pair: Pair) {
   proof unchanged_after(@olds(), @news(), pair)
   proof past_end_after(@olds(), @news(), pair)
   match pair {
-    :only_old(row) => {
-      @in_old.add(row)
+    :only_old(_) => {
       @rows.old += 1
       @rows.removed += 1
     }
-    :only_new(row) => {
-      @in_new.add(row)
+    :only_new(_) => {
       @rows.new += 1
       @rows.added += 1
     }
     :both(before, after) => {
-      @in_old.add(before)
-      @in_new.add(after)
       @rows.old += 1
       @rows.new += 1
       if before.fields == after.fields { @rows.unchanged += 1 } else { @rows.changed += 1 }
@@ -153,13 +167,16 @@ pub fn Tally.count(edit self, pair: Pair) {
   }
 
   @missing_from_end = if pair is :only_old(_) { @missing_from_end + 1 } else { 0 }
+  for edit tally in @by_column { tally.count(pair) }
+  @old_rows = proof_only(@old_rows + pair.olds())
+  @new_rows = proof_only(@new_rows + pair.news())
 }
 
 pub fn Tally.verdict(self, allowed: Allowances) -> Verdict {
   claim result.approved
     == (is_within(@olds(), @news(), allowed)
       and every at in 0..@columns.size { not is_blanked(@olds(), @news(), at) })
-  claim result.rows.are_of(@olds(), @news())
+  claim result.rows.are_of(@olds(), @news()) and result.counts_columns(@olds(), @news(), @columns)
   claim every warning: Warning {
     result.warnings.has(warning) == warning.is_due(@olds(), @news(), @columns, allowed)
   }
@@ -173,12 +190,22 @@ pub fn Tally.verdict(self, allowed: Allowances) -> Verdict {
     if @has_gone_blank(at) { warnings.push(:blank_column(name)) }
   }
 
-  Verdict { approved: warnings.is_empty(), warnings, rows: @rows }
+  Verdict { approved: warnings.is_empty(), warnings, rows: @rows, columns: @changed_columns() }
+}
+
+// A kept row's key can't have changed, so these are all compared columns.
+fn Tally.changed_columns(self) -> Map<Text, ColumnCounts> {
+  var by_name = Map<Text, ColumnCounts>()
+  for at, tally in @by_column {
+    if tally.kept.changed > 0 { by_name[@columns[at]] = tally.kept }
+  }
+
+  by_name
 }
 
 // An export with no rows at all is cut short, and has no columns to call blank.
 fn Tally.has_gone_blank(self, at: Size) -> Bool {
-  @in_old.columns[at] and not @in_new.columns[at] and @rows.new > 0
+  @by_column[at].has_old_value and not @by_column[at].has_new_value and @rows.new > 0
 }
 
 // A Percent's units are millionths of the whole. Multiplying out avoids any rounding.
