@@ -43,7 +43,7 @@ ending.
 
 | The job sends | Meaning |
 |-|-|
-| `{"compare":{"columns":{…},"max_removed_percent":2.5,"max_missing_from_end":20}}` | The first line. The share is from 0 to 100, with up to four decimal places. `max_missing_from_end` is a whole number of rows, 0 or more, and is 100 if left out. |
+| `{"compare":{"columns":{…},"max_removed_percent":2.5,"max_missing_from_end":20}}` | The first line. The share is from 0 to 100, with up to four decimal places. `max_missing_from_end` is a whole number of rows, 0 or more, and is 100 if left out. It may also have `checks`, as below. |
 | `{"old":[…]}`, `{"new":[…]}` | A row, with a string for each of that export's columns. |
 | `{"end":"old"}`, `{"end":"new"}` | That export has no more rows. |
 | `"next"` | Asks which export the server is waiting for. |
@@ -71,6 +71,10 @@ Cells are compared exactly, so `1.0` differs from `1.00`.
 |-|-|
 | `{"cut_short":{"missing_from_end":7}}` | More than the agreed share of the old rows was removed, or too many are missing from the end. Seven old rows sort after every new row. |
 | `{"blank_column":"price"}` | This compared or key column had a value in some old row, and is empty or whitespace in every new one. |
+| `{"too_many_changed":"price"}`, `{"too_many_blanked":"price"}` | This column went over a limit in its `checks`. |
+
+Each warning comes once. `cut_short` is first, and then each `blank_column`. The limits' warnings follow,
+column by column in the order of `compared`, with `too_many_changed` before `too_many_blanked`.
 
 The error codes are `bad_message`, `bad_columns`, `bad_row`, `out_of_order`, `duplicate_key`,
 `line_too_long`, `too_far_ahead`, `unfinished`, `idle` (60 seconds of silence), `busy` and
@@ -114,6 +118,21 @@ whitespace.
 | `changed` | the cell differs. |
 | `had_value` | the old cell isn't blank. |
 | `blanked` | the old cell isn't blank, and the new one is. |
+
+## Checks by column
+
+`checks` maps a compared column's name, after renaming, to its settings, all of which are optional.
+
+| Setting | Meaning |
+|-|-|
+| `max_changed_percent` | Warns `too_many_changed` if `changed` is more than this share of the kept rows. |
+| `max_blanked_percent` | Warns `too_many_blanked` if `blanked` is more than this share of `had_value`. |
+
+Both shares are written like `max_removed_percent`, and compared without rounding. Exactly the share is
+allowed, and one that's left out sets no limit. With no kept rows, neither limit is broken.
+
+A name that isn't a compared column is `bad_columns`. An unknown setting, a value of the wrong type or a
+share out of range is `bad_message`.
 
 ## Large exports
 

@@ -3,12 +3,11 @@ import ./applying { apply_all, changes_to, explains_all, fields_at, listed }
 import ./export { Export, keys_rise }
 import ./layout { Layout, Side }
 import ./row { Change, Key, Row }
-import ./verdict { Allowances, Tally, Verdict, is_blanked, is_within }
+import ./verdict { Allowances, Tally, Verdict, columns_pass, is_within }
 import ./walk { Walk }
 
 pub type Batch {
   pub readonly layout: Layout,
-  pub readonly allowed: Allowances,
   walk: Walk,
   tally: Tally,
   // all that next_change has returned
@@ -19,7 +18,11 @@ pub type Batch {
   claim @tally.columns == @layout.names()
   claim @layout.shapes(@olds()) and @layout.shapes(@news())
   // What was agreed at the start is what the verdict goes by.
-  claim every method { @allowed == old @allowed and identical(@layout, old @layout) }
+  claim every method {
+    identical(@allowed(), old @allowed()) and identical(@layout, old @layout)
+  }
+
+pub spec fn Batch.allowed(self) -> Allowances { @tally.allowed }
 
 // All the rows that have been added to each export.
 pub spec fn Batch.olds(self) -> [Row] { @walk.old_export.received() }
@@ -33,13 +36,13 @@ pub fn Batch.has_ended(self, side: Side) -> Bool {
   if side is :old { @walk.old_export.has_ended } else { @walk.new_export.has_ended }
 }
 
-pub fn Batch.new(take layout: Layout, allowed: Allowances) -> Batch {
+pub fn Batch.new(take layout: Layout, take allowed: Allowances) -> Batch {
   claim result.olds() == [] and result.news() == [] and result.reported == []
   claim not result.has_ended(:old) and not result.has_ended(:new)
-  claim identical(result.layout, old layout) and result.allowed == allowed
+  claim identical(result.layout, old layout) and identical(result.allowed(), old allowed)
 
-  tally = Tally((layout.key + layout.compared).map(column => column.name))
-  Batch { layout, allowed, walk: Walk(), tally }
+  tally = Tally((layout.key + layout.compared).map(column => column.name), allowed)
+  Batch { layout, walk: Walk(), tally }
 }
 
 pub fn Batch.add(edit self, side: Side, cells: [Text]) {
@@ -113,30 +116,31 @@ pub fn Batch.verdict(self) -> Verdict? {
   // A key that's the same has no change, and any other has one, which lists just what differs.
   claim if result is not none { explains_all(@reported, @olds(), @news()) }
 
-  // It's approved exactly if what's gone is within both allowances, and no column has gone blank.
+  // It's approved exactly if what's gone is within both allowances, and no column has gone blank
+  // or over a limit.
   claim if result is some(closing) {
     closing.approved
-      == (is_within(@olds(), @news(), @allowed)
-        and every at in 0..@layout.key.size + @layout.compared.size {
-          not is_blanked(@olds(), @news(), at)
-        })
+      == (is_within(@olds(), @news(), @allowed())
+        and columns_pass(@olds(), @news(), @layout.names(), @allowed()))
   }
 
   // It has every warning that the rows call for and no other, and its counts are true.
-  claim if result is some(closing) { closing.judges(@olds(), @news(), @layout.names(), @allowed) }
+  claim if result is some(closing) {
+    closing.judges(@olds(), @news(), @layout.names(), @allowed())
+  }
 
   // An empty export never gets a catalog wiped out, unless the job agreed to lose all of it.
   claim if result is some(closing) and @olds().size > 0 and @news().size == 0 {
-    not closing.approved or (@allowed.share == 100 and @olds().size <= @allowed.tail)
+    not closing.approved or (@allowed().share == 100 and @olds().size <= @allowed().tail)
   }
 
   // Nor does one that broke off. It has to get as far as every old row but the last few.
   claim if result is some(closing) and closing.approved {
-    every at in 0..@olds().size - @allowed.tail {
+    every at in 0..@olds().size - @allowed().tail {
       any row in @news() { row.key >= @olds()[at].key }
     }
   }
 
   proof verdict.only_the_tail_is_unreached(@olds(), @news())
-  if @walk.is_finished() { @tally.verdict(@allowed) } else { none }
+  if @walk.is_finished() { @tally.verdict() } else { none }
 }

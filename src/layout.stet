@@ -41,6 +41,10 @@ pub spec fn Columns.is_good(self) -> Bool {
     and every name in @new { olds.has(name) or @ignore.has(name) }
 }
 
+pub spec fn Columns.compares(self, name: Text) -> Bool {
+  @new.has(name) and not @key.has(name) and not @ignore.has(name)
+}
+
 spec fn has_no_repeats(names: [Text]) -> Bool {
   every i in 0..names.size, j in i + 1..names.size { names[i] != names[j] }
 }
@@ -126,6 +130,7 @@ pub type BadColumns =
   | numeric_outside_key(Text)
   | ignored_key(Text)
   | nothing_to_ignore(Text)
+  | nothing_to_check(Text)
 
 BadColumns is Shown {
   fn text(self) -> Text {
@@ -136,6 +141,7 @@ BadColumns is Shown {
       :numeric_outside_key(name) => "column '{name}' isn't part of the key, so it can't be numeric"
       :ignored_key(name) => "column '{name}' is part of the key, so it can't be ignored"
       :nothing_to_ignore(name) => "neither export has a column '{name}' to ignore"
+      :nothing_to_check(name) => "'{name}' isn't a compared column, so it can't have checks"
     }
   }
 }
@@ -186,6 +192,16 @@ pub fn Layout.new(columns: Columns) -> Layout {
   prove every name in old_names { columns.ignore.has(name) or columns.new.has(name) }
   prove every at, name in columns.old { old_names[at] == columns.new_name(name) }
   layout
+}
+
+// Fails unless all of these columns are compared, since a check on any other would never warn.
+pub fn Layout.confirm_checked(self, names: [Text]) {
+  claim succeeds == every name in names { @compared.any(column => column.name == name) }
+
+  compared = Set.of(@compared.map(column => column.name))
+  for name in names {
+    if not compared.has(name) { fail BadColumns.nothing_to_check(name) }
+  }
 }
 
 // The renames all happen at once, so two columns can swap names.

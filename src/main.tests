@@ -642,9 +642,18 @@ fn repriced_shop() -> List<Product> {
 
 const shop_columns = `{"old":["sku","price","note"],"new":["sku","price","note"],"key":["sku"]}`
 
-// All the replies to a batch of the shop's.
-fn night(news: [Product], olds: [Product] = shop(), columns: Str = shop_columns) -> List<Text> {
-  terms = json.object().raw("columns", columns).int("max_removed_percent", 50)
+// The old export calls the price `cost`.
+const renamed_columns = `{"old":["sku","cost","note"],"new":["sku","price","note"],"key":["sku"],"renamed":{"cost":"price"}}`
+
+// All the replies to a batch of the shop's. `checks` is left out if it's none.
+fn night(
+  news: [Product],
+  checks: Str? = none,
+  olds: [Product] = shop(),
+  columns: Str = shop_columns,
+) -> List<Text> {
+  var terms = json.object().raw("columns", columns).int("max_removed_percent", 50)
+  if checks is some(by_column) { terms = terms.raw("checks", by_column) }
   first = json.object().object("compare", terms).finish()
   send_and_close("{first}\n{shop_export("old", olds)}{shop_export("new", news)}")
 }
@@ -657,6 +666,13 @@ fn shop_export(side: Str, products: [Product]) -> Text {
 // One member of the verdict that ends these replies, as JSON.
 fn verdict_part(replies: [Text], member: Str) -> Text {
   json.parse(replies[replies.size - 1]).at("verdict").at(member).json()
+}
+
+// Also checks that the batch is approved just if it has none.
+fn warnings(replies: [Text]) -> Text {
+  found = verdict_part(replies, "warnings")
+  expect verdict_part(replies, "approved") == "{found == "[]"}"
+  found
 }
 
 test "a verdict counts the fields of each column that changed" with scenarios {
@@ -673,9 +689,82 @@ fn restocked_shop() -> List<Product> {
   repriced_shop().filter(product => not ("K03" <= product.sku <= "K07")) + additions
 }
 
-test "added and removed rows count in no column" with scenarios {
+test "added and removed rows count in no column, and don't dilute a limit" with scenarios {
   with_server(() => {
-    expect verdict_part(night(restocked_shop()), "columns")
-      == `{"price":{"changed":2,"had_value":5,"blanked":1}}`
+    replies =
+      night(restocked_shop(), `{"price":{"max_changed_percent":39,"max_blanked_percent":20}}`)
+    expect warnings(replies) == `[{"too_many_changed":"price"}]`
+    expect verdict_part(replies, "columns") == `{"price":{"changed":2,"had_value":5,"blanked":1}}`
+  })
+}
+
+test "a column may move by exactly its limits, and no more" with scenarios {
+  columns = each(shop_columns, renamed_columns)
+  (checks, expected) = each(
+    (`{}`, `[]`),
+    (`{"price":{}}`, `[]`),
+    (`{"price":{"max_changed_percent":"19"}}`, `[{"too_many_changed":"price"}]`),
+    (`{"price":{"max_changed_percent":20,"max_blanked_percent":10}}`, `[]`),
+    (
+      `{"price":{"max_changed_percent":19.9999,"max_blanked_percent":9.9999}}`,
+      `[{"too_many_changed":"price"},{"too_many_blanked":"price"}]`,
+    ),
+  )
+  with_server(() => {
+    expect warnings(night(repriced_shop(), checks, columns: columns)) == expected
+  })
+}
+
+const strict_checks =
+  `{"note":{"max_changed_percent":0},"price":{"max_changed_percent":0,"max_blanked_percent":0}}`
+
+test "the limits' warnings come last, column by column" with scenarios {
+  with_server(() => {
+    emptied = shop()[..4].map(product => Product { sku: product.sku, price: "" })
+    expect warnings(night(emptied, strict_checks))
+      == `[{"cut_short":{"missing_from_end":6}},{"blank_column":"price"},{"blank_column":"note"},{"too_many_changed":"price"},{"too_many_blanked":"price"},{"too_many_changed":"note"}]`
+  })
+}
+
+test "with no kept rows, no limit is broken" with scenarios {
+  with_server(() => {
+    expect night(shop(), strict_checks, olds: []).last()
+      == `{"verdict":{"approved":true,"warnings":[],"rows":{"old":0,"new":10,"added":10,"removed":0,"changed":0,"unchanged":0},"columns":{}}}`
+  })
+}
+
+test "only a compared column can have checks" with scenarios {
+  (name, columns) = each(
+    ("sku", copy shop_columns),
+    ("size", copy shop_columns),
+    ("note", shop_columns.replace(`"key"`, `"ignore":["note"],"key"`)),
+    ("cost", copy renamed_columns),
+  )
+  with_server(() => {
+    expect night(shop(), `{"price":{},"NAME":{}}`.replace("NAME", name), columns: columns)
+      == refused("bad_columns", "'{name}' isn't a compared column, so it can't have checks", 1)[..1]
+  })
+}
+
+test "checks that are misspelled, mistyped or out of range are refused" with scenarios {
+  checks = each(
+    `{"price":{"max":1}}`,
+    `{"price":{"max_changed_percent":101}}`,
+    `{"price":{"max_changed_percent":"many"}}`,
+    `{"price":{"max_changed_percent":true}}`,
+    `{"price":{"max_changed_percent":null}}`,
+    `{"price":{"max_blanked_percent":-0.0001}}`,
+    `{"price":{"max_blanked_percent":9.99999}}`,
+    `{"price":{"max_blanked_percent":1,"max_blanked_percent":100}}`,
+    `{"price":{"max_blanked_percent":1},"price":{}}`,
+    `{"price":null}`,
+    `null`,
+    `[]`,
+  )
+  with_server(() => {
+    [reply] = night(shop(), checks) else panic("a refused setup gets one reply")
+    error = json.parse(reply)
+    expect error.at("error").at("code").text() == "bad_message"
+    expect error.at("error").at("line").int() == 1
   })
 }

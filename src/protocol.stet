@@ -1,8 +1,9 @@
 // The messages on the wire. Each is one line of JSON.
 import json { Json }
+import ./check { Check, Percent }
 import ./layout { Column, Columns, Layout, Side, names_differ }
 import ./row { Change, Edit, Key, Row }
-import ./verdict { Percent, RowCount, Verdict }
+import ./verdict { RowCount, Verdict }
 
 pub type Request = compare(Setup) | old(List<Text>) | new(List<Text>) | end(Side) | next
 
@@ -10,6 +11,11 @@ pub data Setup {
   columns: Columns,
   max_removed_percent: Percent,
   max_missing_from_end: RowCount = 100,
+  checks: Map<Text, Check> = Map(),
+}
+
+pub spec fn Setup.is_good(self) -> Bool {
+  @columns.is_good() and every name, _ in @checks { @columns.compares(name) }
 }
 
 pub Request is Json

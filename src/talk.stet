@@ -6,8 +6,8 @@ import tasks
 import server/listener { Connection, EndReason }
 import ./batch { Batch }
 import ./export { Misplaced }
-import ./layout { BadRow, Columns, Layout, Side }
-import ./protocol { Refusal, Reply, Request }
+import ./layout { BadRow, Layout, Side }
+import ./protocol { Refusal, Reply, Request, Setup }
 import ./transcript { has_closing, is_earned }
 import ./verdict { Allowances, Verdict }
 import ./wire { Wire }
@@ -109,13 +109,22 @@ fn compare(edit connection: Connection, edit link: Wire) -> Verdict {
 }
 
 fn start(request: Request) -> Batch {
-  claim succeeds == (request is :compare(setup) and setup.columns.is_good())
+  claim succeeds == (request is :compare(setup) and setup.is_good())
   claim if succeeds { has_begun(result, request) }
 
   :compare(setup) = request
     else fail Refusal { code: :bad_message, message: "the first message has to be compare" }
-  columns = Layout(setup.columns) catch e { fail Refusal { code: :bad_columns, message: "{e}" } }
-  Batch(columns, Allowances { share: setup.max_removed_percent, tail: setup.max_missing_from_end })
+  {
+    columns = Layout(setup.columns)
+    columns.confirm_checked(setup.checks.keys())
+    Batch(columns, Allowances {
+      share: setup.max_removed_percent,
+      tail: setup.max_missing_from_end,
+      checks: setup.checks,
+    })
+  } catch e {
+    fail Refusal { code: :bad_columns, message: "{e}" }
+  }
 }
 
 // Gives the batch a request, and returns the reply if it's a question.

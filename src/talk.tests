@@ -105,15 +105,14 @@ fn Plan.catalog(self, rows: [Cells]) -> Catalog {
   Map.of(rows, row => (@rank(row), Map.of(@compared(), name => (name, cell(row, name)))))
 }
 
-// A share is in millionths of the old rows, so 25,000 is 2.5%. The last two cases are the shares
-// on either side of what the batch removes, which makes the fourth decimal place decide.
+// A share is in millionths of the whole, so 25,000 is 2.5%. The last two cases are the shares on
+// either side of what the batch does, which makes the fourth decimal place decide.
 type Millionths = Int where 0 <= it <= 1_000_000
 type WholePercent = Int where 0 <= it <= 100
 type Share = whole(WholePercent) | exact(Millionths) | just_enough | just_too_little
 
-fn Share.millionths(self, olds: Catalog, news: Catalog) -> Int {
-  removed = olds.count((key, _) => not news.has(key))
-  enough = if removed == 0 { 0 } else { (removed * 1_000_000).ceil_div(olds.size) }
+fn Share.millionths(self, count: Int, whole: Int) -> Int {
+  enough = if count == 0 { 0 } else { (count * 1_000_000).ceil_div(whole) }
   match self {
     :whole(percent) => percent * 10_000
     :exact(millionths) => millionths
@@ -140,8 +139,46 @@ fn lost_from_end(olds: Catalog, news: Catalog) -> Int {
   olds.count((key, _) => news.all((other, _) => other < key))
 }
 
+// What a job would like to ask of a column, if it's compared.
+table Checked | column: Str {
+  bin         | "bin"
+  shelf       | "shelf"
+  renamed     | "name"
+  price       | "price"
+}
+
+data Wish { of: Checked, changed: Share?, blanked: Share? }
+
+// One column's checks. The limits are in millionths.
+data Settings { changed: Int? = none, blanked: Int? = none }
+
+fn Wish.settings(self, olds: Catalog, news: Catalog) -> Settings {
+  moved = movement(olds, news, @of.column)
+  Settings {
+    changed: @changed.map(share => share.millionths(moved.changed, moved.kept)),
+    blanked: @blanked.map(share => share.millionths(moved.blanked, moved.had_value)),
+  }
+}
+
+fn percent(millionths: Int) -> Text {
+  "{millionths / 10_000}.{(millionths % 10_000).zero_pad(4)}".trim_suffix(".0000")
+}
+
+fn Settings.json(self) -> Text {
+  var settings = json.object()
+  if @changed is some(limit) {
+    settings = settings.raw("max_changed_percent", percent(limit))
+  }
+
+  if @blanked is some(limit) {
+    settings = settings.raw("max_blanked_percent", percent(limit))
+  }
+
+  settings.finish()
+}
+
 // What a setup allows.
-data Terms { millionths: Int, tail: Int? }
+data Terms { millionths: Int, tail: Int?, checks: Map<Text, Settings> = Map() }
 
 fn Plan.setup_line(self, terms: Terms) -> Text {
   columns = json.object()
@@ -151,10 +188,12 @@ fn Plan.setup_line(self, terms: Terms) -> Text {
     .texts("key", @key())
     .texts("numeric", @numeric())
     .texts("ignore", ["seen"])
-  millionths = terms.millionths
-  percent = "{millionths / 10_000}.{(millionths % 10_000).zero_pad(4)}".trim_suffix(".0000")
-  var setup = json.object().object("columns", columns).raw("max_removed_percent", percent)
+  var setup =
+    json.object().object("columns", columns).raw("max_removed_percent", percent(terms.millionths))
   if terms.tail is some(rows) { setup = setup.int("max_missing_from_end", rows) }
+  var checks = json.object()
+  for column, settings in terms.checks { checks = checks.raw(column, settings.json()) }
+  if not terms.checks.is_empty() { setup = setup.object("checks", checks) }
   json.object().object("compare", setup).finish()
 }
 
@@ -243,11 +282,12 @@ fn has_value(row: Cells, column: Str) -> Bool {
 fn has_value_in(rows: [Cells], column: Str) -> Bool { rows.any(row => has_value(row, column)) }
 
 // What became of one column in the rows that both catalogs have.
-data Movement { changed: Int, had_value: Int, blanked: Int }
+data Movement { kept: Int, changed: Int, had_value: Int, blanked: Int }
 
 fn movement(olds: Catalog, news: Catalog, column: Str) -> Movement {
   kept = olds.filter_map((key, before) => news.get(key).map(after => (copy before, copy after)))
   Movement {
+    kept: kept.size,
     changed: kept.count(((before, after)) => cell(before, column) != cell(after, column)),
     had_value: kept.count(((before, _)) => has_value(before, column)),
     blanked: kept.count(
@@ -277,7 +317,16 @@ fn Plan.verdict_line(self, old_rows: [Cells], new_rows: [Cells], terms: Terms) -
 
   var columns = json.object()
   for column in @compared() {
-    Movement { changed, had_value, blanked } = movement(olds, news, column)
+    Movement { kept, changed, had_value, blanked } = movement(olds, news, column)
+    settings = terms.checks.get(column) else Settings {}
+    if settings.changed is some(limit) and changed * 1_000_000 > kept * limit {
+      warnings.push(json.object().text("too_many_changed", column).finish())
+    }
+
+    if settings.blanked is some(limit) and blanked * 1_000_000 > had_value * limit {
+      warnings.push(json.object().text("too_many_blanked", column).finish())
+    }
+
     if changed > 0 {
       counts = json.object().int("changed", changed).int("had_value", had_value)
       columns = columns.object(column, counts.int("blanked", blanked))
@@ -315,14 +364,21 @@ test "the server agrees with a plain model" (
   slots: List<Slot>,
   share: Share,
   tail: Tail,
+  wishes: List<Wish>,
   turns: List<Bool>,
 ) with scenarios {
   scenarios.run(server.main, settings: ["--listen", "127.0.0.1:8090"], () => {
     olds = plan.export(slots, "old")
     news = plan.export(slots, "new")
+    before = plan.catalog(olds)
+    after = plan.catalog(news)
     terms = Terms {
-      millionths: share.millionths(plan.catalog(olds), plan.catalog(news)),
-      tail: tail.rows(plan.catalog(olds), plan.catalog(news)),
+      millionths: share.millionths(before.count((key, _) => not after.has(key)), before.size),
+      tail: tail.rows(before, after),
+      checks: Map.of(
+        wishes.filter(wish => plan.compared().has(wish.of.column)),
+        wish => (copy wish.of.column, wish.settings(before, after)),
+      ),
     }
 
     messages = interleave(messages_of("old", olds), messages_of("new", news), turns)

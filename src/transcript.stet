@@ -19,7 +19,7 @@ pub spec fn is_earned(closing: Verdict, requests: [Request], replies: [Reply]) -
 
 pub spec fn Contents.earn(self, closing: Verdict, requests: [Request], replies: [Reply]) -> Bool {
   requests.first() is some(:compare(setup))
-    and setup.columns.is_good()
+    and setup.is_good()
     and @layout.is_for(setup.columns)
     and is_in_order(requests)
     and has_ended(requests, :old)
@@ -33,6 +33,7 @@ pub spec fn Contents.earn(self, closing: Verdict, requests: [Request], replies: 
     and closing.judges(@olds, @news, @layout.names(), Allowances {
       share: setup.max_removed_percent,
       tail: setup.max_missing_from_end,
+      checks: setup.checks,
     })
 }
 

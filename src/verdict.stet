@@ -2,14 +2,17 @@
 part proofs/verdict
 
 import ./applying { fields_at }
-import ./column { ColumnCounts, ColumnTally, any_value, changed_cells }
+import ./check { Check, Percent }
+import ./column { ColumnCounts, ColumnTally, any_value, blanked_cells, changed_cells, valued_cells }
 import ./row { Pair, Row }
 
-pub type Percent = Decimal(4) where 0 <= it <= 100
 pub type RowCount = Int where it >= 0
 
-// How much of the old export a job agrees to lose. A batch has to keep within both.
-pub data Allowances { share: Percent, tail: RowCount }
+// How much of the old export a job agrees to lose, and how far its columns may move. A batch has to
+// keep within all of them.
+pub data Allowances { share: Percent, tail: RowCount, checks: Map<Text, Check> = Map() }
+
+pub fn Allowances.check(self, column: Text) -> Check { @checks.get(column) else Check {} }
 
 pub data Counts {
   old: Size = 0,
@@ -23,7 +26,11 @@ pub data Counts {
 // `missing_from_end` is how many of the removed rows sort after the whole of the new export.
 pub data CutShort { missing_from_end: Size }
 
-pub type Warning = cut_short(CutShort) | blank_column(Text)
+pub type Warning =
+  | cut_short(CutShort)
+  | blank_column(Text)
+  | too_many_changed(Text)
+  | too_many_blanked(Text)
 
 pub data Verdict {
   approved: Bool,
@@ -34,6 +41,7 @@ pub data Verdict {
 
 pub type Tally {
   pub readonly columns: List<Text>,
+  pub readonly allowed: Allowances,
   by_column: List<ColumnTally>,
   rows: Counts = Counts {},
   missing_from_end: Size = 0,
@@ -89,6 +97,27 @@ pub spec fn is_blanked(olds: [Row], news: [Row], at: Int) -> Bool {
   any_value(olds, at) and news.size > 0 and not any_value(news, at)
 }
 
+spec fn kept_rows(olds: [Row], news: [Row]) -> Int { olds.size - missing_rows(olds, news) }
+
+pub spec fn has_too_many_changed(olds: [Row], news: [Row], at: Int, check: Check) -> Bool {
+  check.max_changed_percent is some(share)
+    and changed_cells(olds, news, at) * 100 * 10_000 > kept_rows(olds, news) * share.units
+}
+
+pub spec fn has_too_many_blanked(olds: [Row], news: [Row], at: Int, check: Check) -> Bool {
+  check.max_blanked_percent is some(share)
+    and blanked_cells(olds, news, at) * 100 * 10_000 > valued_cells(olds, news, at) * share.units
+}
+
+// Whether no column has gone blank, or over one of its limits.
+pub spec fn columns_pass(olds: [Row], news: [Row], columns: [Text], allowed: Allowances) -> Bool {
+  every at, name in columns {
+    not is_blanked(olds, news, at)
+      and not has_too_many_changed(olds, news, at, allowed.check(name))
+      and not has_too_many_blanked(olds, news, at, allowed.check(name))
+  }
+}
+
 // Whether these rows call for this very warning. `columns` names their cells.
 pub spec fn Warning.is_due(
   self,
@@ -102,6 +131,12 @@ pub spec fn Warning.is_due(
       not is_within(olds, news, allowed) and tail.missing_from_end == rows_past_end(olds, news)
     :blank_column(name) => any at in 0..columns.size {
       columns[at] == name and is_blanked(olds, news, at)
+    }
+    :too_many_changed(name) => any at in 0..columns.size {
+      columns[at] == name and has_too_many_changed(olds, news, at, allowed.check(name))
+    }
+    :too_many_blanked(name) => any at in 0..columns.size {
+      columns[at] == name and has_too_many_blanked(olds, news, at, allowed.check(name))
     }
   }
 }
@@ -124,9 +159,7 @@ pub spec fn Verdict.judges(
   columns: [Text],
   allowed: Allowances,
 ) -> Bool {
-  @approved
-      == (is_within(olds, news, allowed)
-        and every at in 0..columns.size { not is_blanked(olds, news, at) })
+  @approved == (is_within(olds, news, allowed) and columns_pass(olds, news, columns, allowed))
     and every warning: Warning {
       @warnings.has(warning) == warning.is_due(olds, news, columns, allowed)
     }
@@ -135,15 +168,15 @@ pub spec fn Verdict.judges(
 }
 
 // `columns` names a row's cells.
-pub fn Tally.new(take columns: List<Text>) -> Tally {
+pub fn Tally.new(take columns: List<Text>, take allowed: Allowances) -> Tally {
   by_column = List.filled_by(columns.size, at => ColumnTally(at))
-  Tally { columns, by_column }
+  Tally { columns, allowed, by_column }
 }
 
 pub fn Tally.count(edit self, pair: Pair) {
   proved require pair.follows(@olds(), @news())
   claim @olds() == old @olds() + pair.olds() and @news() == old @news() + pair.news()
-  claim @columns == old @columns
+  claim @columns == old @columns and identical(@allowed, old @allowed)
 
   proof missing_after(@olds(), @news(), pair)
   proof added_after(@olds(), @news(), pair)
@@ -172,22 +205,27 @@ pub fn Tally.count(edit self, pair: Pair) {
   @new_rows = proof_only(@new_rows + pair.news())
 }
 
-pub fn Tally.verdict(self, allowed: Allowances) -> Verdict {
+pub fn Tally.verdict(self) -> Verdict {
   claim result.approved
-    == (is_within(@olds(), @news(), allowed)
-      and every at in 0..@columns.size { not is_blanked(@olds(), @news(), at) })
+    == (is_within(@olds(), @news(), @allowed)
+      and columns_pass(@olds(), @news(), @columns, @allowed))
   claim result.rows.are_of(@olds(), @news()) and result.counts_columns(@olds(), @news(), @columns)
   claim every warning: Warning {
-    result.warnings.has(warning) == warning.is_due(@olds(), @news(), @columns, allowed)
+    result.warnings.has(warning) == warning.is_due(@olds(), @news(), @columns, @allowed)
   }
 
   var warnings = List<Warning>()
-  if removes_too_many(@rows, allowed.share) or @missing_from_end > allowed.tail {
+  if is_over(@allowed.share, @rows.removed, @rows.old) or @missing_from_end > @allowed.tail {
     warnings.push(:cut_short(CutShort { missing_from_end: @missing_from_end }))
   }
 
   for at, name in @columns {
     if @has_gone_blank(at) { warnings.push(:blank_column(name)) }
+  }
+
+  for at, name in @columns {
+    if @changes_too_many(at) { warnings.push(:too_many_changed(name)) }
+    if @blanks_too_many(at) { warnings.push(:too_many_blanked(name)) }
   }
 
   Verdict { approved: warnings.is_empty(), warnings, rows: @rows, columns: @changed_columns() }
@@ -208,7 +246,17 @@ fn Tally.has_gone_blank(self, at: Size) -> Bool {
   @by_column[at].has_old_value and not @by_column[at].has_new_value and @rows.new > 0
 }
 
+fn Tally.changes_too_many(self, at: Size) -> Bool {
+  share = @allowed.check(@columns[at]).max_changed_percent else return false
+  is_over(share, @by_column[at].kept.changed, @rows.old - @rows.removed)
+}
+
+fn Tally.blanks_too_many(self, at: Size) -> Bool {
+  share = @allowed.check(@columns[at]).max_blanked_percent else return false
+  is_over(share, @by_column[at].kept.blanked, @by_column[at].kept.had_value)
+}
+
 // A Percent's units are millionths of the whole. Multiplying out avoids any rounding.
-fn removes_too_many(rows: Counts, max_removed: Percent) -> Bool {
-  i128(rows.removed) * 1_000_000 > i128(rows.old) * max_removed.units
+fn is_over(share: Percent, count: Size, whole: Size) -> Bool {
+  i128(count) * 1_000_000 > i128(whole) * share.units
 }

@@ -4,7 +4,7 @@ import ./row { KeyPart }
 fn judge(rows: Str, share: Percent, tail: RowCount = 100) -> Verdict {
   before = Row { key: [KeyPart { text: "k" }], fields: ["before"] }
   after = Row { key: [KeyPart { text: "k" }], fields: ["after"] }
-  var tally = Tally(["id", "note"])
+  var tally = Tally(["id", "note"], Allowances { share, tail })
   for letter in rows.bytes {
     tally.count(match letter {
       '-' => :only_old(before)
@@ -14,7 +14,7 @@ fn judge(rows: Str, share: Percent, tail: RowCount = 100) -> Verdict {
     })
   }
 
-  tally.verdict(Allowances { share, tail })
+  tally.verdict()
 }
 
 expect judge("-++~~~====", 50).rows
@@ -49,17 +49,16 @@ test "only removals after the last new row count against the tail's allowance" {
 test "with no old rows, nothing can be missing" { expect judge(each("", "+++"), 0).approved }
 
 test "the share is exact for the largest counts" {
-  rows = Counts { old: 1 << 56, removed: 1 << 54 }
-  expect not removes_too_many(rows, 25)
-  expect removes_too_many(Counts { ..rows, removed: rows.removed + 1 }, 25)
+  expect not is_over(25, 1 << 54, 1 << 56)
+  expect is_over(25, (1 << 54) + 1, 1 << 56)
 }
 
 // Each row is written as "id,note". No key is in both exports, and any share may be removed.
 fn warnings_for(olds: [Str], news: [Str]) -> List<Warning> {
-  var tally = Tally(["id", "note"])
+  var tally = Tally(["id", "note"], Allowances { share: 100, tail: 100 })
   for line in olds { tally.count(:only_old(row_of(line))) }
   for line in news { tally.count(:only_new(row_of(line))) }
-  tally.verdict(Allowances { share: 100, tail: 100 }).warnings
+  tally.verdict().warnings
 }
 
 fn row_of(line: Str) -> Row {

@@ -24,14 +24,15 @@ spec fn has_told(batch: Batch, replies: [Reply]) -> Bool {
 
 spec fn is_set_up_by(batch: Batch, request: Request) -> Bool {
   request is :compare(setup)
-    and is_layout_of(batch.layout, setup.columns)
-    and batch.allowed.share == setup.max_removed_percent
-    and batch.allowed.tail == setup.max_missing_from_end
+    and is_layout_of(batch.layout, setup)
+    and batch.allowed().share == setup.max_removed_percent
+    and batch.allowed().tail == setup.max_missing_from_end
+    and identical(batch.allowed().checks, setup.checks)
 }
 
-spec fn is_layout_of(layout: Layout, columns: Columns) -> Bool {
+spec fn is_layout_of(layout: Layout, setup: Setup) -> Bool {
   opaque
-  columns.is_good() and layout.is_for(columns)
+  setup.is_good() and layout.is_for(setup.columns)
 }
 
 spec fn has_begun(batch: Batch, request: Request) -> Bool {
@@ -48,7 +49,7 @@ spec fn has_begun(batch: Batch, request: Request) -> Bool {
 spec fn has_taken(before: Batch, after: Batch, request: Request) -> Bool {
   request is not :compare(_)
     and identical(after.layout, before.layout)
-    and after.allowed == before.allowed
+    and identical(after.allowed(), before.allowed())
     and after.reported == before.reported
     and has_grown(before.olds(), after.olds(), request, :old, after.layout)
     and has_grown(before.news(), after.news(), request, :new, after.layout)
@@ -85,7 +86,7 @@ proof fn verdict_is_earned(batch: Batch, closing: Verdict, requests: [Request], 
     keys_rise(batch.olds()),
     keys_rise(batch.news())
   require explains_all(batch.reported, batch.olds(), batch.news())
-  require closing.judges(batch.olds(), batch.news(), batch.layout.names(), batch.allowed)
+  require closing.judges(batch.olds(), batch.news(), batch.layout.names(), batch.allowed())
   claim is_earned(closing, requests, replies)
 
   contents = Contents {
