@@ -70,7 +70,7 @@ Cells are compared exactly, so `1.0` differs from `1.00`.
 | Warning | Meaning |
 |-|-|
 | `{"cut_short":{"missing_from_end":7}}` | More than the agreed share of the old rows was removed, or too many are missing from the end. Seven old rows sort after every new row. |
-| `{"blank_column":"price"}` | This compared or key column had a value in some old row, and is empty or whitespace in every new one. |
+| `{"blank_column":"price"}` | This compared or key column had a value in some old row, and is blank in every new one: empty, whitespace or one of its `placeholders`. |
 | `{"too_many_changed":"price"}`, `{"too_many_blanked":"price"}` | This column went over a limit in its `checks`. |
 
 Each warning comes once. `cut_short` is first, and then each `blank_column`. The limits' warnings follow,
@@ -110,8 +110,8 @@ removals are over it. Go back to the usual allowances for the next batch.
 ## Counts by column
 
 A verdict's `columns` has an entry for each compared column in which some field changed, and is `{}` if
-none did. It counts only the *kept* rows, whose key is in both exports. A cell is blank if it's empty or
-whitespace.
+none did. It counts only the *kept* rows, whose key is in both exports. A cell is blank if it's empty,
+whitespace or one of its column's `placeholders`.
 
 | Count | The kept rows in which |
 |-|-|
@@ -127,6 +127,7 @@ whitespace.
 |-|-|
 | `max_changed_percent` | Warns `too_many_changed` if `changed` is more than this share of the kept rows. |
 | `max_blanked_percent` | Warns `too_many_blanked` if `blanked` is more than this share of `had_value`. |
+| `placeholders` | Texts that also count as blank in this column, in both exports, for the counts and for `blank_column`. They match exactly, in case and spaces too. They never hide or alter a change: `NULL` to empty is still reported, as written. |
 
 Both shares are written like `max_removed_percent`, and compared without rounding. Exactly the share is
 allowed, and one that's left out sets no limit. With no kept rows, neither limit is broken.

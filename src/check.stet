@@ -7,6 +7,7 @@ pub type Percent = Decimal(4) where 0 <= it <= 100
 pub data Check {
   max_changed_percent: Percent? = none,  // of the kept rows
   max_blanked_percent: Percent? = none,  // of the kept rows that had a value
+  placeholders: List<Text> = [],         // texts that also count as blank
 }
 
 // A null is more likely a job's slip than its wish to go without a limit.

@@ -757,6 +757,8 @@ test "checks that are misspelled, mistyped or out of range are refused" with sce
     `{"price":{"max_blanked_percent":9.99999}}`,
     `{"price":{"max_blanked_percent":1,"max_blanked_percent":100}}`,
     `{"price":{"max_blanked_percent":1},"price":{}}`,
+    `{"price":{"placeholders":[0]}}`,
+    `{"price":{"placeholders":"NULL"}}`,
     `{"price":null}`,
     `null`,
     `[]`,
@@ -766,5 +768,63 @@ test "checks that are misspelled, mistyped or out of range are refused" with sce
     error = json.parse(reply)
     expect error.at("error").at("code").text() == "bad_message"
     expect error.at("error").at("line").int() == 1
+  })
+}
+
+// The first five prices are NULL, and the rest are 0.00.
+fn unpriced_shop() -> List<Product> {
+  shop().map(product => Product {
+    ..product,
+    price: if product.sku <= "K05" { "NULL" } else { "0.00" },
+  })
+}
+
+const price_placeholders = `{"price":{"placeholders":["NULL","0.00"]}}`
+
+test "a column of placeholders has gone blank, and its changes are the same" with scenarios {
+  with_server(() => {
+    unchecked = night(unpriced_shop())
+    expect warnings(unchecked) == `[]`
+    expect verdict_part(unchecked, "columns")
+      == `{"price":{"changed":10,"had_value":10,"blanked":0}}`
+
+    checked = night(
+      unpriced_shop(),
+      each(price_placeholders, `{"price":{"placeholders":["0.00","NULL","","0.00"]}}`),
+    )
+    expect checked.size == 12 and checked[..11] == unchecked[..11]
+    expect warnings(checked) == `[{"blank_column":"price"}]`
+    expect verdict_part(checked, "columns")
+      == `{"price":{"changed":10,"had_value":10,"blanked":10}}`
+  })
+}
+
+test "a placeholder matches exactly, in case and spaces too" with scenarios {
+  with_server(() => {
+    var products = unpriced_shop()
+    products[9].price = each("null", "NULL ", "0.0")
+    replies = night(products, price_placeholders)
+    expect warnings(replies) == `[]`
+    expect verdict_part(replies, "columns") == `{"price":{"changed":10,"had_value":10,"blanked":9}}`
+  })
+}
+
+test "a placeholder in an added row doesn't save a blank column" with scenarios {
+  with_server(() => {
+    products = unpriced_shop() + [Product { sku: "L01", price: "NULL" }]
+    expect warnings(night(products, price_placeholders)) == `[{"blank_column":"price"}]`
+  })
+}
+
+// The only note has been cleared.
+fn shop_without_notes() -> List<Product> { shop().map(product => Product { sku: product.sku }) }
+
+test "a placeholder is blank in the old export too, and its change is still sent" with scenarios {
+  with_server(() => {
+    replies = night(shop_without_notes(), `{"note":{"placeholders":["sale"]}}`)
+    expect replies[1]
+      == `{"changed":{"key":{"sku":"K01"},"fields":{"note":{"from":"sale","to":""}}}}`
+    expect warnings(replies) == `[]`
+    expect verdict_part(replies, "columns") == `{"note":{"changed":1,"had_value":0,"blanked":0}}`
   })
 }

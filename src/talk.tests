@@ -147,14 +147,16 @@ table Checked | column: Str {
   price       | "price"
 }
 
-data Wish { of: Checked, changed: Share?, blanked: Share? }
+data Wish { of: Checked, changed: Share?, blanked: Share?, placeholders: List<Value> }
 
 // One column's checks. The limits are in millionths.
-data Settings { changed: Int? = none, blanked: Int? = none }
+data Settings { changed: Int? = none, blanked: Int? = none, placeholders: List<Text> = [] }
 
 fn Wish.settings(self, olds: Catalog, news: Catalog) -> Settings {
-  moved = movement(olds, news, @of.column)
+  placeholders = @placeholders.map(value => copy value.cell)
+  moved = movement(olds, news, @of.column, placeholders)
   Settings {
+    placeholders,
     changed: @changed.map(share => share.millionths(moved.changed, moved.kept)),
     blanked: @blanked.map(share => share.millionths(moved.blanked, moved.had_value)),
   }
@@ -174,11 +176,14 @@ fn Settings.json(self) -> Text {
     settings = settings.raw("max_blanked_percent", percent(limit))
   }
 
+  if not @placeholders.is_empty() { settings = settings.texts("placeholders", @placeholders) }
   settings.finish()
 }
 
 // What a setup allows.
 data Terms { millionths: Int, tail: Int?, checks: Map<Text, Settings> = Map() }
+
+fn Terms.settings(self, column: Str) -> Settings { @checks.get(column) else Settings {} }
 
 fn Plan.setup_line(self, terms: Terms) -> Text {
   columns = json.object()
@@ -275,23 +280,26 @@ fn Plan.apply(self, edit catalog: Catalog, line: Str) -> Rank {
   key
 }
 
-fn has_value(row: Cells, column: Str) -> Bool {
-  cell(row, column) != "" and cell(row, column) != " "
+fn has_value(row: Cells, column: Str, placeholders: [Text]) -> Bool {
+  cell(row, column) != "" and cell(row, column) != " " and not placeholders.has(cell(row, column))
 }
 
-fn has_value_in(rows: [Cells], column: Str) -> Bool { rows.any(row => has_value(row, column)) }
+fn has_value_in(rows: [Cells], column: Str, placeholders: [Text]) -> Bool {
+  rows.any(row => has_value(row, column, placeholders))
+}
 
 // What became of one column in the rows that both catalogs have.
 data Movement { kept: Int, changed: Int, had_value: Int, blanked: Int }
 
-fn movement(olds: Catalog, news: Catalog, column: Str) -> Movement {
+fn movement(olds: Catalog, news: Catalog, column: Str, placeholders: [Text]) -> Movement {
   kept = olds.filter_map((key, before) => news.get(key).map(after => (copy before, copy after)))
   Movement {
     kept: kept.size,
     changed: kept.count(((before, after)) => cell(before, column) != cell(after, column)),
-    had_value: kept.count(((before, _)) => has_value(before, column)),
+    had_value: kept.count(((before, _)) => has_value(before, column, placeholders)),
     blanked: kept.count(
-      ((before, after)) => has_value(before, column) and not has_value(after, column)
+      ((before, after)) => has_value(before, column, placeholders)
+        and not has_value(after, column, placeholders)
     ),
   }
 }
@@ -308,17 +316,19 @@ fn Plan.verdict_line(self, old_rows: [Cells], new_rows: [Cells], terms: Terms) -
   }
 
   for column in @key() + @compared() {
-    if has_value_in(old_rows, column)
+    settings = terms.settings(column)
+    if has_value_in(old_rows, column, settings.placeholders)
         and not news.is_empty()
-        and not has_value_in(new_rows, column) {
+        and not has_value_in(new_rows, column, settings.placeholders) {
       warnings.push(json.object().text("blank_column", column).finish())
     }
   }
 
   var columns = json.object()
   for column in @compared() {
-    Movement { kept, changed, had_value, blanked } = movement(olds, news, column)
-    settings = terms.checks.get(column) else Settings {}
+    settings = terms.settings(column)
+    Movement { kept, changed, had_value, blanked } =
+      movement(olds, news, column, settings.placeholders)
     if settings.changed is some(limit) and changed * 1_000_000 > kept * limit {
       warnings.push(json.object().text("too_many_changed", column).finish())
     }

@@ -49,7 +49,9 @@ pub type Tally {
   new_rows: ProofOnly<List<Row>> = proof_only([]),
 }
   claim @by_column.size == @columns.size
-  claim every at, tally in @by_column { tally.is_of(@olds(), @news(), at) }
+  claim every at, tally in @by_column {
+    tally.is_of(@olds(), @news(), at, @allowed.check(@columns[at]))
+  }
   claim @rows.are_of(@olds(), @news())
   claim @missing_from_end == rows_past_end(@olds(), @news())
 
@@ -93,8 +95,8 @@ pub spec fn is_within(olds: [Row], news: [Row], allowed: Allowances) -> Bool {
   is_within_share(olds, news, allowed.share) and rows_past_end(olds, news) <= allowed.tail
 }
 
-pub spec fn is_blanked(olds: [Row], news: [Row], at: Int) -> Bool {
-  any_value(olds, at) and news.size > 0 and not any_value(news, at)
+pub spec fn is_blanked(olds: [Row], news: [Row], at: Int, check: Check) -> Bool {
+  any_value(olds, at, check) and news.size > 0 and not any_value(news, at, check)
 }
 
 spec fn kept_rows(olds: [Row], news: [Row]) -> Int { olds.size - missing_rows(olds, news) }
@@ -106,13 +108,14 @@ pub spec fn has_too_many_changed(olds: [Row], news: [Row], at: Int, check: Check
 
 pub spec fn has_too_many_blanked(olds: [Row], news: [Row], at: Int, check: Check) -> Bool {
   check.max_blanked_percent is some(share)
-    and blanked_cells(olds, news, at) * 100 * 10_000 > valued_cells(olds, news, at) * share.units
+    and blanked_cells(olds, news, at, check) * 100 * 10_000
+      > valued_cells(olds, news, at, check) * share.units
 }
 
 // Whether no column has gone blank, or over one of its limits.
 pub spec fn columns_pass(olds: [Row], news: [Row], columns: [Text], allowed: Allowances) -> Bool {
   every at, name in columns {
-    not is_blanked(olds, news, at)
+    not is_blanked(olds, news, at, allowed.check(name))
       and not has_too_many_changed(olds, news, at, allowed.check(name))
       and not has_too_many_blanked(olds, news, at, allowed.check(name))
   }
@@ -130,7 +133,7 @@ pub spec fn Warning.is_due(
     :cut_short(tail) =>
       not is_within(olds, news, allowed) and tail.missing_from_end == rows_past_end(olds, news)
     :blank_column(name) => any at in 0..columns.size {
-      columns[at] == name and is_blanked(olds, news, at)
+      columns[at] == name and is_blanked(olds, news, at, allowed.check(name))
     }
     :too_many_changed(name) => any at in 0..columns.size {
       columns[at] == name and has_too_many_changed(olds, news, at, allowed.check(name))
@@ -142,10 +145,16 @@ pub spec fn Warning.is_due(
 }
 
 // Whether it has the true counts of each column in which a field changed, and has no others.
-spec fn Verdict.counts_columns(self, olds: [Row], news: [Row], columns: [Text]) -> Bool {
+spec fn Verdict.counts_columns(
+  self,
+  olds: [Row],
+  news: [Row],
+  columns: [Text],
+  allowed: Allowances,
+) -> Bool {
   every name, _ in @columns { columns.has(name) } and every at, name in columns {
     match @columns.get(name) {
-      some(counts) => counts.changed > 0 and counts.are_of(olds, news, at)
+      some(counts) => counts.changed > 0 and counts.are_of(olds, news, at, allowed.check(name))
       none => changed_cells(olds, news, at) == 0
     }
   }
@@ -164,12 +173,12 @@ pub spec fn Verdict.judges(
       @warnings.has(warning) == warning.is_due(olds, news, columns, allowed)
     }
     and @rows.are_of(olds, news)
-    and @counts_columns(olds, news, columns)
+    and @counts_columns(olds, news, columns, allowed)
 }
 
 // `columns` names a row's cells.
 pub fn Tally.new(take columns: List<Text>, take allowed: Allowances) -> Tally {
-  by_column = List.filled_by(columns.size, at => ColumnTally(at))
+  by_column = List.filled_by(columns.size, at => ColumnTally(at, allowed.check(columns[at])))
   Tally { columns, allowed, by_column }
 }
 
@@ -209,7 +218,8 @@ pub fn Tally.verdict(self) -> Verdict {
   claim result.approved
     == (is_within(@olds(), @news(), @allowed)
       and columns_pass(@olds(), @news(), @columns, @allowed))
-  claim result.rows.are_of(@olds(), @news()) and result.counts_columns(@olds(), @news(), @columns)
+  claim result.rows.are_of(@olds(), @news())
+  claim result.counts_columns(@olds(), @news(), @columns, @allowed)
   claim every warning: Warning {
     result.warnings.has(warning) == warning.is_due(@olds(), @news(), @columns, @allowed)
   }
