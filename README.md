@@ -128,6 +128,7 @@ whitespace or one of its column's `placeholders`.
 | `max_changed_percent` | Warns `too_many_changed` if `changed` is more than this share of the kept rows. |
 | `max_blanked_percent` | Warns `too_many_blanked` if `blanked` is more than this share of `had_value`. |
 | `placeholders` | Texts that also count as blank in this column, in both exports, for the counts and for `blank_column`. They match exactly, in case and spaces too. They never hide or alter a change: `NULL` to empty is still reported, as written. |
+| `may_go_blank` | If true, this column never gets `blank_column`. Its two limits still apply. Nothing else waives `blank_column`, not even a limit of 100. |
 
 Both shares are written like `max_removed_percent`, and compared without rounding. Exactly the share is
 allowed, and one that's left out sets no limit. With no kept rows, neither limit is broken.

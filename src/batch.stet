@@ -117,7 +117,7 @@ pub fn Batch.verdict(self) -> Verdict? {
   claim if result is not none { explains_all(@reported, @olds(), @news()) }
 
   // It's approved exactly if what's gone is within both allowances, and no column has gone blank
-  // or over a limit.
+  // without leave, or over a limit.
   claim if result is some(closing) {
     closing.approved
       == (is_within(@olds(), @news(), @allowed())

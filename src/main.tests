@@ -759,6 +759,7 @@ test "checks that are misspelled, mistyped or out of range are refused" with sce
     `{"price":{"max_blanked_percent":1},"price":{}}`,
     `{"price":{"placeholders":[0]}}`,
     `{"price":{"placeholders":"NULL"}}`,
+    `{"price":{"may_go_blank":"true"}}`,
     `{"price":null}`,
     `null`,
     `[]`,
@@ -826,5 +827,20 @@ test "a placeholder is blank in the old export too, and its change is still sent
       == `{"changed":{"key":{"sku":"K01"},"fields":{"note":{"from":"sale","to":""}}}}`
     expect warnings(replies) == `[]`
     expect verdict_part(replies, "columns") == `{"note":{"changed":1,"had_value":0,"blanked":0}}`
+  })
+}
+
+test "only may_go_blank lets a column go blank, and its limits still apply" with scenarios {
+  (checks, expected) = each(
+    (`{"note":{"max_blanked_percent":100}}`, `[{"blank_column":"note"}]`),
+    (`{"note":{"may_go_blank":false}}`, `[{"blank_column":"note"}]`),
+    (`{"price":{"may_go_blank":true,"placeholders":["sale"]}}`, `[{"blank_column":"note"}]`),
+    (`{"note":{"may_go_blank":true}}`, `[]`),
+    (`{"note":{"may_go_blank":true,"max_blanked_percent":99}}`, `[{"too_many_blanked":"note"}]`),
+    (`{"note":{"may_go_blank":true,"max_changed_percent":9}}`, `[{"too_many_changed":"note"}]`),
+  )
+  with_server(() => {
+    expect warnings(night(shop_without_notes())) == `[{"blank_column":"note"}]`
+    expect warnings(night(shop_without_notes(), checks)) == expected
   })
 }

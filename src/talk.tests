@@ -147,16 +147,28 @@ table Checked | column: Str {
   price       | "price"
 }
 
-data Wish { of: Checked, changed: Share?, blanked: Share?, placeholders: List<Value> }
+data Wish {
+  of: Checked,
+  changed: Share?,
+  blanked: Share?,
+  placeholders: List<Value>,
+  may_go_blank: Bool,
+}
 
 // One column's checks. The limits are in millionths.
-data Settings { changed: Int? = none, blanked: Int? = none, placeholders: List<Text> = [] }
+data Settings {
+  changed: Int? = none,
+  blanked: Int? = none,
+  placeholders: List<Text> = [],
+  may_go_blank: Bool = false,
+}
 
 fn Wish.settings(self, olds: Catalog, news: Catalog) -> Settings {
   placeholders = @placeholders.map(value => copy value.cell)
   moved = movement(olds, news, @of.column, placeholders)
   Settings {
     placeholders,
+    may_go_blank: @may_go_blank,
     changed: @changed.map(share => share.millionths(moved.changed, moved.kept)),
     blanked: @blanked.map(share => share.millionths(moved.blanked, moved.had_value)),
   }
@@ -177,6 +189,7 @@ fn Settings.json(self) -> Text {
   }
 
   if not @placeholders.is_empty() { settings = settings.texts("placeholders", @placeholders) }
+  if @may_go_blank { settings = settings.bool("may_go_blank", true) }
   settings.finish()
 }
 
@@ -317,7 +330,8 @@ fn Plan.verdict_line(self, old_rows: [Cells], new_rows: [Cells], terms: Terms) -
 
   for column in @key() + @compared() {
     settings = terms.settings(column)
-    if has_value_in(old_rows, column, settings.placeholders)
+    if not settings.may_go_blank
+        and has_value_in(old_rows, column, settings.placeholders)
         and not news.is_empty()
         and not has_value_in(new_rows, column, settings.placeholders) {
       warnings.push(json.object().text("blank_column", column).finish())
@@ -394,6 +408,10 @@ test "the server agrees with a plain model" (
     messages = interleave(messages_of("old", olds), messages_of("new", news), turns)
     received = write_bytes("job", plan.request(terms, messages), 1s).bytes().utf8_lossy()
     plan.expect_answer(received.lines(), olds, news, terms)
+
+    // Checks alter nothing but the verdict.
+    unchecked = send_and_close(plan.request(Terms { ..terms, checks: Map() }, messages))
+    expect unchecked.cut_text(`{"verdict"`).0 == received.cut_text(`{"verdict"`).0
   })
 }
 

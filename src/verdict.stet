@@ -95,8 +95,12 @@ pub spec fn is_within(olds: [Row], news: [Row], allowed: Allowances) -> Bool {
   is_within_share(olds, news, allowed.share) and rows_past_end(olds, news) <= allowed.tail
 }
 
+// Whether the column has gone blank throughout, and the job didn't say that it may.
 pub spec fn is_blanked(olds: [Row], news: [Row], at: Int, check: Check) -> Bool {
-  any_value(olds, at, check) and news.size > 0 and not any_value(news, at, check)
+  not check.may_go_blank
+    and any_value(olds, at, check)
+    and news.size > 0
+    and not any_value(news, at, check)
 }
 
 spec fn kept_rows(olds: [Row], news: [Row]) -> Int { olds.size - missing_rows(olds, news) }
@@ -112,7 +116,7 @@ pub spec fn has_too_many_blanked(olds: [Row], news: [Row], at: Int, check: Check
       > valued_cells(olds, news, at, check) * share.units
 }
 
-// Whether no column has gone blank, or over one of its limits.
+// Whether no column has gone blank without leave, or over one of its limits.
 pub spec fn columns_pass(olds: [Row], news: [Row], columns: [Text], allowed: Allowances) -> Bool {
   every at, name in columns {
     not is_blanked(olds, news, at, allowed.check(name))
@@ -230,7 +234,9 @@ pub fn Tally.verdict(self) -> Verdict {
   }
 
   for at, name in @columns {
-    if @has_gone_blank(at) { warnings.push(:blank_column(name)) }
+    if @has_gone_blank(at) and not @allowed.check(name).may_go_blank {
+      warnings.push(:blank_column(name))
+    }
   }
 
   for at, name in @columns {
