@@ -68,22 +68,34 @@ pub fn ColumnTally.new(at: Size, check: Check) -> ColumnTally {
   ColumnTally { at, placeholders: Set.of(check.placeholders) }
 }
 
-pub fn ColumnTally.count(edit self, pair: Pair) {
+// Most rows are unchanged, and knowing that saves comparing their cells again.
+pub fn ColumnTally.count(edit self, pair: Pair, is_unchanged: Bool) {
+  proved require if is_unchanged { pair is :both(before, after) and before == after }
+
   match pair {
     :only_old(row) => @has_old_value = @has_old_value or @is_value(row.cell(@at))
     :only_new(row) => @has_new_value = @has_new_value or @is_value(row.cell(@at))
+    :both(row, _) if is_unchanged => @count_same(row.cell(@at))
     :both(before, after) => @count_kept(before.cell(@at), after.cell(@at))
   }
 }
 
 fn ColumnTally.count_kept(edit self, from: Str, to: Str) {
+  if from == to { return @count_same(from) }
   had_value = @is_value(from)
-  has_value = if from == to { had_value } else { @is_value(to) }
-  if from != to { @kept.changed += 1 }
+  has_value = @is_value(to)
+  @kept.changed += 1
   if had_value { @kept.had_value += 1 }
   if had_value and not has_value { @kept.blanked += 1 }
   @has_old_value = @has_old_value or had_value
   @has_new_value = @has_new_value or has_value
+}
+
+fn ColumnTally.count_same(edit self, cell: Str) {
+  if not @is_value(cell) { return }
+  @kept.had_value += 1
+  @has_old_value = true
+  @has_new_value = true
 }
 
 fn ColumnTally.is_value(self, cell: Str) -> Bool {

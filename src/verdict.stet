@@ -196,6 +196,7 @@ pub fn Tally.count(edit self, pair: Pair) {
   proof changed_after(@olds(), @news(), pair)
   proof unchanged_after(@olds(), @news(), pair)
   proof past_end_after(@olds(), @news(), pair)
+  is_unchanged = pair is :both(before, after) and before.fields == after.fields
   match pair {
     :only_old(_) => {
       @rows.old += 1
@@ -205,15 +206,15 @@ pub fn Tally.count(edit self, pair: Pair) {
       @rows.new += 1
       @rows.added += 1
     }
-    :both(before, after) => {
+    :both(_, _) => {
       @rows.old += 1
       @rows.new += 1
-      if before.fields == after.fields { @rows.unchanged += 1 } else { @rows.changed += 1 }
+      if is_unchanged { @rows.unchanged += 1 } else { @rows.changed += 1 }
     }
   }
 
   @missing_from_end = if pair is :only_old(_) { @missing_from_end + 1 } else { 0 }
-  for edit tally in @by_column { tally.count(pair) }
+  for edit tally in @by_column { tally.count(pair, is_unchanged) }
   @old_rows = proof_only(@old_rows + pair.olds())
   @new_rows = proof_only(@new_rows + pair.news())
 }
