@@ -12,7 +12,14 @@ pub type RowCount = Int where it >= 0
 // keep within all of them.
 pub data Allowances { share: Percent, tail: RowCount, checks: Map<Text, Check> = Map() }
 
-pub fn Allowances.check(self, column: Text) -> Check { @checks.get(column) else Check {} }
+// What the job asked of this column.
+pub spec fn Allowances.asked_of(self, column: Text) -> Check { @checks.get(column) else Check {} }
+
+fn Allowances.check(self, column: Text) -> Check {
+  claim result == @asked_of(column)
+
+  @checks.get(column) else Check {}
+}
 
 pub data Counts {
   old: Size = 0,
@@ -50,7 +57,7 @@ pub type Tally {
 }
   claim @by_column.size == @columns.size
   claim every at, tally in @by_column {
-    tally.is_of(@olds(), @news(), at, @allowed.check(@columns[at]))
+    tally.is_of(@olds(), @news(), at, @allowed.asked_of(@columns[at]))
   }
   claim @rows.are_of(@olds(), @news())
   claim @missing_from_end == rows_past_end(@olds(), @news())
@@ -97,6 +104,7 @@ pub spec fn is_within(olds: [Row], news: [Row], allowed: Allowances) -> Bool {
 
 // Whether the column has gone blank throughout, and the job didn't say that it may.
 pub spec fn is_blanked(olds: [Row], news: [Row], at: Int, check: Check) -> Bool {
+  opaque
   not check.may_go_blank
     and any_value(olds, at, check)
     and news.size > 0
@@ -106,11 +114,13 @@ pub spec fn is_blanked(olds: [Row], news: [Row], at: Int, check: Check) -> Bool 
 spec fn kept_rows(olds: [Row], news: [Row]) -> Int { olds.size - missing_rows(olds, news) }
 
 pub spec fn has_too_many_changed(olds: [Row], news: [Row], at: Int, check: Check) -> Bool {
+  opaque
   check.max_changed_percent is some(share)
     and changed_cells(olds, news, at) * 100 * 10_000 > kept_rows(olds, news) * share.units
 }
 
 pub spec fn has_too_many_blanked(olds: [Row], news: [Row], at: Int, check: Check) -> Bool {
+  opaque
   check.max_blanked_percent is some(share)
     and blanked_cells(olds, news, at, check) * 100 * 10_000
       > valued_cells(olds, news, at, check) * share.units
@@ -119,9 +129,9 @@ pub spec fn has_too_many_blanked(olds: [Row], news: [Row], at: Int, check: Check
 // Whether no column has gone blank without leave, or over one of its limits.
 pub spec fn columns_pass(olds: [Row], news: [Row], columns: [Text], allowed: Allowances) -> Bool {
   every at, name in columns {
-    not is_blanked(olds, news, at, allowed.check(name))
-      and not has_too_many_changed(olds, news, at, allowed.check(name))
-      and not has_too_many_blanked(olds, news, at, allowed.check(name))
+    not is_blanked(olds, news, at, allowed.asked_of(name))
+      and not has_too_many_changed(olds, news, at, allowed.asked_of(name))
+      and not has_too_many_blanked(olds, news, at, allowed.asked_of(name))
   }
 }
 
@@ -137,31 +147,30 @@ pub spec fn Warning.is_due(
     :cut_short(tail) =>
       not is_within(olds, news, allowed) and tail.missing_from_end == rows_past_end(olds, news)
     :blank_column(name) => any at in 0..columns.size {
-      columns[at] == name and is_blanked(olds, news, at, allowed.check(name))
+      columns[at] == name and is_blanked(olds, news, at, allowed.asked_of(name))
     }
     :too_many_changed(name) => any at in 0..columns.size {
-      columns[at] == name and has_too_many_changed(olds, news, at, allowed.check(name))
+      columns[at] == name and has_too_many_changed(olds, news, at, allowed.asked_of(name))
     }
     :too_many_blanked(name) => any at in 0..columns.size {
-      columns[at] == name and has_too_many_blanked(olds, news, at, allowed.check(name))
+      columns[at] == name and has_too_many_blanked(olds, news, at, allowed.asked_of(name))
     }
   }
 }
 
 // Whether it has the true counts of each column in which a field changed, and has no others.
-spec fn Verdict.counts_columns(
-  self,
+spec fn counts_columns(
+  by_name: Map<Text, ColumnCounts>,
   olds: [Row],
   news: [Row],
   columns: [Text],
   allowed: Allowances,
 ) -> Bool {
-  every name, _ in @columns { columns.has(name) } and every at, name in columns {
-    match @columns.get(name) {
-      some(counts) => counts.changed > 0 and counts.are_of(olds, news, at, allowed.check(name))
-      none => changed_cells(olds, news, at) == 0
+  every name, counts in by_name {
+    counts.changed > 0 and any at in 0..columns.size {
+      columns[at] == name and counts.are_of(olds, news, at, allowed.asked_of(name))
     }
-  }
+  } and every at, name in columns { changed_cells(olds, news, at) == 0 or by_name.has(name) }
 }
 
 // Whether all that it says of these rows is right.
@@ -177,7 +186,7 @@ pub spec fn Verdict.judges(
       @warnings.has(warning) == warning.is_due(olds, news, columns, allowed)
     }
     and @rows.are_of(olds, news)
-    and @counts_columns(olds, news, columns, allowed)
+    and counts_columns(@columns, olds, news, columns, allowed)
 }
 
 // `columns` names a row's cells.
@@ -224,7 +233,7 @@ pub fn Tally.verdict(self) -> Verdict {
     == (is_within(@olds(), @news(), @allowed)
       and columns_pass(@olds(), @news(), @columns, @allowed))
   claim result.rows.are_of(@olds(), @news())
-  claim result.counts_columns(@olds(), @news(), @columns, @allowed)
+  claim counts_columns(result.columns, @olds(), @news(), @columns, @allowed)
   claim every warning: Warning {
     result.warnings.has(warning) == warning.is_due(@olds(), @news(), @columns, @allowed)
   }
@@ -234,22 +243,55 @@ pub fn Tally.verdict(self) -> Verdict {
     warnings.push(:cut_short(CutShort { missing_from_end: @missing_from_end }))
   }
 
-  for at, name in @columns {
-    if @has_gone_blank(at) and not @allowed.check(name).may_go_blank {
-      warnings.push(:blank_column(name))
-    }
-  }
-
-  for at, name in @columns {
-    if @changes_too_many(at) { warnings.push(:too_many_changed(name)) }
-    if @blanks_too_many(at) { warnings.push(:too_many_blanked(name)) }
+  warnings += @blank_warnings() + @limit_warnings()
+  prove every at, name in @columns {
+    check = @allowed.asked_of(name)
+    (if is_blanked(@olds(), @news(), at, check) { warnings.has(:blank_column(name)) })
+      and (if has_too_many_changed(@olds(), @news(), at, check) {
+        warnings.has(:too_many_changed(name))
+      })
+      and (if has_too_many_blanked(@olds(), @news(), at, check) {
+        warnings.has(:too_many_blanked(name))
+      })
   }
 
   Verdict { approved: warnings.is_empty(), warnings, rows: @rows, columns: @changed_columns() }
 }
 
+fn Tally.blank_warnings(self) -> List<Warning> {
+  claim every warning: Warning {
+    result.has(warning)
+      == (warning is :blank_column(_) and warning.is_due(@olds(), @news(), @columns, @allowed))
+  }
+
+  var warnings = List<Warning>()
+  for at, name in @columns {
+    if @has_gone_blank(at) { warnings.push(:blank_column(name)) }
+  }
+
+  warnings
+}
+
+fn Tally.limit_warnings(self) -> List<Warning> {
+  claim every warning: Warning {
+    result.has(warning)
+      == (warning is :too_many_changed(_) | :too_many_blanked(_)
+        and warning.is_due(@olds(), @news(), @columns, @allowed))
+  }
+
+  var warnings = List<Warning>()
+  for at, name in @columns {
+    if @changes_too_many(at) { warnings.push(:too_many_changed(name)) }
+    if @blanks_too_many(at) { warnings.push(:too_many_blanked(name)) }
+  }
+
+  warnings
+}
+
 // A kept row's key can't have changed, so these are all compared columns.
 fn Tally.changed_columns(self) -> Map<Text, ColumnCounts> {
+  claim counts_columns(result, @olds(), @news(), @columns, @allowed)
+
   var by_name = Map<Text, ColumnCounts>()
   for at, tally in @by_column {
     if tally.kept.changed > 0 { by_name[@columns[at]] = tally.kept }
@@ -260,15 +302,22 @@ fn Tally.changed_columns(self) -> Map<Text, ColumnCounts> {
 
 // An export with no rows at all is cut short, and has no columns to call blank.
 fn Tally.has_gone_blank(self, at: Size) -> Bool {
+  claim result == is_blanked(@olds(), @news(), at, @allowed.asked_of(@columns[at]))
+
+  if @allowed.check(@columns[at]).may_go_blank { return false }
   @by_column[at].has_old_value and not @by_column[at].has_new_value and @rows.new > 0
 }
 
 fn Tally.changes_too_many(self, at: Size) -> Bool {
+  claim result == has_too_many_changed(@olds(), @news(), at, @allowed.asked_of(@columns[at]))
+
   share = @allowed.check(@columns[at]).max_changed_percent else return false
   is_over(share, @by_column[at].kept.changed, @rows.old - @rows.removed)
 }
 
 fn Tally.blanks_too_many(self, at: Size) -> Bool {
+  claim result == has_too_many_blanked(@olds(), @news(), at, @allowed.asked_of(@columns[at]))
+
   share = @allowed.check(@columns[at]).max_blanked_percent else return false
   is_over(share, @by_column[at].kept.blanked, @by_column[at].kept.had_value)
 }
