@@ -1,5 +1,8 @@
 // One night's comparison: cells go in, and changes and then a verdict come out.
+part proofs/batch
+
 import ./applying { apply_all, changes_to, explains_all, fields_at, listed }
+import ./check { Check }
 import ./export { Export, keys_rise }
 import ./layout { Layout, Side }
 import ./row { Change, Key, Row }
@@ -143,4 +146,48 @@ pub fn Batch.verdict(self) -> Verdict? {
 
   proof verdict.only_the_tail_is_unreached(@olds(), @news())
   if @walk.is_finished() { @tally.verdict() } else { none }
+}
+
+// In an approved batch, a column that had a value is never wiped out, even by placeholders, unless
+// the job said that it may. And a limit of 0 protects every kept row, whatever is added or removed.
+pub proof fn approval_harms_no_column(batch: Batch) {
+  claim if batch.verdict() is some(closing) and closing.approved {
+    every at, column in batch.layout.compared {
+      is_unharmed(batch.olds(), batch.news(), at, batch.allowed().asked_of(column.name))
+    }
+  }
+
+  if batch.verdict() is some(closing) and closing.approved {
+    prove every at, column in batch.layout.compared {
+      is_unharmed(batch.olds(), batch.news(), at, batch.allowed().asked_of(column.name))
+    } by {
+      prove batch.layout.names()[batch.layout.key.size + at] == column.name
+      passing_column_is_unharmed(
+        batch.olds(),
+        batch.news(),
+        batch.layout.key.size,
+        at,
+        batch.allowed().asked_of(column.name),
+      )
+    }
+  }
+}
+
+spec fn is_unharmed(olds: [Row], news: [Row], at: Int, check: Check) -> Bool {
+  (if news.size > 0 and not check.may_go_blank and any row in olds { shows_value(row, at, check) } {
+    any row in news { shows_value(row, at, check) }
+  })
+    and every before in olds, after in news {
+      if before.key == after.key {
+        (if check.max_changed_percent == 0 { after.fields.get(at) == before.fields.get(at) })
+          and (if check.max_blanked_percent == 0 and shows_value(before, at, check) {
+            shows_value(after, at, check)
+          })
+      }
+    }
+}
+
+// Whether a job would find something real in this field.
+spec fn shows_value(row: Row, at: Int, check: Check) -> Bool {
+  row.fields.get(at) is some(field) and not (field.is_blank() or check.placeholders.has(field))
 }
