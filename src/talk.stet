@@ -12,9 +12,9 @@ import ./transcript { has_closing, is_earned }
 import ./verdict { Allowances, Verdict }
 import ./wire { Wire }
 
-// A connection with a full backlog of the widest rows was measured at 56 MB, and it may also hold
-// 16 MiB of unread lines. Its limit leaves room to spare, so that no batch within the protocol's
-// limits is stopped for its memory.
+// A connection with a full backlog of the widest rows and 16 MiB of unread lines was measured at
+// about this, with or without checks. Its limit leaves room to spare, so that no batch within the
+// protocol's limits is stopped for its memory.
 const peak_memory = 80 << 20
 
 pub const options: listener.Options = listener.Options {

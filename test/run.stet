@@ -13,9 +13,9 @@ const catalog_columns: List<Text> = ["sku", "name", "price"]
 unique type Job { socket: net.Conn, lines: streams.LineReader }
 
 // Starts a batch whose key is its first column.
-fn Job.new(port: net.Port, names: [Text]) -> Job {
+fn Job.new(port: net.Port, names: [Text], checks: Str? = none) -> Job {
   var job = connect(port)
-  job.send(setup(names))
+  job.send(setup(names, checks))
   job.await(`{"ready":`)
   job
 }
@@ -27,9 +27,10 @@ fn connect(port: net.Port) -> Job {
   }
 }
 
-fn setup(names: [Text]) -> Text {
+fn setup(names: [Text], checks: Str? = none) -> Text {
   columns = json.object().texts("old", names).texts("new", names).texts("key", names[..1])
-  terms = json.object().object("columns", columns).int("max_removed_percent", 10)
+  var terms = json.object().object("columns", columns).int("max_removed_percent", 10)
+  if checks is some(by_column) { terms = terms.raw("checks", by_column) }
   "{json.object().object("compare", terms).finish()}\n"
 }
 
@@ -93,6 +94,12 @@ fn compare_catalogs(port: net.Port, size: Int) {
   if verdict.at("approved").bool() or verdict.at("rows").at("removed").int() != size / 4 {
     panic("the verdict is wrong")
   }
+
+  kept = size - size / 4
+  prices = verdict.at("columns").at("price")
+  if prices.at("changed").int() != kept / 100 or prices.at("had_value").int() != kept {
+    panic("the price's counts are wrong")
+  }
 }
 
 fn next_answer(edit job: Job, edit olds: Catalog, edit news: Catalog) -> Text {
@@ -134,6 +141,40 @@ fn fill_backlog(port: net.Port, width: Size) {
 
 fn sparse_row(id: Size, width: Size) -> Text {
   row("old", List.filled_by(width, at => if at == 0 { id.to_radix(36, 4) } else { "" }))
+}
+
+// Every column of a kept row goes blank, which makes the longest verdict. The first `checked` of
+// them go over both limits too.
+fn blank_every_column(port: net.Port, width: Size, checked: Size) {
+  names = List.filled_by(width, at => at.to_radix(36, 1))
+  var checks = json.object()
+  for name in names[1..1 + checked] {
+    checks = checks.raw(name, `{"max_changed_percent":0,"max_blanked_percent":0}`)
+  }
+
+  var job = Job(port, names, checks.finish())
+  job.send(row("old", List.filled_by(width, at => if at == 0 { "A" } else { "x" })))
+  job.send(row("new", List.filled_by(width, at => if at == 0 { "A" } else { "" })))
+  job.send(end("old") + end("new"))
+  job.await(`{"changed":`)
+  closing = job.receive()
+  if closing.count(`{"changed":1,"had_value":1,"blanked":1}`) != width - 1
+      or closing.count("blank_column") != width - 1
+      or closing.count("too_many_") != 2 * checked {
+    panic("the verdict on {width} columns is wrong")
+  }
+}
+
+// Nearly a whole setup line of placeholders, each of which turns up as a price.
+fn use_most_placeholders(port: net.Port) {
+  placeholders = List.filled_by(149_000, at => at.to_radix(36, 4))
+  checks = json.object().object("price", json.object().texts("placeholders", placeholders))
+  var job = Job(port, ["sku", "price"], checks.finish())
+  job.send(row("old", ["0000", "1.00"]) + end("old"))
+  job.send(placeholders.map(text => row("new", [text, text])).join("") + end("new"))
+  job.await(`{"changed":`)
+  for _ in 1..placeholders.size { job.await(`{"added":`) }
+  job.await(`{"verdict":{"approved":false,"warnings":[{"blank_column":"price"}],`)
 }
 
 // Writes a whole batch of 16 MiB, in step and all changed, before it reads any change.
@@ -211,6 +252,9 @@ fn main() {
 
     // A setup line fits few more columns.
     for width in [1, 100, 78_000] { fill_backlog(port, width) }
+    blank_every_column(port, 78_000, checked: 0)
+    blank_every_column(port, 15_000, checked: 14_999)
+    use_most_placeholders(port)
     stop_sending_early(port)
   })
 
