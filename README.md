@@ -2,7 +2,8 @@
 
 A TCP server that compares yesterday's and today's sorted exports as they stream in. It returns the
 rows that were added and removed and the fields that changed, and then a verdict: the batch is
-approved, or the new export looks cut short, or a column has gone blank. It saves nothing.
+approved, or the new export looks cut short, or a column has gone blank or moved more than you allow.
+It saves nothing.
 
     stet build
     tmp/main --listen 127.0.0.1:9000
@@ -38,8 +39,8 @@ connection ends with no verdict, discard them, mend whatever the `error` names, 
 
 ## The protocol
 
-A connection carries one batch. Each message is one line of JSON, of at most 1 MiB, and needs its line
-ending.
+A connection carries one batch. Each message is one line of JSON, and needs its line ending. A job's
+lines are at most 1 MiB. A reply may be longer, such as a verdict on thousands of columns.
 
 | The job sends | Meaning |
 |-|-|
@@ -70,7 +71,7 @@ Cells are compared exactly, so `1.0` differs from `1.00`.
 | Warning | Meaning |
 |-|-|
 | `{"cut_short":{"missing_from_end":7}}` | More than the agreed share of the old rows was removed, or too many are missing from the end. Seven old rows sort after every new row. |
-| `{"blank_column":"price"}` | This compared or key column had a value in some old row, and is blank in every new one: empty, whitespace or one of its `placeholders`. |
+| `{"blank_column":"price"}` | This compared or key column had a value in some old row, and is blank in every new one: empty, whitespace or one of its `placeholders`. `may_go_blank` waives it. |
 | `{"too_many_changed":"price"}`, `{"too_many_blanked":"price"}` | This column went over a limit in its `checks`. |
 
 Each warning comes once. `cut_short` is first, and then each `blank_column`. The limits' warnings follow,
@@ -122,6 +123,19 @@ whitespace or one of its column's `placeholders`.
 ## Checks by column
 
 `checks` maps a compared column's name, after renaming, to its settings, all of which are optional.
+In this catalog, up to a fifth of the prices may change in a night, and one in a hundred may be lost,
+which the supplier writes as `NULL` or `0.00`. Names seldom change and never vanish. Stock may change
+freely, and the few notes may all be cleared. Send it as one line:
+
+```json
+{"compare":{
+  "columns":{"old":["sku","name","price","stock","note"],"new":["sku","name","price","stock","note"],"key":["sku"]},
+  "max_removed_percent":5,
+  "checks":{
+    "price":{"max_changed_percent":20,"max_blanked_percent":1,"placeholders":["NULL","0.00"]},
+    "name":{"max_changed_percent":2,"max_blanked_percent":0},
+    "note":{"may_go_blank":true}}}}
+```
 
 | Setting | Meaning |
 |-|-|
@@ -135,6 +149,10 @@ allowed, and one that's left out sets no limit. With no kept rows, neither limit
 
 A name that isn't a compared column is `bad_columns`. An unknown setting, a value of the wrong type or a
 share out of range is `bad_message`.
+
+**Checks say nothing of the values in added rows, beyond `blank_column`.** A thousand new products with
+no price break no limit. And one real value, even in an added row, keeps a column from being
+`blank_column`, so set `max_blanked_percent` on any column that matters.
 
 ## Large exports
 
@@ -188,18 +206,22 @@ Proved of every verdict that's sent, however the rows were mixed:
 - A key whose row is the same has no change. Any other has exactly one, which lists only fields that
   differ, with their true old and new values.
 - The batch is approved exactly when no more than the agreed share of the old rows is missing from
-  the new export, no more than `max_missing_from_end` are missing from its end, and no column has
-  gone blank.
+  the new export, no more than `max_missing_from_end` are missing from its end, no column is over a
+  limit in its `checks`, and none has gone blank, placeholders included, unless it may.
 - It has every warning that the rows call for and no other, with the right column or the right
-  `missing_from_end`, and all six counts are true.
+  `missing_from_end`, and all six counts of rows are true.
+- Its `columns` has just the columns in which a kept row's field changed, each with three true counts.
+
+The rules on changes hold whatever `checks` says, so it can't hide a change or alter its values.
 
 Also proved:
 
 - An old and a new row read as equal exactly when their cells agree by name, after renaming and
   apart from the ignored columns. So reordered columns alone never count as a change.
-- A setup is accepted exactly when it keeps the rules above and in NOTES.md. A row is accepted
-  exactly when it has the right cells, its key is later than all before it, its export hasn't ended,
-  and the waiting rows would stay within 16 MiB.
+- A setup that can be read is accepted exactly when its columns keep the rules above and in NOTES.md,
+  and its `checks` name only compared columns. A row is accepted exactly when it has the right cells,
+  its key is later than all before it, its export hasn't ended, and the waiting rows would stay within
+  16 MiB.
 - Once both exports have ended, the server waits for no further line.
 - A connection that ends normally has exactly one verdict or error, as its last reply. One is only
   dropped as "closed by the job" if no line had been read, and no part of one was waiting.
@@ -213,8 +235,10 @@ Only tested:
 - That a numeric key sorts by its value. The proofs order it by its length, and then by its digits.
 - That a share is from 0 to 100 with up to four decimal places, and that `max_missing_from_end` is a
   whole number, 0 or more, and 100 if left out.
+- That a setting in `checks` is refused if it's null or of the wrong type, and does nothing if left out.
 - That any 1 MiB of lines fits in the 16 MiB of waiting rows.
-- That changes come in key order and as soon as they're known, and that each warning comes once.
+- That changes come in key order and as soon as they're known, that each warning comes once, and the
+  order of the warnings and of `columns`.
 - That a job that stops early gets the replies to all of its whole lines and then `unfinished`, and
   that one that writes on after its verdict or refusal can still read it.
 - What `ready` and `need` say, each error's code, message and line, and the names in the JSON.
@@ -222,7 +246,8 @@ Only tested:
   reset of one that stalls, and that the largest batches fit in a connection's memory.
 
 The tests compare the whole server with a plain model on generated batches, good, damaged and cut off.
-Their keys have up to three columns, text or numeric, and their allowances are often one row or a last
-decimal place from the other verdict. A script runs the built server on two million rows, on the
-largest lines and backlogs, and with more jobs than it has room for. The times and sizes above were
-measured by hand.
+Their keys have up to three columns, text or numeric, and their allowances and limits are often one
+row or a last decimal place from the other verdict. A batch with `checks` is also run without them,
+and has to get the same changes. A script runs the built server on two million rows, on the largest
+lines, backlogs, verdicts and lists of placeholders, and with more jobs than it has room for. The times
+and sizes above were measured by hand.

@@ -119,8 +119,7 @@ pub fn Batch.verdict(self) -> Verdict? {
   // A key that's the same has no change, and any other has one, which lists just what differs.
   claim if result is not none { explains_all(@reported, @olds(), @news()) }
 
-  // It's approved exactly if what's gone is within both allowances, and no column has gone blank
-  // without leave, or over a limit.
+  // It's approved exactly if what's gone is within both allowances, and every column passes.
   claim if result is some(closing) {
     closing.approved
       == (is_within(@olds(), @news(), @allowed())

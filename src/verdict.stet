@@ -126,7 +126,7 @@ pub spec fn has_too_many_blanked(olds: [Row], news: [Row], at: Int, check: Check
       > valued_cells(olds, news, at, check) * share.units
 }
 
-// Whether no column has gone blank without leave, or over one of its limits.
+// Whether every column is within its limits, and none has gone blank unless it may.
 pub spec fn columns_pass(olds: [Row], news: [Row], columns: [Text], allowed: Allowances) -> Bool {
   every at, name in columns {
     not is_blanked(olds, news, at, allowed.asked_of(name))

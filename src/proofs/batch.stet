@@ -1,4 +1,4 @@
-// What it means for the rows that a compared column passed its checks.
+// What a compared column's passing its checks says of the rows.
 part of batch
 
 import ../verdict { has_too_many_blanked, has_too_many_changed, is_blanked }
