@@ -2,7 +2,8 @@
 
 ## Open questions about the spec
 
-None.
+- **Should a share in quotes, such as `"20"`, be refused as the wrong type?** `max_removed_percent` has
+  always taken one, and the limits in `checks` are written like it, so all three read it as that number.
 
 ## Rules that must always hold
 
@@ -35,7 +36,6 @@ None.
 - All renames happen at once, so two columns can swap names.
 - A name in the setup that matches no column is refused, and so is an unknown member of a message.
 - `max_missing_from_end` is written in plain digits, and fits in 63 bits. `100.0` and `"100"` are refused.
-- Any share may be a number in quotes, such as `"20"`, as `max_removed_percent` always could.
 - A null in `checks` is refused, and doesn't mean "no limit". So is a column or a setting that's given
   twice. A placeholder may be listed twice, and a column's settings may be `{}`.
 - A verdict's `columns` are in the order of `ready`'s `compared`.
