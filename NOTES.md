@@ -2,8 +2,10 @@
 
 ## Open questions about the spec
 
-- **Should a share in quotes, such as `"20"`, be refused as the wrong type?** `max_removed_percent` has
-  always taken one, and the limits in `checks` are written like it, so all three read it as that number.
+- **With `skip_repeats`, which row is right if two have the same key but differ in a compared field?**
+  The ticket skips any row with the previous row's key. But skipping `B 2.50` after `B 2.00` would approve
+  a batch whose changes never give that price, against rule 1. So such a row is still `duplicate_key`, in
+  either export. If the first row should win, rule 1 and SPEC.md need that exception.
 
 ## Rules that must always hold
 
@@ -24,6 +26,9 @@
 10. A batch is never approved when a column goes over a limit that I set, however many rows it adds or
     removes. A column that's within a limit never gets that limit's warning.
 11. `checks` never alters which changes I'm sent or what they say.
+12. With `skip_repeats`, sending a row twice running alters no change, warning or count, apart from
+    `repeats`, which is true.
+13. Without `skip_repeats`, a repeated key is always refused, and no verdict has `repeats`.
 
 ## Other rules
 
@@ -35,6 +40,8 @@
 - A new export with no rows gets no warning of blank columns. Only its removals are judged.
 - All renames happen at once, so two columns can swap names.
 - A name in the setup that matches no column is refused, and so is an unknown member of a message.
+- A share in quotes, such as `"20"`, is read as that number, in `max_removed_percent`,
+  `max_changed_percent` and `max_blanked_percent`.
 - `max_missing_from_end` is written in plain digits, and fits in 63 bits. `100.0` and `"100"` are refused.
 - A null in `checks` is refused, and doesn't mean "no limit". So is a column or a setting that's given
   twice. A placeholder may be listed twice, and a column's settings may be `{}`.
