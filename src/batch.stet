@@ -6,7 +6,7 @@ import ./check { Check }
 import ./export { Export, keys_rise }
 import ./layout { Layout, Side }
 import ./row { Change, Key, Row }
-import ./verdict { Allowances, Tally, Verdict, columns_pass, is_within }
+import ./verdict { Allowances, Repeats, Tally, Verdict, columns_pass, is_within }
 import ./walk { Walk }
 
 pub type Batch {
@@ -39,13 +39,13 @@ pub fn Batch.has_ended(self, side: Side) -> Bool {
   if side is :old { @walk.old_export.has_ended } else { @walk.new_export.has_ended }
 }
 
-pub fn Batch.new(take layout: Layout, take allowed: Allowances) -> Batch {
+pub fn Batch.new(take layout: Layout, take allowed: Allowances, skips_repeats: Bool) -> Batch {
   claim result.olds() == [] and result.news() == [] and result.reported == []
   claim not result.has_ended(:old) and not result.has_ended(:new)
   claim identical(result.layout, old layout) and identical(result.allowed(), old allowed)
 
   tally = Tally((layout.key + layout.compared).map(column => column.name), allowed)
-  Batch { layout, walk: Walk(), tally }
+  Batch { layout, walk: Walk(skips_repeats), tally }
 }
 
 pub fn Batch.add(edit self, side: Side, cells: [Text]) {
@@ -144,7 +144,12 @@ pub fn Batch.verdict(self) -> Verdict? {
   }
 
   proof verdict.only_the_tail_is_unreached(@olds(), @news())
-  if @walk.is_finished() { @tally.verdict() } else { none }
+  if @walk.is_finished() { Verdict { ..@tally.verdict(), repeats: @repeats() } } else { none }
+}
+
+fn Batch.repeats(self) -> Repeats? {
+  if not @walk.old_export.skips_repeats { return none }
+  Repeats { old: @walk.old_export.repeats, new: @walk.new_export.repeats }
 }
 
 // In an approved batch, a column that had a value is never wiped out, even by placeholders, unless

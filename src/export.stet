@@ -6,10 +6,13 @@ import ./row { Key, Row }
 pub const max_backlog = 16 << 20
 
 pub type Export {
+  pub readonly skips_repeats: Bool,
   pub readonly waiting: Deque<Row> = Deque(),
   pub readonly has_ended: Bool = false,
   pub readonly last_key: Key? = none,
-  backlog: Size = 0,  // the weight of the waiting rows
+  last_fields: List<Text>? = none,  // kept only if it skips repeats
+  pub readonly repeats: Size = 0,   // how many rows it has skipped
+  backlog: Size = 0,                // the weight of the waiting rows
   pub readonly taken: ProofOnly<List<Row>> = proof_only([]),
 }
   claim @backlog == @waiting.items().sum(row => exact_weight(row)) and @backlog <= max_backlog
@@ -42,9 +45,9 @@ pub spec fn Export.can_take(self, row: Row) -> Bool {
     and @waiting.items().sum(each => exact_weight(each)) + exact_weight(row) <= 16_777_216
 }
 
-pub fn Export.new() -> Export { Export {} }
+pub fn Export.new(skips_repeats: Bool) -> Export { Export { skips_repeats } }
 
-pub type Misplaced = after_end | duplicate_key | out_of_order | too_far_ahead
+pub type Misplaced = after_end | duplicate_key | conflicting_repeat | out_of_order | too_far_ahead
 
 pub fn Export.add(edit self, take row: Row) {
   claim if succeeds { @received() == old @received() + [old row] }
@@ -57,7 +60,7 @@ pub fn Export.add(edit self, take row: Row) {
 
   if @has_ended { fail Misplaced.after_end }
   if @last_key is some(last) {
-    if row.key == last { fail Misplaced.duplicate_key }
+    if row.key == last { return @skip_repeat(row) }
     if row.key < last { fail Misplaced.out_of_order }
   }
 
@@ -66,7 +69,17 @@ pub fn Export.add(edit self, take row: Row) {
 
   @backlog = backlog
   @last_key = row.key
+  if @skips_repeats { @last_fields = row.fields }
   @waiting.push_back(row)
+}
+
+// Skips or refuses a row that has the previous row's key.
+fn Export.skip_repeat(edit self, row: Row) {
+  if not @skips_repeats { fail Misplaced.duplicate_key }
+
+  // No changes could give both versions of a row, and skipping one would lose its values unseen.
+  if @last_fields != row.fields { fail Misplaced.conflicting_repeat }
+  @repeats += 1
 }
 
 pub fn Export.end(edit self) {

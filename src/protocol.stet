@@ -12,6 +12,7 @@ pub data Setup {
   max_removed_percent: Percent,
   max_missing_from_end: RowCount = 100,
   checks: Map<Text, Check> = Map(),
+  skip_repeats: Bool = false,
 }
 
 pub spec fn Setup.is_good(self) -> Bool {

@@ -117,11 +117,13 @@ fn start(request: Request) -> Batch {
   {
     columns = Layout(setup.columns)
     columns.confirm_checked(setup.checks.keys())
-    Batch(columns, Allowances {
+    allowed = Allowances {
       share: setup.max_removed_percent,
       tail: setup.max_missing_from_end,
       checks: setup.checks,
-    })
+    }
+
+    Batch(columns, allowed, setup.skip_repeats)
   } catch e {
     fail Refusal { code: :bad_columns, message: "{e}" }
   }
@@ -158,6 +160,10 @@ fn misplaced(reason: Misplaced) -> Refusal {
     :duplicate_key => Refusal {
       code: :duplicate_key,
       message: "the export's previous row has the same key",
+    }
+    :conflicting_repeat => Refusal {
+      code: :duplicate_key,
+      message: "the export's previous row has the same key, but differs in a compared field",
     }
     :too_far_ahead => Refusal {
       code: :too_far_ahead,

@@ -39,11 +39,15 @@ pub type Warning =
   | too_many_changed(Text)
   | too_many_blanked(Text)
 
+// How many rows were skipped in each export.
+pub data Repeats { old: Size, new: Size }
+
 pub data Verdict {
   approved: Bool,
   warnings: List<Warning>,
   rows: Counts,
   columns: Map<Text, ColumnCounts>,  // only those in which some field changed
+  repeats: Repeats? = none,          // only if the job asked to skip them
 }
 
 pub type Tally {

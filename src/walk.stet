@@ -3,10 +3,7 @@ import ./export { Export }
 import ./layout { Side }
 import ./row { Pair, Row }
 
-pub type Walk {
-  pub readonly old_export: Export = Export(),
-  pub readonly new_export: Export = Export(),
-}
+pub type Walk { pub readonly old_export: Export, pub readonly new_export: Export }
   // Once a key has been paired, no row with that key can turn up in either export.
   claim every row in @old_export.taken {
     @old_export.is_past(row.key) and @new_export.is_past(row.key)
@@ -15,7 +12,9 @@ pub type Walk {
     @old_export.is_past(row.key) and @new_export.is_past(row.key)
   }
 
-pub fn Walk.new() -> Walk { Walk {} }
+pub fn Walk.new(skips_repeats: Bool = false) -> Walk {
+  Walk { old_export: Export(skips_repeats), new_export: Export(skips_repeats) }
+}
 
 pub fn Walk.add(edit self, side: Side, take row: Row) {
   match side {

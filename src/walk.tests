@@ -67,3 +67,11 @@ test "an export can only run so far ahead, and pairing a row makes room" {
   expect walk.next_pair() is some(:only_old(_))
   walk.add(:old, Row { ..keyed("c"), fields: [filler] })
 }
+
+test "a repeat needs no room to wait, and takes none" {
+  filler = "x".repeat(max_backlog / 2 - 128 - 33 - 32)
+  var walk = Walk(skips_repeats: true)
+  side = each(Side.all)
+  for key in ["a", "a", "a", "b", "b"] { walk.add(side, Row { ..keyed(key), fields: [filler] }) }
+  expect walk.add(side, keyed("c")) fails :too_far_ahead
+}
