@@ -194,7 +194,12 @@ fn Settings.json(self) -> Text {
 }
 
 // What a setup allows.
-data Terms { millionths: Int, tail: Int?, checks: Map<Text, Settings> = Map() }
+data Terms {
+  millionths: Int,
+  tail: Int?,
+  checks: Map<Text, Settings> = Map(),
+  skips_repeats: Bool = false,
+}
 
 fn Terms.settings(self, column: Str) -> Settings { @checks.get(column) else Settings {} }
 
@@ -212,6 +217,7 @@ fn Plan.setup_line(self, terms: Terms) -> Text {
   var checks = json.object()
   for column, settings in terms.checks { checks = checks.raw(column, settings.json()) }
   if not terms.checks.is_empty() { setup = setup.object("checks", checks) }
+  if terms.skips_repeats { setup = setup.bool("skip_repeats", true) }
   json.object().object("compare", setup).finish()
 }
 
@@ -364,8 +370,18 @@ fn Plan.verdict_line(self, old_rows: [Cells], new_rows: [Cells], terms: Terms) -
     .int("removed", removed.size)
     .int("changed", olds.count((key, item) => news.has(key) and news.get(key) != item))
     .int("unchanged", olds.count((key, item) => news.get(key) == item))
-  closing = json.object().bool("approved", warnings.is_empty()).raw_list("warnings", warnings)
-  json.object().object("verdict", closing.object("rows", rows).object("columns", columns)).finish()
+  var closing = json.object()
+    .bool("approved", warnings.is_empty())
+    .raw_list("warnings", warnings)
+    .object("rows", rows)
+    .object("columns", columns)
+  if terms.skips_repeats {
+    repeats =
+      json.object().int("old", old_rows.size - olds.size).int("new", new_rows.size - news.size)
+    closing = closing.object("repeats", repeats)
+  }
+
+  json.object().object("verdict", closing).finish()
 }
 
 // Checks all the replies to a good batch.
@@ -383,6 +399,17 @@ fn Plan.request(self, terms: Terms, messages: [Message]) -> Text {
   "{@setup_line(terms)}\n" + messages.map(message => "{@line(message)}\n").join("")
 }
 
+// A row is sent again `delay` lines later, or just before its export's next line if that's sooner.
+data Repeat { at: u8, delay: u8 }
+
+fn Repeat.apply(self, edit messages: List<Message>) {
+  at = Int(@at) % messages.size
+  :row(side, _) = messages[at] else return
+  gap = messages[at + 1..].find_where(later => later is :row(of, _) | :end(of) and of == side)
+    else panic("an export has an end")
+  messages.insert(at + 1 + min(Int(@delay), gap), messages[at])
+}
+
 test "the server agrees with a plain model" (
   plan: Plan,
   slots: List<Slot>,
@@ -390,6 +417,7 @@ test "the server agrees with a plain model" (
   tail: Tail,
   wishes: List<Wish>,
   turns: List<Bool>,
+  repeats: List<Repeat>,
 ) with scenarios {
   scenarios.run(server.main, settings: ["--listen", "127.0.0.1:8090"], () => {
     olds = plan.export(slots, "old")
@@ -412,11 +440,29 @@ test "the server agrees with a plain model" (
     // Checks alter nothing but the verdict.
     unchecked = send_and_close(plan.request(Terms { ..terms, checks: Map() }, messages))
     expect unchecked.cut_text(`{"verdict"`).0 == received.cut_text(`{"verdict"`).0
+
+    // Skipped repeats alter nothing but their own count, which ends the verdict.
+    var repeated = copy messages
+    for repeat in repeats { repeat.apply(edit repeated) }
+    skipped = json.object()
+      .int("old", repeated.count(message => message is :row("old", _)) - olds.size)
+      .int("new", repeated.count(message => message is :row("new", _)) - news.size)
+    expect send_and_close(plan.request(Terms { ..terms, skips_repeats: true }, repeated))
+      == received.trim_suffix("}}\n") + `,"repeats":` + skipped.finish() + "}}\n"
   })
 }
 
+// The cell that may differ when a row's key is sent twice running.
+type Reissued = name | price | seen
+
 // Positions wrap around the batch. Some damage leaves a good batch, such as losing a row.
-type Damage = swap(u8, u8) | repeat(u8, to: u8) | lose(u8) | insert(u8, Junk) | pad_id(u8)
+type Damage =
+  | swap(u8, u8)
+  | repeat(u8, to: u8)
+  | lose(u8)
+  | insert(u8, Junk)
+  | pad_id(u8)
+  | reissue(u8, Reissued, Value)
 
 fn Damage.apply(self, edit messages: List<Message>) {
   size = messages.size
@@ -428,6 +474,11 @@ fn Damage.apply(self, edit messages: List<Message>) {
     :pad_id(at) => if edit messages[Int(at) % size] is :row(_, row) {
       row["id"] = "0{cell(row, "id")}"
     }
+    :reissue(at, column, value) => if messages[Int(at) % size] is :row(side, row) {
+      var second = copy row
+      second[column.name] = value.cell
+      messages.insert(Int(at) % size + 1, :row(side, second))
+    }
   }
 }
 
@@ -437,7 +488,8 @@ type Outcome =
   | unfinished(ended: Set<Text>)
 
 // What should come of a batch. Its first line is the setup, and nothing is read after both ends.
-fn Plan.outcome(self, messages: [Message]) -> Outcome {
+// A good batch's rows include its repeats.
+fn Plan.outcome(self, terms: Terms, messages: [Message]) -> Outcome {
   var olds = List<Cells>(), news = List<Cells>(), ended = Set<Text>()
   for at, message in messages {
     line = at + 2
@@ -455,8 +507,11 @@ fn Plan.outcome(self, messages: [Message]) -> Outcome {
           return :refused("out_of_order", line)
         }
 
-        if rows.any(earlier => @rank(earlier) == @rank(row)) {
-          return :refused("duplicate_key", line)
+        for twin in rows.filter(earlier => @rank(earlier) == @rank(row)) {
+          if not terms.skips_repeats
+              or @compared().any(name => cell(twin, name) != cell(row, name)) {
+            return :refused("duplicate_key", line)
+          }
         }
 
         rows.push(row)
@@ -496,10 +551,10 @@ test "a damaged batch is refused at its first bad line, and never gets a verdict
     damage.apply(edit messages)
 
     // Any share may be removed, so only the damage stands between this batch and a verdict.
-    terms = Terms { millionths: 1_000_000, tail: none }
+    terms = Terms { millionths: 1_000_000, tail: none, skips_repeats: each(false, true) }
     reply = write_bytes("job", plan.request(terms, messages), 1s)
     received = reply.bytes().utf8_lossy()
-    match plan.outcome(messages) {
+    match plan.outcome(terms, messages) {
       :good(olds, news) => plan.expect_answer(received.lines(), olds, news, terms)
       :refused(code, line) =>
         expect error_in(received.lines()) == (code, line) and reply.is_closed()
@@ -546,13 +601,14 @@ test "wherever a job stops, it gets the replies to its whole lines, and one clos
     var messages = plan.messages(slots, turns)
     if damage is some(harm) { harm.apply(edit messages) }
     count = Int(stop) % messages.size
-    whole = plan.request(Terms { millionths: 1_000_000, tail: none }, messages[..count])
+    terms = Terms { millionths: 1_000_000, tail: none, skips_repeats: each(false, true) }
+    whole = plan.request(terms, messages[..count])
     part = rest.of_line(plan.line(messages[count]))
 
     // The tests above check what a job that stays is told.
     so_far = write_bytes("stays", whole, 1s).bytes().utf8_lossy()
     received = send_and_close(concat([whole, part]))
-    if plan.outcome(messages[..count]) is :unfinished(ended) {
+    if plan.outcome(terms, messages[..count]) is :unfinished(ended) {
       expect received.starts_with(so_far) and received.count("\n") == so_far.count("\n") + 1
       message = json.parse(received[so_far.size..]).at("error").at("message").text()
       if part.is_empty() {
