@@ -13,9 +13,9 @@ const catalog_columns: List<Text> = ["sku", "name", "price"]
 unique type Job { socket: net.Conn, lines: streams.LineReader }
 
 // Starts a batch whose key is its first column.
-fn Job.new(port: net.Port, names: [Text], checks: Str? = none) -> Job {
+fn Job.new(port: net.Port, names: [Text], checks: Str? = none, skips_repeats: Bool = false) -> Job {
   var job = connect(port)
-  job.send(setup(names, checks))
+  job.send(setup(names, checks, skips_repeats))
   job.await(`{"ready":`)
   job
 }
@@ -27,10 +27,11 @@ fn connect(port: net.Port) -> Job {
   }
 }
 
-fn setup(names: [Text], checks: Str? = none) -> Text {
+fn setup(names: [Text], checks: Str? = none, skips_repeats: Bool = false) -> Text {
   columns = json.object().texts("old", names).texts("new", names).texts("key", names[..1])
   var terms = json.object().object("columns", columns).int("max_removed_percent", 10)
   if checks is some(by_column) { terms = terms.raw("checks", by_column) }
+  if skips_repeats { terms = terms.bool("skip_repeats", true) }
   "{json.object().object("compare", terms).finish()}\n"
 }
 
@@ -143,6 +144,21 @@ fn sparse_row(id: Size, width: Size) -> Text {
   row("old", List.filled_by(width, at => if at == 0 { id.to_radix(36, 4) } else { "" }))
 }
 
+// Repeats that would fill the backlog many times over don't wait in it, even behind a mebibyte of
+// rows that do.
+fn repeat_waiting_row(port: net.Port, width: Size) {
+  count = mebibyte / sparse_row(0, width).size
+  repeats = 20 * count
+
+  var job = Job(port, List.filled_by(width, at => at.to_radix(36, 1)), skips_repeats: true)
+  job.send(List.filled_by(count, id => sparse_row(id, width)).join(""))
+  job.send(sparse_row(count - 1, width).repeat(repeats) + end("old") + end("new"))
+  for _ in 0..count { job.await(`{"removed":`) }
+  if json.parse(job.receive()).at("verdict").at("repeats").at("old").int() != repeats {
+    panic("the count of repeats is wrong")
+  }
+}
+
 // Every column of a kept row goes blank, which makes the longest verdict. The first `checked` of
 // them go over both limits too.
 fn blank_every_column(port: net.Port, width: Size, checked: Size) {
@@ -251,7 +267,11 @@ fn main() {
     send_longest_lines(port)
 
     // A setup line fits few more columns.
-    for width in [1, 100, 78_000] { fill_backlog(port, width) }
+    for width in [1, 100, 78_000] {
+      fill_backlog(port, width)
+      repeat_waiting_row(port, width)
+    }
+
     blank_every_column(port, 78_000, checked: 0)
     blank_every_column(port, 15_000, checked: 14_999)
     use_most_placeholders(port)
