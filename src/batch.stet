@@ -22,18 +22,23 @@ pub type Batch {
   claim @layout.shapes(@olds()) and @layout.shapes(@news())
   // What was agreed at the start is what the verdict goes by.
   claim every method {
-    identical(@allowed(), old @allowed()) and identical(@layout, old @layout)
+    identical(@allowed(), old @allowed())
+      and identical(@layout, old @layout)
+      and @skips_repeats() == old @skips_repeats()
   }
 
 pub spec fn Batch.allowed(self) -> Allowances { @tally.allowed }
+pub spec fn Batch.skips_repeats(self) -> Bool { @walk.old_export.skips_repeats }
 
-// All the rows that have been added to each export.
+// All the rows that have been added to each export, apart from the repeats.
 pub spec fn Batch.olds(self) -> [Row] { @walk.old_export.received() }
 pub spec fn Batch.news(self) -> [Row] { @walk.new_export.received() }
 
 spec fn Batch.export(self, side: Side) -> Export {
   if side is :old { @walk.old_export } else { @walk.new_export }
 }
+
+pub spec fn Batch.skipped(self, side: Side) -> Int { @export(side).repeats }
 
 pub fn Batch.has_ended(self, side: Side) -> Bool {
   if side is :old { @walk.old_export.has_ended } else { @walk.new_export.has_ended }
@@ -43,22 +48,48 @@ pub fn Batch.new(take layout: Layout, take allowed: Allowances, skips_repeats: B
   claim result.olds() == [] and result.news() == [] and result.reported == []
   claim not result.has_ended(:old) and not result.has_ended(:new)
   claim identical(result.layout, old layout) and identical(result.allowed(), old allowed)
+  claim result.skips_repeats() == skips_repeats
+  claim result.skipped(:old) == 0 and result.skipped(:new) == 0
 
   tally = Tally((layout.key + layout.compared).map(column => column.name), allowed)
   Batch { layout, walk: Walk(skips_repeats), tally }
 }
 
+// Whether these cells are a repeat that's to be skipped.
+spec fn Batch.skips(self, side: Side, cells: [Text]) -> Bool {
+  @skips_repeats()
+    and not @has_ended(side)
+    and @layout.can_read(side, cells)
+    and @export(side).received().last() is some(previous)
+    and @layout.picks(side, cells, previous)
+}
+
 pub fn Batch.add(edit self, side: Side, cells: [Text]) {
-  claim if succeeds {
+  claim if succeeds and not (old self).skips(side, cells) {
     match side {
       :old => @olds() == old @olds() + [@layout.row(side, cells)] and @news() == old @news()
       :new => @news() == old @news() + [@layout.row(side, cells)] and @olds() == old @olds()
     }
   }
 
+  // A repeat alters nothing that the changes or the verdict go by, apart from its own count.
+  claim if (old self).skips(side, cells) {
+    @olds() == old @olds() and @news() == old @news() and identical(@tally, old @tally)
+  }
+
+  claim every each: Side {
+    @skipped(each)
+      == (old self).skipped(each)
+        + if each == side and (old self).skips(side, cells) { 1 } else { 0 }
+  }
+
+  // So if the job asked, any row that's accepted can be sent again, and does no harm.
+  claim if succeeds { @skips(side, cells) == @skips_repeats() }
+
   claim succeeds
-    == (@layout.can_read(side, cells)
-      and (old self).export(side).can_take(@layout.row(side, cells)))
+    == ((old self).skips(side, cells)
+      or (@layout.can_read(side, cells)
+        and (old self).export(side).can_take(@layout.row(side, cells))))
   claim @reported == old @reported
   claim every each: Side { @has_ended(each) == (old self).has_ended(each) }
 
@@ -68,6 +99,7 @@ pub fn Batch.add(edit self, side: Side, cells: [Text]) {
 pub fn Batch.end(edit self, side: Side) {
   claim @olds() == old @olds() and @news() == old @news() and @reported == old @reported
   claim succeeds == not (old self).has_ended(side)
+  claim every each: Side { @skipped(each) == (old self).skipped(each) }
   claim every each: Side {
     @has_ended(each) == (each == side or (old self).has_ended(each))
   }
@@ -81,6 +113,7 @@ pub fn Batch.next_change(edit self) -> Change? {
   claim if result is some(change) { change.has_size(@layout.key.size, @layout.compared.size) }
   claim @olds() == old @olds() and @news() == old @news()
   claim every side: Side { @has_ended(side) == (old self).has_ended(side) }
+  claim every side: Side { @skipped(side) == (old self).skipped(side) }
   claim if result is none { @awaited() is not none or @walk.is_finished() }
 
   loop {
@@ -129,6 +162,10 @@ pub fn Batch.verdict(self) -> Verdict? {
   // It has every warning that the rows call for and no other, and its counts are true.
   claim if result is some(closing) {
     closing.judges(@olds(), @news(), @layout.names(), @allowed())
+  }
+
+  claim if result is some(closing) {
+    closing.counts_repeats(@skips_repeats(), @skipped(:old), @skipped(:new))
   }
 
   // An empty export never gets a catalog wiped out, unless the job agreed to lose all of it.

@@ -19,6 +19,8 @@ pub type Export {
   claim every row in @waiting.items() { @has_reached(row.key) }
   claim keys_rise(@waiting.items())
   claim keys_rise_to(@received(), @last_key)
+  claim if @skips_repeats { ends_with_fields(@received(), @last_fields) }
+  claim every method { @skips_repeats == old @skips_repeats }
 
 pub spec fn keys_rise(rows: [Row]) -> Bool {
   every i in 0..rows.size, j in i + 1..rows.size { rows[i].key < rows[j].key }
@@ -29,6 +31,12 @@ spec fn keys_rise_to(rows: [Row], last_key: Key?) -> Bool {
   keys_rise(rows) and last_key == rows.last()?.key
 }
 
+spec fn ends_with_fields(rows: [Row], last_fields: List<Text>?) -> Bool {
+  opaque
+  last_fields == rows.last()?.fields
+}
+
+// All of its rows so far, apart from the repeats.
 pub spec fn Export.received(self) -> [Row] { @taken + @waiting.items() }
 
 pub spec fn Export.has_reached(self, key: Key) -> Bool { @last_key is some(last) and key <= last }
@@ -45,17 +53,33 @@ pub spec fn Export.can_take(self, row: Row) -> Bool {
     and @waiting.items().sum(each => exact_weight(each)) + exact_weight(row) <= 16_777_216
 }
 
+// Whether this row is a repeat that's to be skipped.
+pub spec fn Export.skips(self, row: Row) -> Bool {
+  @skips_repeats and not @has_ended and @received().last() == row
+}
+
 pub fn Export.new(skips_repeats: Bool) -> Export { Export { skips_repeats } }
 
 pub type Misplaced = after_end | duplicate_key | conflicting_repeat | out_of_order | too_far_ahead
 
 pub fn Export.add(edit self, take row: Row) {
-  claim if succeeds { @received() == old @received() + [old row] }
+  spec is_repeat = (old self).skips(old row)
+
+  // A repeat is counted, and leaves no other trace.
+  claim if is_repeat {
+    @repeats == old @repeats + 1 and identical(self, Export { ..old self, repeats: @repeats })
+  }
+
+  claim if succeeds and not is_repeat {
+    @received() == old @received() + [old row] and @repeats == old @repeats
+  }
+
   claim succeeds
-    == (not old @has_ended
-      and not (old self).has_reached((old row).key)
-      and old @backlog + exact_weight(old row) <= max_backlog)
-  claim succeeds == (old self).can_take(old row)
+    == (is_repeat
+      or (not old @has_ended
+        and not (old self).has_reached((old row).key)
+        and old @backlog + exact_weight(old row) <= max_backlog))
+  claim succeeds == (is_repeat or (old self).can_take(old row))
   claim if fails { identical(self, old self) }
 
   if @has_ended { fail Misplaced.after_end }

@@ -81,6 +81,7 @@ fn compare(edit connection: Connection, edit link: Wire) -> Verdict {
   var batch = start(link.receive(edit connection))
   proof heard_setup(batch, link.requests)
   link.send(edit connection, protocol.ready(batch.layout))
+  prove not link.has_lost_a_line()
   loop {
     invariant has_heard(batch, link.requests) and not link.has_lost_a_line()
     invariant has_told(batch, link.replies)
@@ -101,6 +102,7 @@ fn compare(edit connection: Connection, edit link: Wire) -> Verdict {
       link.send(edit connection, protocol.describe(change, batch.layout))
     }
 
+    prove not link.has_lost_a_line()
     if batch.verdict() is some(closing) {
       proof verdict_is_earned(batch, closing, link.requests, link.replies)
       return closing

@@ -24,12 +24,17 @@ pub spec fn Contents.earn(self, closing: Verdict, requests: [Request], replies: 
     and is_in_order(requests)
     and has_ended(requests, :old)
     and has_ended(requests, :new)
-    and are_rows_sent(@olds, requests, :old, @layout)
-    and are_rows_sent(@news, requests, :new, @layout)
+    and are_rows_sent(@olds, requests, :old, @layout, setup.skip_repeats)
+    and are_rows_sent(@news, requests, :new, @layout, setup.skip_repeats)
     and keys_rise(@olds)
     and keys_rise(@news)
     and are_changes_told(@changes, replies, @layout)
     and explains_all(@changes, @olds, @news)
+    and closing.counts_repeats(
+      setup.skip_repeats,
+      rows_sent(requests, :old) - @olds.size,
+      rows_sent(requests, :new) - @news.size,
+    )
     and closing.judges(@olds, @news, @layout.names(), Allowances {
       share: setup.max_removed_percent,
       tail: setup.max_missing_from_end,
@@ -60,15 +65,44 @@ pub spec fn cells_in(request: Request, side: Side) -> [Text]? {
   none
 }
 
+// How many rows the job sent for that export, repeats included.
+pub spec fn rows_sent(requests: [Request], side: Side) -> Int {
+  requests.count(request => cells_in(request, side) is not none)
+}
+
 // Whether these are all the rows that the job sent for that export, in order, and each was good.
-pub spec fn are_rows_sent(rows: [Row], requests: [Request], side: Side, layout: Layout) -> Bool {
+// If it `may_repeat`, one of them can stand for several running, which all have its key and fields.
+pub spec fn are_rows_sent(
+  rows: [Row],
+  requests: [Request],
+  side: Side,
+  layout: Layout,
+  may_repeat: Bool,
+) -> Bool {
   last = requests.last() else return rows.is_empty()
   earlier = requests[..requests.size - 1]
-  cells = cells_in(last, side) else return are_rows_sent(rows, earlier, side, layout)
+  cells = cells_in(last, side) else return are_rows_sent(rows, earlier, side, layout, may_repeat)
   rows.last() is some(row)
     and layout.can_read(side, cells)
     and layout.picks(side, cells, row)
-    and are_rows_sent(rows[..rows.size - 1], earlier, side, layout)
+    and (are_rows_sent(rows[..rows.size - 1], earlier, side, layout, may_repeat)
+      or (may_repeat and are_rows_sent(rows, earlier, side, layout, may_repeat)))
+}
+
+// Skipping never loses a value. Every row that the job sent is among those that were compared.
+pub proof fn no_row_is_lost(
+  rows: [Row],
+  requests: [Request],
+  side: Side,
+  layout: Layout,
+  may_repeat: Bool,
+) {
+  require are_rows_sent(rows, requests, side, layout, may_repeat)
+  claim every request in requests {
+    if cells_in(request, side) is some(cells) {
+      any row in rows { layout.picks(side, cells, row) }
+    }
+  }
 }
 
 // Whether the replies are just these changes, in order, apart from `ready` and `need`.

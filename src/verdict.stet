@@ -193,6 +193,12 @@ pub spec fn Verdict.judges(
     and counts_columns(@columns, olds, news, columns, allowed)
 }
 
+// Whether it says that this many rows were skipped in each export, just if the job asked for that.
+pub spec fn Verdict.counts_repeats(self, was_asked: Bool, in_old: Int, in_new: Int) -> Bool {
+  repeats = @repeats else return not was_asked
+  was_asked and repeats.old == in_old and repeats.new == in_new
+}
+
 // `columns` names a row's cells.
 pub fn Tally.new(take columns: List<Text>, take allowed: Allowances) -> Tally {
   by_column = List.filled_by(columns.size, at => ColumnTally(at, allowed.check(columns[at])))

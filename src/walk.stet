@@ -11,6 +11,7 @@ pub type Walk { pub readonly old_export: Export, pub readonly new_export: Export
   claim every row in @new_export.taken {
     @old_export.is_past(row.key) and @new_export.is_past(row.key)
   }
+  claim @old_export.skips_repeats == @new_export.skips_repeats
 
 pub fn Walk.new(skips_repeats: Bool = false) -> Walk {
   Walk { old_export: Export(skips_repeats), new_export: Export(skips_repeats) }

@@ -4,7 +4,9 @@ part of talk
 import ../applying { explains_all }
 import ../export { keys_rise }
 import ../row { Row }
-import ../transcript { Contents, are_changes_told, are_rows_sent, cells_in, has_ended, is_in_order }
+import ../transcript {
+  Contents, are_changes_told, are_rows_sent, cells_in, has_ended, is_in_order, rows_sent,
+}
 
 // Whether the batch holds just what these requests said.
 spec fn has_heard(batch: Batch, requests: [Request]) -> Bool {
@@ -13,8 +15,10 @@ spec fn has_heard(batch: Batch, requests: [Request]) -> Bool {
     and is_in_order(requests)
     and has_ended(requests, :old) == batch.has_ended(:old)
     and has_ended(requests, :new) == batch.has_ended(:new)
-    and are_rows_sent(batch.olds(), requests, :old, batch.layout)
-    and are_rows_sent(batch.news(), requests, :new, batch.layout)
+    and are_rows_sent(batch.olds(), requests, :old, batch.layout, batch.skips_repeats())
+    and are_rows_sent(batch.news(), requests, :new, batch.layout, batch.skips_repeats())
+    and rows_sent(requests, :old) == batch.olds().size + batch.skipped(:old)
+    and rows_sent(requests, :new) == batch.news().size + batch.skipped(:new)
 }
 
 // Whether the replies say all that the batch has reported, and no more.
@@ -28,6 +32,7 @@ spec fn is_set_up_by(batch: Batch, request: Request) -> Bool {
     and batch.allowed().share == setup.max_removed_percent
     and batch.allowed().tail == setup.max_missing_from_end
     and identical(batch.allowed().checks, setup.checks)
+    and batch.skips_repeats() == setup.skip_repeats
 }
 
 spec fn is_layout_of(layout: Layout, setup: Setup) -> Bool {
@@ -39,6 +44,8 @@ spec fn has_begun(batch: Batch, request: Request) -> Bool {
   is_set_up_by(batch, request)
     and batch.olds().is_empty()
     and batch.news().is_empty()
+    and batch.skipped(:old) == 0
+    and batch.skipped(:new) == 0
     and batch.reported.is_empty()
     and not batch.has_ended(:old)
     and not batch.has_ended(:new)
@@ -51,8 +58,9 @@ spec fn has_taken(before: Batch, after: Batch, request: Request) -> Bool {
     and identical(after.layout, before.layout)
     and identical(after.allowed(), before.allowed())
     and after.reported == before.reported
-    and has_grown(before.olds(), after.olds(), request, :old, after.layout)
-    and has_grown(before.news(), after.news(), request, :new, after.layout)
+    and after.skips_repeats() == before.skips_repeats()
+    and has_taken_row(before, after, request, :old)
+    and has_taken_row(before, after, request, :new)
     and every side: Side {
       is_end = request is :end(ended) and ended == side
       after.has_ended(side) == (is_end or before.has_ended(side))
@@ -60,18 +68,17 @@ spec fn has_taken(before: Batch, after: Batch, request: Request) -> Bool {
     }
 }
 
-spec fn has_grown(
-  before: [Row],
-  after: [Row],
-  request: Request,
-  side: Side,
-  layout: Layout,
-) -> Bool {
-  cells = cells_in(request, side) else return after == before
-  after.last() is some(row)
-    and after == before + [row]
-    and layout.can_read(side, cells)
-    and layout.picks(side, cells, row)
+// Whether that export has gained or skipped the request's row, or else is as it was.
+spec fn has_taken_row(before: Batch, after: Batch, request: Request, side: Side) -> Bool {
+  earlier = if side is :old { before.olds() } else { before.news() }
+  rows = if side is :old { after.olds() } else { after.news() }
+  skipped = after.skipped(side) - before.skipped(side)
+  cells = cells_in(request, side) else return rows == earlier and skipped == 0
+  rows.last() is some(row)
+    and after.layout.can_read(side, cells)
+    and after.layout.picks(side, cells, row)
+    and ((rows == earlier + [row] and skipped == 0)
+      or (after.skips_repeats() and rows == earlier and skipped == 1))
 }
 
 proof fn heard_setup(batch: Batch, requests: [Request]) {
@@ -87,6 +94,7 @@ proof fn verdict_is_earned(batch: Batch, closing: Verdict, requests: [Request], 
     keys_rise(batch.news())
   require explains_all(batch.reported, batch.olds(), batch.news())
   require closing.judges(batch.olds(), batch.news(), batch.layout.names(), batch.allowed())
+  require closing.counts_repeats(batch.skips_repeats(), batch.skipped(:old), batch.skipped(:new))
   claim is_earned(closing, requests, replies)
 
   contents = Contents {
