@@ -44,7 +44,7 @@ lines are at most 1 MiB. A reply may be longer, such as a verdict on thousands o
 
 | The job sends | Meaning |
 |-|-|
-| `{"compare":{"columns":{…},"max_removed_percent":2.5,"max_missing_from_end":20}}` | The first line. The share is from 0 to 100, with up to four decimal places. `max_missing_from_end` is a whole number of rows, 0 or more, and is 100 if left out. It may also have `checks`, as below. |
+| `{"compare":{"columns":{…},"max_removed_percent":2.5,"max_missing_from_end":20}}` | The first line. The share is from 0 to 100, with up to four decimal places. `max_missing_from_end` is a whole number of rows, 0 or more, and is 100 if left out. It may also have `checks` and `skip_repeats`, as below. |
 | `{"old":[…]}`, `{"new":[…]}` | A row, with a string for each of that export's columns. |
 | `{"end":"old"}`, `{"end":"new"}` | That export has no more rows. |
 | `"next"` | Asks which export the server is waiting for. |
@@ -154,6 +154,25 @@ share out of range is `bad_message`.
 no price break no limit. And one real value, even in an added row, keeps a column from being
 `blank_column`, so set `max_blanked_percent` on any column that matters.
 
+## Repeated rows
+
+An export that's made by a join, or fetched page by page, can list a product twice running. That's
+`duplicate_key`, unless `compare` has `"skip_repeats":true`. The setting is `false` if left out, and any
+other value is `bad_message`.
+
+With it, a row that has the same key and compared fields as the previous row of its own export is a
+*repeat*, and is skipped. Its ignored columns may differ, and other lines may come between the two. A
+repeat counts in none of the verdict's `rows` or `columns`, in no share or limit, and not toward the
+16 MiB of waiting rows. It brings no warning. After `columns`, the verdict says how many were skipped in
+each export, even if none were: `"repeats":{"old":0,"new":3}`.
+
+**A row with the same key but a different compared field is still `duplicate_key`.** The server can't
+tell which of two prices is right, and skipping one would lose it unseen. Mend the export, or `ignore`
+the column if it doesn't matter.
+
+A malformed row, an earlier key and a row after its export's end are refused as usual, and an error's
+`line` counts the repeats too.
+
 ## Large exports
 
 Rows of the two exports can be mixed in any way, and there's no limit on their number. But a row
@@ -200,7 +219,8 @@ at least 160 MiB: with less it still admits one job, but the largest batches may
 Proved of every verdict that's sent, however the rows were mixed:
 
 - The batch was good and finished: a good setup came first, every line was a message, every row had
-  its cells, each export's keys rose, and both exports ended. Any other batch gets no verdict.
+  its cells, each export's keys rose, apart from skipped repeats, and both exports ended. Any other
+  batch gets no verdict.
 - All of the changes were sent before it, with each value under its own column's name.
 - Applying those changes to the old rows gives the new rows, in every compared field.
 - A key whose row is the same has no change. Any other has exactly one, which lists only fields that
@@ -211,8 +231,11 @@ Proved of every verdict that's sent, however the rows were mixed:
 - It has every warning that the rows call for and no other, with the right column or the right
   `missing_from_end`, and all six counts of rows are true.
 - Its `columns` has just the columns in which a kept row's field changed, each with three true counts.
+- It has `repeats` exactly when `skip_repeats` is true, and both counts are true. Only then is a row
+  skipped, and only if the previous row of its export has its key and all of its compared fields.
 
-The rules on changes hold whatever `checks` says, so it can't hide a change or alter its values.
+The rules on changes hold whatever `checks` says, so it can't hide a change or alter its values. The
+changes, warnings and other counts go by the rows without their repeats, so a repeat alters none of them.
 
 Also proved:
 
@@ -220,8 +243,8 @@ Also proved:
   apart from the ignored columns. So reordered columns alone never count as a change.
 - A setup that can be read is accepted exactly when its columns keep the rules above and in NOTES.md,
   and its `checks` name only compared columns. A row is accepted exactly when it has the right cells,
-  its key is later than all before it, its export hasn't ended, and the waiting rows would stay within
-  16 MiB.
+  its export hasn't ended, and either it's a repeat to be skipped, or its key is later than all before
+  it and the waiting rows would stay within 16 MiB. A repeat adds nothing to the waiting rows.
 - Once both exports have ended, the server waits for no further line.
 - A connection that ends normally has exactly one verdict or error, as its last reply. One is only
   dropped as "closed by the job" if no line had been read, and no part of one was waiting.
@@ -236,6 +259,7 @@ Only tested:
 - That a share is from 0 to 100 with up to four decimal places, and that `max_missing_from_end` is a
   whole number, 0 or more, and 100 if left out.
 - That a setting in `checks` is refused if it's null or of the wrong type, and does nothing if left out.
+- That `skip_repeats` is `true` or `false`, and `false` if left out.
 - That any 1 MiB of lines fits in the 16 MiB of waiting rows.
 - That changes come in key order and as soon as they're known, that each warning comes once, and the
   order of the warnings and of `columns`.
@@ -248,6 +272,7 @@ Only tested:
 The tests compare the whole server with a plain model on generated batches, good, damaged and cut off.
 Their keys have up to three columns, text or numeric, and their allowances and limits are often one
 row or a last decimal place from the other verdict. A batch with `checks` is also run without them,
-and has to get the same changes. A script runs the built server on two million rows, on the largest
-lines, backlogs, verdicts and lists of placeholders, and with more jobs than it has room for. The times
-and sizes above were measured by hand.
+and has to get the same changes. Each is run again with rows repeated, and has to get the same replies,
+apart from `repeats`. A script runs the built server on two million rows, on the largest lines, backlogs,
+verdicts and lists of placeholders, on floods of repeats, and with more jobs than it has room for. The
+times and sizes above were measured by hand.
