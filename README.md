@@ -225,14 +225,18 @@ Proved of every verdict that's sent, however the rows were mixed:
 - Applying those changes to the old rows gives the new rows, in every compared field.
 - A key whose row is the same has no change. Any other has exactly one, which lists only fields that
   differ, with their true old and new values.
-- The batch is approved exactly when no more than the agreed share of the old rows is missing from
-  the new export, no more than `max_missing_from_end` are missing from its end, no column is over a
-  limit in its `checks`, and none has gone blank, placeholders included, unless it may.
+- The batch is approved exactly when all of these are so:
+  - No more than the agreed share of the old rows was removed.
+  - No more than `max_missing_from_end` old rows sort after every new row. So one late row, such as a
+    footer, hides a lost tail from this rule.
+  - No column is over a limit in its `checks`.
+  - No column has gone blank in every new row, placeholders included, unless it has `may_go_blank`.
 - It has every warning that the rows call for and no other, with the right column or the right
   `missing_from_end`, and all six counts of rows are true.
 - Its `columns` has just the columns in which a kept row's field changed, each with three true counts.
-- It has `repeats` exactly when `skip_repeats` is true, and both counts are true. Only then is a row
-  skipped, and only if the previous row of its export has its key and all of its compared fields.
+- It counts `repeats` exactly when `skip_repeats` is true, and both counts are true.
+- A row was only skipped with `skip_repeats`, and only if the previous row of its export had the same
+  key and compared fields.
 
 The rules on changes hold whatever `checks` says, so it can't hide a change or alter its values. The
 changes, warnings and other counts go by the rows without their repeats, so a repeat alters none of them.
@@ -242,19 +246,21 @@ Also proved:
 - An old and a new row read as equal exactly when their cells agree by name, after renaming and
   apart from the ignored columns. So reordered columns alone never count as a change.
 - A setup that can be read is accepted exactly when its columns keep the rules above and in NOTES.md,
-  and its `checks` name only compared columns. A row is accepted exactly when it has the right cells,
-  its export hasn't ended, and either it's a repeat to be skipped, or its key is later than all before
-  it and the waiting rows would stay within 16 MiB. A repeat adds nothing to the waiting rows.
+  and its `checks` name only compared columns.
+- The comparison takes a row exactly when it has the right cells, its export hasn't ended, its key is
+  later than all before it, and it fits in the 16 MiB of waiting rows. A repeat that's skipped needs
+  no later key, and takes no room.
 - Once both exports have ended, the server waits for no further line.
-- A connection that ends normally has exactly one verdict or error, as its last reply. One is only
-  dropped as "closed by the job" if no line had been read, and no part of one was waiting.
+- Unless its connection is cut off, a job that has sent anything is sent exactly one verdict or error,
+  as its last reply, even if it closes its sending side early.
 
 The proofs run from each line that Stet's listener hands over, through its JSON, to the bytes that
-the socket accepts. src/transcript.stet states the main rule. They don't show that a batch
-gets to its verdict: a broken connection, a timeout, a shutdown or a panic ends it with none.
+the socket accepts. src/transcript.stet states the main rule. **They don't show that a reply reaches the
+job, or say when a connection is cut off:** by a reset, a timeout, a full server, a shutdown or a panic.
 
 Only tested:
 
+- That a good batch gets all the way to its verdict. It may not if the job reads slowly (see REVIEWS.md).
 - That a numeric key sorts by its value. The proofs order it by its length, and then by its digits.
 - That a share is from 0 to 100 with up to four decimal places, and that `max_missing_from_end` is a
   whole number, 0 or more, and 100 if left out.
@@ -265,7 +271,8 @@ Only tested:
   order of the warnings and of `columns`.
 - That a job that stops early gets the replies to all of its whole lines and then `unfinished`, and
   that one that writes on after its verdict or refusal can still read it.
-- What `ready` and `need` say, each error's code, message and line, and the names in the JSON.
+- What `ready` and `need` say, and each error's code, message and line.
+- The names in the JSON, and that without `skip_repeats` a verdict leaves `repeats` out altogether.
 - `busy`, `idle`, shutting down, the 16 MiB that a job may write without reading, at any pace, the
   reset of one that stalls, and that the largest batches fit in a connection's memory.
 
