@@ -518,6 +518,48 @@ fn unterminated(line: Int) -> Text {
   refused("unfinished", "the line ending is missing, so the last line wasn't read", line)[0]
 }
 
+// The lines of the template, once for each of that many keys of nine digits.
+fn for_each_key(keys: Size, template: Str) -> Text {
+  List.filled_by(keys, id => template.replace("SKU", id.zero_pad(9)) + "\n").join("")
+}
+
+// Connects, and sends a whole batch in which every price has doubled.
+fn send_doubled(keys: Size, closes: Bool) -> net.Conn {
+  rows = for_each_key(keys, `{"old":["SKU","1.00"]}` + "\n" + `{"new":["SKU","2.00"]}`)
+  job = net.connect("127.0.0.1", 8090)
+  job.add("{priced_setup(50, none)}{rows}{end_old}\n{end_new}\n")
+  if closes { Net.shutdown(job) }
+  job
+}
+
+fn doubled_replies(keys: Size) -> Text {
+  change = `{"changed":{"key":{"sku":"SKU"},"fields":{"price":{"from":"1.00","to":"2.00"}}}}`
+  closing = `{"verdict":{"approved":true,"warnings":[],"rows":{"old":N,"new":N,"added":0,"removed":0,"changed":N,"unchanged":0},"columns":{"price":{"changed":N,"had_value":N,"blanked":0}}}}`
+  "{priced_ready}\n{for_each_key(keys, change)}{closing.replace("N", "{keys}")}\n"
+}
+
+// Reads to the end, at about this many changes a second.
+fn read_slowly(job: net.Conn, lines_a_second: Int) -> Text {
+  var received = List<u8>()
+  while Net.read(job, edit received, 87 * lines_a_second) is :ok(_) { _ = tasks.sleep(1s) }
+  received.utf8_lossy()
+}
+
+test "a job that reads 20 lines a second gets every change and its verdict" with scenarios {
+  with_server(() => {
+    job = send_doubled(10_000, closes: each(false, true))
+    expect read_slowly(job, 20) == doubled_replies(10_000)
+  })
+}
+
+test "a job that reads nothing for ten minutes loses nothing" with scenarios {
+  with_server(() => {
+    job = send_doubled(100_000, closes: false)
+    _ = tasks.sleep(10m)
+    expect read_rest(job) == doubled_replies(100_000)
+  })
+}
+
 // A batch that lacks only the end of its new export.
 fn repricing() -> Text {
   priced_setup(5, none) + [`{"old":["A","1"]}`, `{"new":["A","2"]}`, end_old, ""].join("\n")
