@@ -560,6 +560,46 @@ test "a job that reads nothing for ten minutes loses nothing" with scenarios {
   })
 }
 
+// The network holds the replies to some 750 keys.
+type Keys = Int where 1 <= it <= 2500
+type Stall = Int where 0 <= it < 3600  // in seconds
+
+test "a job that reads something every hour gets every reply" (
+  keys: Keys,
+  closes: Bool,
+  reads: [(Stall, Kilobytes); 3],
+) with scenarios {
+  with_server(() => {
+    job = send_doubled(keys, closes)
+    var received = List<u8>()
+    for (stall, size) in reads {
+      _ = tasks.sleep(Duration.from_seconds(stall))
+      _ = Net.read(job, edit received, size * 1000)
+    }
+
+    expect received.utf8_lossy() + read_rest(job) == doubled_replies(keys)
+  })
+}
+
+test "the time that replies wait doesn't make a job idle, even in the middle of a line"
+    with scenarios {
+  with_server(() => {
+    batch = changed_rows(1)
+    cut = batch.size - each(1, end_new.size + 1)
+    job = net.connect("127.0.0.1", 8090)
+    job.add(batch[..cut])
+    _ = tasks.sleep(59m)
+    (received, _) = tasks.all(
+      () => read_rest(job),
+      () => {
+        _ = tasks.sleep(55s)
+        job.add(batch[cut..])
+      },
+    )
+    expect received.lines().size == 4 and received.contains(`{"verdict":{"approved":true,`)
+  })
+}
+
 // A batch that lacks only the end of its new export.
 fn repricing() -> Text {
   priced_setup(5, none) + [`{"old":["A","1"]}`, `{"new":["A","2"]}`, end_old, ""].join("\n")
