@@ -29,6 +29,8 @@
 12. With `skip_repeats`, sending a row twice running alters no change, warning or count, apart from
     `repeats`, which is true.
 13. Without `skip_repeats`, a repeated key is always refused, and no verdict has `repeats`.
+14. A job whose replies are waiting is only reset once the server has seen nothing move, either way, for
+    an hour. It may keep its place meanwhile. `idle` and a shutdown don't wait for that.
 
 ## Other rules
 

@@ -202,17 +202,29 @@ for line in server.makefile("rb"):
 
 **Read the replies as you write.** A job may write up to 16 MiB while it reads nothing, so a batch of
 that size can be sent whole, if its exports keep in step. Beyond that, the server takes no more until
-the job reads. If replies wait, and for 60 seconds the job reads none and the server takes nothing
-from it, its connection is reset, with no verdict, and with no `error`, since that couldn't reach it.
-The job above never gets that far ahead.
-
-The server can't see a job working through replies that it has already sent. So a job that may take
-over a minute between two writes should save its replies for later, or it will be told `idle`.
+the job reads. The job above never gets that far ahead.
 
 A million rows a side, of ten columns, take about two seconds and 3 MB when the exports keep in step.
 The server admits one job for each 160 MiB of its memory limit, and tells any more that it's `busy`.
 That limit is the machine's or the container's, unless you set one, as in `STET_MEMORY=2G`. Give it
 at least 160 MiB: with less it still admits one job, but the largest batches may stall or be reset.
+
+## Slow jobs
+
+**A job whose replies are waiting is reset once the server has seen nothing move, either way, for an
+hour.** It keeps its place until then. It gets no verdict, and no `error`, since that couldn't reach it.
+
+The server only sees a job read when the job's system makes room for more, and that comes in large
+steps. So this is the slowest pace that's safe:
+
+- **While replies are waiting, read at least 4 MiB of them in any hour,** which is 1,200 bytes a
+  second. That allows for a receive buffer of up to 32 MiB, which Linux may grow to for a job that has
+  been reading fast. With a buffer of 128 KiB, which is what it starts with, 256 KiB in any hour is
+  enough. That's one short change a second.
+- **Until both exports have ended, send a whole line at least every 60 seconds,** unless the server has
+  stopped taking them. The server can't see a job working through replies that it has already sent. So
+  a job that may take longer between two writes should save its replies for later, or it will be told
+  `idle`.
 
 ## What's proved, and what's tested
 

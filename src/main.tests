@@ -284,12 +284,12 @@ test "a job can write 16 MiB before it reads anything" with scenarios {
   })
 }
 
-test "a job that writes more and never reads is reset after a minute" with scenarios {
+test "a job that writes more and never reads is reset after an hour" with scenarios {
   with_server(() => {
     job = net.connect("127.0.0.1", 8090)
     began = Clock.monotonic()
-    _ = net.write_counted(job, changed_rows(18), 10m)
-    expect 60s <= Clock.monotonic() - began <= 61s
+    _ = net.write_counted(job, changed_rows(18), 2h)
+    expect 1h <= Clock.monotonic() - began <= 1h + 1s
     expect not read_rest(job).contains(`"verdict"`)
     expect Net.peek(job) is :broken
     expect send("next job", lone_removal("A")) == lone_removal_replies("A")
@@ -325,12 +325,14 @@ test "a job that takes minutes to write its batch before it reads loses nothing"
   })
 }
 
-test "a job that neither writes nor reads is reset after a minute" with scenarios {
+test "a job that neither writes nor reads is reset after an hour" with scenarios {
   with_server(() => {
     job = net.connect("127.0.0.1", 8090)
     job.add(changed_rows(1))
     if each(false, true) { _ = Net.shutdown(job) }
-    _ = tasks.sleep(62s)
+    _ = tasks.sleep(1h - 1s)
+    expect Net.peek(job) is not :broken
+    _ = tasks.sleep(3s)
     expect not read_rest(job).contains(`"verdict"`)
     expect Net.peek(job) is :broken
   })

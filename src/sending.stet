@@ -11,8 +11,9 @@ import server/listener { Connection, EndReason }
 // job that reads slowly looks the same as one that never will, until `max_stall` has passed.
 const max_read_ahead = 16 << 20
 
-// How long a write may wait with no bytes moving in either direction.
-const max_stall = 60s
+// How long replies may wait with no bytes moving in either direction. A job's system only reports
+// its reading in large steps, so a slow job looks stalled for many minutes at a time.
+const max_stall = 1h
 
 // The system only wakes a writer once much of its buffer is free, which a slow reader may take
 // minutes to bring about. So we try again this often.
