@@ -1,5 +1,6 @@
 // Checks the built server with jobs that read slowly or not at all, on a real clock. It takes 70
-// minutes. A simulated network doesn't show how seldom a real one reports a reader's progress.
+// minutes. A simulated network doesn't show how seldom a real one reports a reader's progress, or
+// how soon it gives up on what a closed socket has yet to deliver.
 //
 //     stet build && PROGRAM=tmp/main PORT=9000 stet run slow/pace.stet
 //
@@ -16,11 +17,15 @@ const change = `{"changed":{"key":{"sku":"SKU"},"fields":{"price":{"from":"1.00"
 const verdict = `{"verdict":{"approved":true,"warnings":[],"rows":{"old":N,"new":N,"added":0,"removed":0,"changed":N,"unchanged":0},"columns":{"price":{"changed":N,"had_value":N,"blanked":0}}}}`
 
 // A job sends a whole batch in which every price has changed, and later reads the replies.
-table Job        | keys: Size | closes: Bool | delay: Duration | pause: Duration | is_reset: Bool {
-  steady         | 10_000     | false        | 0s              | 50ms            | false
-  steady_closing | 10_000     | true         | 0s              | 50ms            | false
-  late           | 100_000    | false        | 10m             | 0s              | false
-  stalled        | 100_000    | false        | 70m             | 0s              | true
+table Job         | keys: Size | closes: Bool | delay: Duration | pause: Duration | is_reset: Bool {
+  steady          | 10_000     | false        | 0s              | 50ms            | false
+  steady_closing  | 10_000     | true         | 0s              | 50ms            | false
+  slow            | 2000       | false        | 0s              | 500ms           | false
+  slow_closing    | 2000       | true         | 0s              | 500ms           | false
+  late_closing    | 2000       | true         | 10m             | 0s              | false
+  late            | 100_000    | false        | 10m             | 0s              | false
+  stalled         | 100_000    | false        | 70m             | 0s              | true
+  stalled_closing | 2000       | true         | 70m             | 0s              | true
 }
 
 // The lines of the template, once for each key.

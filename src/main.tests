@@ -554,6 +554,12 @@ test "a job that reads 20 lines a second gets every change and its verdict" with
   })
 }
 
+test "a job that closes its side and reads two lines a second gets its verdict" with scenarios {
+  with_server(() => {
+    expect read_slowly(send_doubled(2000, closes: true), 2) == doubled_replies(2000)
+  })
+}
+
 test "a job that reads nothing for ten minutes loses nothing" with scenarios {
   with_server(() => {
     job = send_doubled(100_000, closes: false)

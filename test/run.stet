@@ -224,14 +224,31 @@ fn fill_server(port: net.Port) {
   jobs.push(await_place(port))
   silent.await_last(busy)
 
-  var turned_away = connect(port)
-  turned_away.send(setup(catalog_columns) + end("old") + end("new"))
-  turned_away.await_last(busy)
+  expect_busy(connect(port))
 
   // A full server keeps its promises to the jobs that it admitted, and then has room again.
   tasks.each(edit jobs, (_, job) => write_before_reading(edit job))
   jobs.clear()
   _ = [await_place(port), await_place(port)]
+}
+
+// These replies fit in the two systems' buffers, but not in the job's alone. The server has to hold
+// on to the connection, since its system soon gives up on a closed one. It has room for one job.
+fn read_after_closing(port: net.Port) {
+  var job = Job(port, catalog_columns)
+  job.send(List.filled_by(2000, id => repriced_row(id)).join("") + end("old") + end("new"))
+  Net.shutdown(job.socket)
+  _ = tasks.sleep(1s)
+  expect_busy(connect(port))
+
+  for _ in 0..2000 { job.await(`{"changed":`) }
+  job.await_last(`{"verdict":{"approved":true`)
+  _ = await_place(port)
+}
+
+fn expect_busy(take job: Job) {
+  job.send(setup(catalog_columns) + end("old") + end("new"))
+  job.await_last(busy)
 }
 
 // Tries again while the server is busy, as a job would.
@@ -279,4 +296,7 @@ fn main() {
   })
 
   with_server(port, [exec.EnvVar { name: "STET_MEMORY", value: "320M" }], () => fill_server(port))
+  with_server(port, [exec.EnvVar { name: "STET_MEMORY", value: "160M" }], () => {
+    read_after_closing(port)
+  })
 }
