@@ -589,6 +589,25 @@ test "a job that reads something every hour gets every reply" (
   })
 }
 
+test "a job whose replies haven't all arrived is reset after an hour, and no sooner"
+    with scenarios {
+  // The last reply waits in the job's system, in the server's system, or in the server.
+  keys = each(1, 373, 374, 750, 751, 2500)
+  with_server(() => {
+    job = send_doubled(keys, closes: each(false, true))
+    _ = tasks.sleep(1h - 1s)
+    expect Net.peek(job) is not :broken
+    _ = tasks.sleep(3s)
+
+    // The job's own system holds 32 KiB.
+    if doubled_replies(keys).size <= 32 << 10 {
+      expect read_rest(job) == doubled_replies(keys)
+    } else {
+      expect Net.peek(job) is :broken
+    }
+  })
+}
+
 test "the time that replies wait doesn't make a job idle, even in the middle of a line"
     with scenarios {
   with_server(() => {

@@ -52,6 +52,14 @@ pub fn handle_connection(edit connection: Connection) {
     after Wire.send returned _ { Wire.flush returned _ }
   }
 
+  // Nor is the connection given up before the job's system has all that was written, since ours
+  // soon discards what a closed socket still holds. Only a shutdown doesn't wait.
+  claim if succeeds {
+    after Wire.flush returned _ {
+      Net.unacked_bytes returned 0 or listener.is_draining returned true
+    }
+  }
+
   var link = Wire()
   closing = Reply.verdict(compare(edit connection, edit link)) catch e {
     match e {
