@@ -7,6 +7,10 @@
   a batch whose changes never give that price, against rule 1. So such a row is still `duplicate_key`, in
   either export. If the first row should win, rule 1 and SPEC.md need that exception.
 
+- **Should a job that's told `idle` also get an hour to take its waiting replies?** The ticket gives any
+  job with waiting replies an hour, but leaves `idle` as it is. So `idle` still frees the place at once,
+  and a job that then leaves replies unread for minutes may be reset and miss that error. Rule 9 says so.
+
 ## Rules that must always hold
 
 1. Applying the returned changes to the old rows gives the new rows, in every compared field.
@@ -21,8 +25,9 @@
 8. A good setup or row isn't refused, within the limits that README.md gives.
 9. While the server is up, a job that has sent anything, closes its sending side and reads on gets
    exactly one closing message, a verdict or an error, as its last line. The exception is a job that
-   writes on after `idle` or `busy`, or a refused job whose place is needed. It may be reset and miss
-   its error, and no place is held for it.
+   writes on after `idle` or `busy`, or leaves replies unread after `idle`, or a refused job whose
+   replies have all reached its system and whose place is needed. It may be reset and miss its error,
+   and no place is held for it.
 10. A batch is never approved when a column goes over a limit that I set, however many rows it adds or
     removes. A column that's within a limit never gets that limit's warning.
 11. `checks` never alters which changes I'm sent or what they say.
@@ -31,6 +36,8 @@
 13. Without `skip_repeats`, a repeated key is always refused, and no verdict has `repeats`.
 14. A job whose replies are waiting is only reset once the server has seen nothing move, either way, for
     an hour. It may keep its place meanwhile. `idle` and a shutdown don't wait for that.
+15. A good batch that's been admitted gets all of its changes and its verdict, if I keep the pace that
+    README.md gives, whether or not I close my sending side.
 
 ## Other rules
 
@@ -54,7 +61,10 @@
   another. A batch that has begun keeps its place, unless a line of it trickles in for over a minute.
 - Lines that follow the end of both exports aren't read, so they can't spoil the verdict.
 - Once a batch has its verdict or is refused, whatever else the job writes is taken and thrown away
-  until it closes, so that it can still read that message. It's only cut off to make room for others.
+  until it closes, so that it can still read that message. Once its system has every reply, it may be
+  cut off to make room for others.
+- A job that has closed its sending side and read late may keep its place for a tenth of a second after
+  its last reply arrives.
 - A batch has no time limit, so a job keeps its place for as long as it sends a line every minute.
 - A column's name has no limit on its length, apart from the line's.
 - A shutdown doesn't wait for a batch to finish.

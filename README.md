@@ -88,8 +88,9 @@ hadn't ended. A batch that has already met another error keeps that error alone,
 that closes without sending a byte, such as a health check, gets nothing.
 
 There's one exception to getting a closing message. A job that writes on after `idle` or `busy`, or a
-refused job whose place is needed for another, may be reset and miss its error. **If the connection is
-reset, discard the changes and run the batch again.**
+refused job whose place is needed for another, may be reset and miss its error. So may one that's told
+`idle` and leaves replies unread for minutes more. **If the connection is reset, discard the changes and
+run the batch again.**
 
 ## When an export is cut short
 
@@ -212,7 +213,8 @@ at least 160 MiB: with less it still admits one job, but the largest batches may
 ## Slow jobs
 
 **A job whose replies are waiting is reset once the server has seen nothing move, either way, for an
-hour.** It keeps its place until then. It gets no verdict, and no `error`, since that couldn't reach it.
+hour.** It gets no verdict, and no `error`, since that couldn't reach it. A job keeps its place until
+then, or until its system has taken the last reply, whether or not it has closed its sending side.
 
 The server only sees a job read when the job's system makes room for more, and that comes in large
 steps. So this is the slowest pace that's safe:
@@ -265,6 +267,8 @@ Also proved:
 - Once both exports have ended, the server waits for no further line.
 - Unless its connection is cut off, a job that has sent anything is sent exactly one verdict or error,
   as its last reply, even if it closes its sending side early.
+- After a verdict, or an error other than `idle`, `busy` and `shutting_down`, the server doesn't close in
+  good order until its system reports that no reply is undelivered, unless it's shutting down.
 
 The proofs run from each line that Stet's listener hands over, through its JSON, to the bytes that
 the socket accepts. src/transcript.stet states the main rule. **They don't show that a reply reaches the
@@ -272,7 +276,7 @@ job, or say when a connection is cut off:** by a reset, a timeout, a full server
 
 Only tested:
 
-- That a good batch gets all the way to its verdict. It may not if the job reads slowly (see REVIEWS.md).
+- That a good batch gets all the way to its verdict, however slowly the job reads within the pace above.
 - That a numeric key sorts by its value. The proofs order it by its length, and then by its digits.
 - That a share is from 0 to 100 with up to four decimal places, and that `max_missing_from_end` is a
   whole number, 0 or more, and 100 if left out.
@@ -293,5 +297,6 @@ Their keys have up to three columns, text or numeric, and their allowances and l
 row or a last decimal place from the other verdict. A batch with `checks` is also run without them,
 and has to get the same changes. Each is run again with rows repeated, and has to get the same replies,
 apart from `repeats`. A script runs the built server on two million rows, on the largest lines, backlogs,
-verdicts and lists of placeholders, on floods of repeats, and with more jobs than it has room for. The
-times and sizes above were measured by hand.
+verdicts and lists of placeholders, on floods of repeats, and with more jobs than it has room for.
+slow/pace.stet runs slow and stalled jobs on a real clock, which takes 70 minutes, so it's run by hand.
+The times and sizes above were measured by hand.

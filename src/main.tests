@@ -608,6 +608,27 @@ test "a job whose replies haven't all arrived is reset after an hour, and no soo
   })
 }
 
+test "a job that writes on and reads late gets its closing message, even in a shutdown"
+    with scenarios {
+  with_server(() => {
+    // These replies have all been written, but some are still in the server's system.
+    job = send_doubled(500, closes: false)
+    for _ in 0..3 {
+      _ = tasks.sleep(59m)
+      job.add("{next.pad_end(100_000)}\n")
+    }
+
+    if each(false, true) { Net.shutdown(job) }
+    if each(false, true) {
+      since = checkpoint()
+      send_sigterm()
+      expect since.exit_codes() == [0]
+    }
+
+    expect read_rest(job) == doubled_replies(500)
+  })
+}
+
 test "the time that replies wait doesn't make a job idle, even in the middle of a line"
     with scenarios {
   with_server(() => {

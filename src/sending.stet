@@ -1,4 +1,4 @@
-// Writes to a job that may not read until it has finished writing.
+// Writes to a job that may read slowly, or not until it has finished writing.
 //
 // `Connection.send_while_reading` nearly does this, but its time limit ignores what arrives, so it
 // drops a job that's still sending.
@@ -19,6 +19,28 @@ const max_stall = 1h
 // minutes to bring about. So we try again this often.
 const retry_interval = 1s
 
+// Nothing wakes us when the last reply arrives, and the job's place isn't free until we notice.
+const max_delivery_interval = 100ms
+
+// When bytes last moved on a connection, and how many the job's system had yet to accept.
+type Progress { moved_at: MonotonicTime, unacked: Int = 0 }
+
+fn Progress.new() -> Progress { Progress { moved_at: Clock.monotonic() } }
+
+// `has_moved` is whether we've read or written anything since the last call. Fails once nothing has
+// moved for `max_stall`.
+fn Progress.update(edit self, socket: net.ConnId, has_moved: Bool) {
+  unacked = Net.unacked_bytes(socket)
+  if has_moved or unacked < @unacked { @moved_at = Clock.monotonic() }
+  @unacked = unacked
+  if @stall() >= max_stall {
+    Log.line("reset a job that left its replies unread for {max_stall}")
+    fail EndReason.aborted
+  }
+}
+
+fn Progress.stall(self) -> Duration { Clock.monotonic() - @moved_at }
+
 // Every failure is :aborted, since part of a line may have gone out, and nothing can follow that.
 pub fn send_all(edit connection: Connection, bytes: [u8]) {
   claim if succeeds {
@@ -28,7 +50,7 @@ pub fn send_all(edit connection: Connection, bytes: [u8]) {
   claim succeeds or fails :aborted
   claim connection.consumed == old connection.consumed  // What it reads is kept for read_line.
 
-  var rest = bytes, last_moved = Clock.monotonic(), can_read = true
+  var rest = bytes, progress = Progress(), can_read = true
   loop {
     invariant Net.write_some.calls.flat_map(call => accepted(call)) + rest == bytes
 
@@ -45,14 +67,9 @@ pub fn send_all(edit connection: Connection, bytes: [u8]) {
       connection.fill_buffer() catch _ { can_read = false }
     }
 
-    if count > 0 or connection.buffered_size() > held {
-      last_moved = Clock.monotonic()
-    } else if Clock.monotonic() - last_moved < max_stall {
-      wait_for_job(connection.socket, can_read)
-    } else {
-      Log.line("reset a job that left its replies unread for {max_stall}")
-      fail EndReason.aborted
-    }
+    has_moved = count > 0 or connection.buffered_size() > held
+    progress.update(connection.socket, has_moved)
+    if not has_moved { wait_for_job(connection.socket, can_read) }
   }
 }
 
@@ -64,4 +81,41 @@ spec fn accepted(call: CallOf<Net.write_some>) -> [u8] {
 fn wait_for_job(socket: net.ConnId, can_read: Bool) {
   to_read: List<net.ConnId> = if can_read { [socket] } else { [] }
   _ = tasks.limit_waits(retry_interval, () => Net.wait_for_any(to_read, [socket]))
+}
+
+// Closes our sending side, and waits until the job's system has all that was written, unless the
+// server is shutting down. The listener would close the socket as soon as the job closed its side,
+// and a system only tries for a few minutes to deliver what a closed socket still holds.
+pub fn finish(socket: net.ConnId) {
+  claim if succeeds {
+    Net.unacked_bytes returned 0 or listener.is_draining returned true
+  }
+
+  claim succeeds or fails :aborted
+  claim never uses network.io except [
+    Net.shutdown,
+    Net.unacked_bytes,
+    Net.peek,
+    Net.read_some,
+    Net.wait_for_any,
+  ]
+
+  Net.shutdown(socket)
+  var progress = Progress(), can_read = true
+  while Net.unacked_bytes(socket) > 0 and not listener.is_draining() {
+    if not tasks.yield_now() or Net.peek(socket) is :broken { fail EndReason.aborted }
+
+    // The job may not read until it has written the rest, which we have no use for.
+    var discarded = List<u8>()
+    if can_read {
+      can_read = Net.read_some(socket, edit discarded, 64 << 10) is :ok(_)
+    }
+
+    progress.update(socket, has_moved: not discarded.is_empty())
+    if discarded.is_empty() {
+      to_read: List<net.ConnId> = if can_read { [socket] } else { [] }
+      interval = min(1ms + progress.stall(), max_delivery_interval)
+      _ = tasks.limit_waits(interval, () => Net.wait_for_any(to_read, []))
+    }
+  }
 }

@@ -8,6 +8,7 @@ import ./batch { Batch }
 import ./export { Misplaced }
 import ./layout { BadRow, Layout, Side }
 import ./protocol { Refusal, Reply, Request, Setup }
+import ./sending
 import ./transcript { has_closing, is_earned }
 import ./verdict { Allowances, Verdict }
 import ./wire { Wire }
@@ -34,10 +35,14 @@ pub const options: listener.Options = listener.Options {
 data Unfinished { exports: List<Side> }
 
 pub fn handle_connection(edit connection: Connection) {
-  // All that's read or written goes through the Wire, so its record of the talk is complete.
-  claim never uses network.io except [Wire.flush, Connection.read_line]
+  // All that's read or written goes through the Wire, so its record of the talk is complete. Only
+  // what arrives after the last reply is thrown away.
+  claim never uses network.io except [Wire.flush, Connection.read_line, sending.finish]
   claim never uses Connection.read_line except [Wire.receive]
   claim Wire.new.calls.size == 1
+  claim before sending.finish(_) {
+    last Wire.send(reply: reply) returned _ and reply is :verdict(_) | :error(_)
+  }
 
   // The last reply is a verdict or an error. A job that closes its side is owed one too, unless it
   // has sent nothing at all.
@@ -71,6 +76,7 @@ pub fn handle_connection(edit connection: Connection) {
 
   link.send(edit connection, closing)
   link.flush(edit connection)
+  sending.finish(connection.socket)
 }
 
 fn compare(edit connection: Connection, edit link: Wire) -> Verdict {
