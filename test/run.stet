@@ -20,11 +20,14 @@ fn Job.new(port: net.Port, names: [Text], checks: Str? = none, skips_repeats: Bo
   job
 }
 
-fn connect(port: net.Port) -> Job {
-  Job {
-    socket: net.connect("127.0.0.1", port),
-    lines: streams.LineReader.new_fail_fast(8 * mebibyte),
+fn connect(port: net.Port, from: net.Host = "127.0.0.1") -> Job {
+  :ok(socket) = Sockets.open(:ipv4) else panic("a socket didn't open")
+  if Sockets.bind(socket, from, 0) is not :done
+      or Sockets.connect(socket, "127.0.0.1", port) is not :connected {
+    panic("a job couldn't connect from {from}")
   }
+
+  Job { socket, lines: streams.LineReader.new_fail_fast(8 * mebibyte) }
 }
 
 fn setup(names: [Text], checks: Str? = none, skips_repeats: Bool = false) -> Text {
@@ -246,6 +249,22 @@ fn read_after_closing(port: net.Port) {
   _ = await_place(port)
 }
 
+// The server has just this many places, wherever the jobs are.
+fn fill_from_many_addresses(port: net.Port, places: Size) {
+  var jobs = List.filled_by(places, _ => Job(port, catalog_columns))
+  for at in 1..=4 { expect_busy(connect(port, net.any_host("127.0.0.{at}"))) }
+
+  var first = jobs.remove(0)
+  first.send(end("old") + end("new"))
+  first.await_last(`{"verdict":{"approved":true`)
+  _ = take first
+
+  var second = connect(port, "127.0.0.2")
+  second.send(setup(catalog_columns))
+  second.await(`{"ready":`)
+  for at in 1..=4 { expect_busy(connect(port, net.any_host("127.0.0.{at}"))) }
+}
+
 fn expect_busy(take job: Job) {
   job.send(setup(catalog_columns) + end("old") + end("new"))
   job.await_last(busy)
@@ -264,6 +283,8 @@ fn await_place(port: net.Port) -> Job {
 
   panic("the server stayed busy")
 }
+
+fn memory(limit: Literal) -> exec.EnvVar { exec.EnvVar { name: "STET_MEMORY", value: "{limit}" } }
 
 fn with_server<E>(port: net.Port, variables: [exec.EnvVar], work: fn() fails E) {
   program = Env.get("PROGRAM") else panic("PROGRAM isn't set")
@@ -295,8 +316,15 @@ fn main() {
     stop_sending_early(port)
   })
 
-  with_server(port, [exec.EnvVar { name: "STET_MEMORY", value: "320M" }], () => fill_server(port))
-  with_server(port, [exec.EnvVar { name: "STET_MEMORY", value: "160M" }], () => {
-    read_after_closing(port)
-  })
+  with_server(port, [memory("320M")], () => fill_server(port))
+  with_server(port, [memory("160M")], () => read_after_closing(port))
+  for (limit, places) in [
+    (memory("160M"), 1),
+    (memory("100M"), 1),
+    (memory("319M"), 1),
+    (memory("320M"), 2),
+    (memory("1G"), 6),
+  ] {
+    with_server(port, [limit], () => fill_from_many_addresses(port, places))
+  }
 }
