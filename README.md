@@ -206,9 +206,10 @@ that size can be sent whole, if its exports keep in step. Beyond that, the serve
 the job reads. The job above never gets that far ahead.
 
 A million rows a side, of ten columns, take about two seconds and 3 MB when the exports keep in step.
-The server admits one job for each 160 MiB of its memory limit, and tells any more that it's `busy`.
-That limit is the machine's or the container's, unless you set one, as in `STET_MEMORY=2G`. Give it
-at least 160 MiB: with less it still admits one job, but the largest batches may stall or be reset.
+The server admits one job for each 160 MiB of its memory limit, whatever their addresses, and tells any
+more that it's `busy`. That limit is the machine's or the container's, unless you set one, as in
+`STET_MEMORY=2G`. Give it at least 160 MiB: with less it still admits one job, but the largest batches
+may stall or be reset.
 
 ## Slow jobs
 
@@ -293,10 +294,10 @@ Only tested:
   reset of one that stalls, and that the largest batches fit in a connection's memory.
 
 The tests compare the whole server with a plain model on generated batches, good, damaged and cut off.
-Their keys have up to three columns, text or numeric, and their allowances and limits are often one
-row or a last decimal place from the other verdict. A batch with `checks` is also run without them,
-and has to get the same changes. Each is run again with rows repeated, and has to get the same replies,
-apart from `repeats`. A script runs the built server on two million rows, on the largest lines, backlogs,
-verdicts and lists of placeholders, on floods of repeats, and with more jobs than it has room for.
-slow/pace.stet runs slow and stalled jobs on a real clock, which takes 70 minutes, so it's run by hand.
-The times and sizes above were measured by hand.
+Their keys have up to three columns, text or numeric, and their allowances and limits are often one row
+or a last decimal place from the other verdict. A batch with `checks` is also run without them, and has
+to get the same changes. Each is run again with rows repeated, and has to get the same replies, apart
+from `repeats`. A script runs the built server on two million rows, on the largest lines, backlogs,
+verdicts and lists of placeholders, on floods of repeats, and with more jobs than it has room for, from
+several addresses. slow/pace.stet runs slow and stalled jobs on a real clock, which takes 70 minutes, so
+it's run by hand. The times and sizes above were measured by hand.

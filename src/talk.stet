@@ -18,7 +18,7 @@ import ./wire { Wire }
 // protocol's limits is stopped for its memory.
 const peak_memory = 80 << 20
 
-pub const options: listener.Options = listener.Options {
+const options: listener.Options = listener.Options {
   shutdown_timeout: 4s,
   files_per_connection: 0,
   memory_per_connection: peak_memory,
@@ -29,6 +29,11 @@ pub const options: listener.Options = listener.Options {
   // Closing on a job that's still writing resets it, and it may lose its closing message. The
   // listener ends this wait itself if it needs the place.
   close_wait: forever,
+}
+
+// Unless the number of places is set, the listener finds an extra one for a job at another address.
+pub fn listener_options() -> listener.Options {
+  listener.Options { ..options, max_connections: options.effective_max_connections() }
 }
 
 // The job closed its side between two lines, before these exports had ended.
