@@ -1114,3 +1114,64 @@ test "skip_repeats has to be true or false" with scenarios {
     expect error.at("error").at("line").int() == 1
   })
 }
+
+// All the replies to a batch with these columns. A row is written as its cells, between commas.
+fn exchange(columns: Str, olds: [Str], news: [Str], skip_repeats: Bool = false) -> List<Text> {
+  terms = json.object()
+    .raw("columns", columns)
+    .int("max_removed_percent", 50)
+    .bool("skip_repeats", skip_repeats)
+  first = json.object().object("compare", terms).finish()
+  send_and_close("{first}\n{comma_export("old", olds)}{comma_export("new", news)}")
+}
+
+fn comma_export(side: Str, rows: [Str]) -> Text {
+  lines = rows.map(row => json.object().texts(side, row.split(',').map(cell => copy cell)).finish())
+  (lines + [json.object().text("end", side).finish()]).map(line => "{line}\n").join("")
+}
+
+const priced_columns = `{"old":["sku","price"],"new":["sku","price"],"key":["sku"]}`
+
+fn header_at(line: Int) -> Text {
+  refused("bad_row", "the row is the export's header", line)[0]
+}
+
+test "a repeated header isn't taken for a product" with scenarios {
+  olds = ["A,1.00", "B,2.00"]
+  with_server(() => {
+    expect exchange(priced_columns, olds, ["A,1.00", "sku,price"], skip_repeats: each(false, true))
+      == [priced_ready, header_at(6)]
+
+    replies = exchange(priced_columns, olds, ["A,1.00", each("sku,3.00", "price,sku", "sku,Price")])
+    expect warnings(replies) == `[]`
+    expect verdict_part(replies, "rows")
+      == `{"old":2,"new":2,"added":1,"removed":1,"changed":0,"unchanged":1}`
+  })
+}
+
+test "a header is its own export's names, before renaming" with scenarios {
+  columns = `{"old":["sku","cost"],"new":["sku","price"],"key":["sku"],"renamed":{"cost":"price"}}`
+  with_server(() => {
+    expect exchange(columns, ["sku,cost"], []) == [priced_ready, header_at(2)]
+    expect exchange(columns, ["z,1.00", "sku,cost"], []) == [priced_ready, header_at(3)]
+
+    replies = exchange(columns, ["sku,price"], ["sku,cost"])
+    expect warnings(replies) == `[]`
+    expect verdict_part(replies, "rows")
+      == `{"old":1,"new":1,"added":0,"removed":0,"changed":1,"unchanged":0}`
+  })
+}
+
+test "a header is called one, even where it would be refused for another reason" with scenarios {
+  numeric = priced_columns.replace(`"key"`, `"numeric":["sku"],"key"`)
+  header = `{"old":["sku","price"]}`
+  with_server(() => {
+    expect exchange(numeric, ["sku,price"], []) == [priced_ready, header_at(2)]
+    expect send_and_close("{priced_setup(50, none)}{end_old}\n{header}\n")
+      == [priced_ready, header_at(3)]
+
+    // Apart from an ignored cell, this one is a repeat.
+    expect paged_night([paged_row("new", "sku price"), paged_row("new", "sku price", page: "page")])
+      == [priced_ready, header_at(3)]
+  })
+}
