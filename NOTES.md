@@ -38,6 +38,7 @@
     an hour. It may keep its place meanwhile. `idle` and a shutdown don't wait for that.
 15. A good batch that's been admitted gets all of its changes and its verdict, if I keep the pace that
     README.md gives, whether or not I close my sending side.
+16. A batch that has an export's header among its rows never gets a verdict.
 
 ## Other rules
 

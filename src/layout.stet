@@ -49,11 +49,14 @@ spec fn has_no_repeats(names: [Text]) -> Bool {
   every i in 0..names.size, j in i + 1..names.size { names[i] != names[j] }
 }
 
-// All that they ask of a row: a cell for each column, and a whole number in each numeric one.
+// All that they ask of a row: it isn't the header, and it has a cell for each column, with a whole
+// number in each numeric one.
 pub spec fn Columns.is_good_row(self, side: Side, cells: [Text]) -> Bool {
-  cells.size == @names(side).size and every at, name in @names(side) {
-    if @numeric.has(name) { spells_number(cells[at]) }
-  }
+  cells != (if side is :old { @old } else { @new })
+    and cells.size == @names(side).size
+    and every at, name in @names(side) {
+      if @numeric.has(name) { spells_number(cells[at]) }
+    }
 }
 
 spec fn spells_number(text: [u8]) -> Bool {

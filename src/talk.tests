@@ -68,6 +68,11 @@ fn Plan.columns(self, side: Str) -> List<Text> {
   arrange(["id", "bin", "shelf", "name", "price", "seen"], order)
 }
 
+// The old export calls the name its title.
+fn Plan.header(self, side: Str) -> List<Text> {
+  @columns(side).map(name => if side == "old" and name == "name" { "title" } else { name })
+}
+
 fn Plan.key(self) -> List<Text> {
   copy arrange(["id", "shelf", "bin"], @key_order)[..@key_size]
 }
@@ -205,8 +210,8 @@ fn Terms.settings(self, column: Str) -> Settings { @checks.get(column) else Sett
 
 fn Plan.setup_line(self, terms: Terms) -> Text {
   columns = json.object()
-    .texts("old", @columns("old").map(name => name.replace("name", "title")))
-    .texts("new", @columns("new"))
+    .texts("old", @header("old"))
+    .texts("new", @header("new"))
     .raw("renamed", `{"title":"name"}`)
     .texts("key", @key())
     .texts("numeric", @numeric())
@@ -455,22 +460,34 @@ test "the server agrees with a plain model" (
 // The cell that may differ when a row's key is sent twice running.
 type Reissued = name | price | seen
 
+// A row of one export whose cells are the column names of that export or of the other.
+data Heading { is_in_old: Bool, is_of_old: Bool }
+
+fn Heading.message(self, plan: Plan) -> Message {
+  side = if @is_in_old { "old" } else { "new" }
+  names = plan.header(if @is_of_old { "old" } else { "new" })
+  columns = plan.columns(side)
+  :row(side, Map.of_pairs(List.filled_by(columns.size, at => (copy columns[at], copy names[at]))))
+}
+
 // Positions wrap around the batch. Some damage leaves a good batch, such as losing a row.
 type Damage =
   | swap(u8, u8)
   | repeat(u8, to: u8)
   | lose(u8)
   | insert(u8, Junk)
+  | heading(u8, Heading)
   | pad_id(u8)
   | reissue(u8, Reissued, Value)
 
-fn Damage.apply(self, edit messages: List<Message>) {
+fn Damage.apply(self, plan: Plan, edit messages: List<Message>) {
   size = messages.size
   match self {
     :swap(first, second) => messages.swap(Int(first) % size, Int(second) % size)
     :repeat(at, to) => messages.insert(Int(to) % size, messages[Int(at) % size])
     :lose(at) => _ = messages.remove(Int(at) % size)
     :insert(at, junk) => messages.insert(Int(at) % size, :junk(junk))
+    :heading(at, heading) => messages.insert(Int(at) % size, heading.message(plan))
     :pad_id(at) => if edit messages[Int(at) % size] is :row(_, row) {
       row["id"] = "0{cell(row, "id")}"
     }
@@ -497,7 +514,9 @@ fn Plan.outcome(self, terms: Terms, messages: [Message]) -> Outcome {
       :junk(junk) => return :refused(junk.code, line)
       :end(side) => if not ended.add(side) { return :refused("bad_message", line) }
       :row(side, row) => {
-        if @numeric().any(name => cell(row, name).starts_with("0")) {
+        if @columns(side).map(name => cell(row, name)) == @header(side)
+            or @numeric()
+              .any(name => cell(row, name).starts_with("0") or cell(row, name).to_u64() is none) {
           return :refused("bad_row", line)
         }
 
@@ -548,7 +567,7 @@ test "a damaged batch is refused at its first bad line, and never gets a verdict
 ) with scenarios {
   scenarios.run(server.main, settings: ["--listen", "127.0.0.1:8090"], () => {
     var messages = plan.messages(slots, turns)
-    damage.apply(edit messages)
+    damage.apply(plan, edit messages)
 
     // Any share may be removed, so only the damage stands between this batch and a verdict.
     terms = Terms { millionths: 1_000_000, tail: none, skips_repeats: each(false, true) }
@@ -599,7 +618,7 @@ test "wherever a job stops, it gets the replies to its whole lines, and one clos
 ) with scenarios {
   scenarios.run(server.main, settings: ["--listen", "127.0.0.1:8090"], () => {
     var messages = plan.messages(slots, turns)
-    if damage is some(harm) { harm.apply(edit messages) }
+    if damage is some(harm) { harm.apply(plan, edit messages) }
     count = Int(stop) % messages.size
     terms = Terms { millionths: 1_000_000, tail: none, skips_repeats: each(false, true) }
     whole = plan.request(terms, messages[..count])

@@ -2,7 +2,7 @@
 // this. It speaks of the messages alone, and of nothing that the server keeps.
 import ./applying { explains_all }
 import ./export { keys_rise }
-import ./layout { Layout, Side }
+import ./layout { Columns, Layout, Side }
 import ./protocol { Reply, Request }
 import ./row { Change, Row }
 import ./verdict { Allowances, Verdict }
@@ -24,6 +24,7 @@ pub spec fn Contents.earn(self, closing: Verdict, requests: [Request], replies: 
     and is_in_order(requests)
     and has_ended(requests, :old)
     and has_ended(requests, :new)
+    and not has_header(requests, setup.columns)
     and are_rows_sent(@olds, requests, :old, @layout, setup.skip_repeats)
     and are_rows_sent(@news, requests, :new, @layout, setup.skip_repeats)
     and keys_rise(@olds)
@@ -57,6 +58,13 @@ pub spec fn is_in_order(requests: [Request]) -> Bool {
 
 pub spec fn has_ended(requests: [Request], side: Side) -> Bool {
   any request in requests { request is :end(ended) and ended == side }
+}
+
+// Whether any row is just its own export's column names, as the job listed them.
+pub spec fn has_header(requests: [Request], columns: Columns) -> Bool {
+  any request in requests {
+    cells_in(request, :old) == columns.old or cells_in(request, :new) == columns.new
+  }
 }
 
 pub spec fn cells_in(request: Request, side: Side) -> [Text]? {
