@@ -92,6 +92,14 @@ refused job whose place is needed for another, may be reset and miss its error. 
 `idle` and leaves replies unread for minutes more. **If the connection is reset, discard the changes and
 run the batch again.**
 
+## Headers and footers
+
+A row whose cells are exactly its own export's column names, in order and before renaming, is `bad_row`,
+wherever it comes. Any other row is data.
+
+**The job has to remove footers,** such as `TOTAL,9500`. The server doesn't guess at them, and one can
+hide a lost tail or a blank column.
+
 ## When an export is cut short
 
 A verdict has one `cut_short` warning if either of these is so, or both:
@@ -234,8 +242,8 @@ steps. So this is the slowest pace that's safe:
 Proved of every verdict that's sent, however the rows were mixed:
 
 - The batch was good and finished: a good setup came first, every line was a message, every row had
-  its cells, each export's keys rose, apart from skipped repeats, and both exports ended. Any other
-  batch gets no verdict.
+  its cells, no row was its export's header, each export's keys rose, apart from skipped repeats, and
+  both exports ended. Any other batch gets no verdict.
 - All of the changes were sent before it, with each value under its own column's name.
 - Applying those changes to the old rows gives the new rows, in every compared field.
 - A key whose row is the same has no change. Any other has exactly one, which lists only fields that
@@ -262,9 +270,9 @@ Also proved:
   apart from the ignored columns. So reordered columns alone never count as a change.
 - A setup that can be read is accepted exactly when its columns keep the rules above and in NOTES.md,
   and its `checks` name only compared columns.
-- The comparison takes a row exactly when it has the right cells, its export hasn't ended, its key is
-  later than all before it, and it fits in the 16 MiB of waiting rows. A repeat that's skipped needs
-  no later key, and takes no room.
+- The comparison takes a row exactly when it has the right cells and isn't the header, its export hasn't
+  ended, its key is later than all before it, and it fits in the 16 MiB of waiting rows. A repeat that's
+  skipped needs no later key, and takes no room.
 - Once both exports have ended, the server waits for no further line.
 - Unless its connection is cut off, a job that has sent anything is sent exactly one verdict or error,
   as its last reply, even if it closes its sending side early.

@@ -88,11 +88,15 @@ pub type Layout {
   pub readonly key: List<Column>,
   pub readonly compared: List<Column>,
   numeric: Set<Text>,
-  old_width: Size,
-  new_width: Size,
+  old_header: List<Text>,  // each export's own names, before renaming
+  new_header: List<Text>,
 }
-  claim every column in @key { column.old_at < @old_width and column.new_at < @new_width }
-  claim every column in @compared { column.old_at < @old_width and column.new_at < @new_width }
+  claim every column in @key {
+    column.old_at < @old_header.size and column.new_at < @new_header.size
+  }
+  claim every column in @compared {
+    column.old_at < @old_header.size and column.new_at < @new_header.size
+  }
   claim names_differ(@key) and names_differ(@compared)
 
 pub spec fn names_differ(columns: [Column]) -> Bool {
@@ -107,8 +111,8 @@ pub spec fn Layout.is_for(self, columns: Columns) -> Bool {
   @fits(columns)
     and @key.map(column => column.name) == columns.key
     and every column in @compared { not columns.key.has(column.name) }
-    and @old_width == columns.old.size
-    and @new_width == columns.new.size
+    and @old_header == columns.old
+    and @new_header == columns.new
     and every name: Text { @numeric.has(name) == columns.numeric.has(name) }
 }
 
@@ -183,8 +187,8 @@ pub fn Layout.new(columns: Columns) -> Layout {
     key: locate(columns.key, old_positions, new_positions),
     compared: locate(compared, old_positions, new_positions),
     numeric: Set.of(columns.numeric),
-    old_width: columns.old.size,
-    new_width: columns.new.size,
+    old_header: columns.old,
+    new_header: columns.new,
   }
 
   prove every name in columns.key { not columns.ignore.has(name) }
@@ -260,13 +264,14 @@ fn locate(
   })
 }
 
-pub type BadRow = wrong_width(expected: Size, found: Size) | not_a_number(column: Text)
+pub type BadRow = wrong_width(expected: Size, found: Size) | header | not_a_number(column: Text)
 
 BadRow is Shown {
   fn text(self) -> Text {
     match self {
       :wrong_width(expected, found) =>
         "the row has {found.with_noun("cell", "cells")}, not {expected.with_commas()}"
+      :header => "the row is the export's header"
       :not_a_number(column) => "column '{column}' has to be digits, with no leading zero"
     }
   }
@@ -277,20 +282,24 @@ pub fn Layout.row(self, side: Side, cells: [Text]) -> Row {
   claim if succeeds { @picks(side, cells, result) }
   claim succeeds == @can_read(side, cells)
 
-  width = match side {
-    :old => @old_width
-    :new => @new_width
-  }
-
-  if cells.size != width { fail BadRow.wrong_width(width, cells.size) }
+  header = @header(side)
+  if cells.size != header.size { fail BadRow.wrong_width(header.size, cells.size) }
+  if cells == header { fail BadRow.header }
   Row {
     key: @key.map(column => @key_part(column, cells[column.position(side)])),
     fields: @compared.map(column => cells[column.position(side)]),
   }
 }
 
+fn Layout.header(self, side: Side) -> [Text] {
+  match side {
+    :old => @old_header
+    :new => @new_header
+  }
+}
+
 pub spec fn Layout.can_read(self, side: Side, cells: [Text]) -> Bool {
-  cells.size == (if side is :old { @old_width } else { @new_width }) and every column in @key {
+  cells.size == @header(side).size and cells != @header(side) and every column in @key {
     if @numeric.has(column.name) {
       cells.get(column.position(side)) is some(cell) and spells_number(cell)
     }

@@ -97,7 +97,8 @@ pub spec fn are_rows_sent(
       or (may_repeat and are_rows_sent(rows, earlier, side, layout, may_repeat)))
 }
 
-// Skipping never loses a value. Every row that the job sent is among those that were compared.
+// Skipping never loses a value or excuses a bad row. Every row that the job sent is good, and is
+// among those that were compared.
 pub proof fn no_row_is_lost(
   rows: [Row],
   requests: [Request],
@@ -108,7 +109,7 @@ pub proof fn no_row_is_lost(
   require are_rows_sent(rows, requests, side, layout, may_repeat)
   claim every request in requests {
     if cells_in(request, side) is some(cells) {
-      any row in rows { layout.picks(side, cells, row) }
+      layout.can_read(side, cells) and any row in rows { layout.picks(side, cells, row) }
     }
   }
 }

@@ -5,7 +5,8 @@ import ../applying { explains_all }
 import ../export { keys_rise }
 import ../row { Row }
 import ../transcript {
-  Contents, are_changes_told, are_rows_sent, cells_in, has_ended, is_in_order, rows_sent,
+  Contents, are_changes_told, are_rows_sent, cells_in, has_ended, is_in_order, no_row_is_lost,
+  rows_sent,
 }
 
 // Whether the batch holds just what these requests said.
@@ -104,5 +105,8 @@ proof fn verdict_is_earned(batch: Batch, closing: Verdict, requests: [Request], 
     changes: batch.reported,
   }
 
+  // The layout could read every row, so none was a header.
+  no_row_is_lost(batch.olds(), requests, :old, batch.layout, batch.skips_repeats())
+  no_row_is_lost(batch.news(), requests, :new, batch.layout, batch.skips_repeats())
   prove contents.earn(closing, requests, replies)
 }
