@@ -2,11 +2,6 @@
 
 ## Open questions about the spec
 
-- **With `skip_repeats`, which row is right if two have the same key but differ in a compared field?**
-  The ticket skips any row with the previous row's key. But skipping `B 2.50` after `B 2.00` would approve
-  a batch whose changes never give that price, against rule 1. So such a row is still `duplicate_key`, in
-  either export. If the first row should win, rule 1 and SPEC.md need that exception.
-
 - **Should a job that's told `idle` also get an hour to take its waiting replies?** The ticket gives any
   job with waiting replies an hour, but leaves `idle` as it is. So `idle` still frees the place at once,
   and a job that then leaves replies unread for minutes may be reset and miss that error. Rule 9 says so.
@@ -39,6 +34,8 @@
 15. A good batch that's been admitted gets all of its changes and its verdict, if I keep the pace that
     README.md gives, whether or not I close my sending side.
 16. A batch that has an export's header among its rows never gets a verdict.
+17. With `skip_repeats`, a row with the previous row's key but a different compared field is
+    `duplicate_key`, in both exports. Rule 1 has no exception.
 
 ## Other rules
 
