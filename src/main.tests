@@ -1175,3 +1175,44 @@ test "a header is called one, even where it would be refused for another reason"
       == [priced_ready, header_at(3)]
   })
 }
+
+test "ignored columns may share a name, and each still needs a cell" with scenarios {
+  columns =
+    `{"old":["sku","price","",""],"new":["","sku","","price",""],"key":["sku"],"ignore":[""]}`
+  with_server(() => {
+    expect exchange(columns, ["A,1.00,x,y"], ["p,A,q,1.50,r"]) == [
+      priced_ready,
+      `{"changed":{"key":{"sku":"A"},"fields":{"price":{"from":"1.00","to":"1.50"}}}}`,
+      `{"verdict":{"approved":true,"warnings":[],"rows":{"old":1,"new":1,"added":0,"removed":0,"changed":1,"unchanged":0},"columns":{"price":{"changed":1,"had_value":1,"blanked":0}}}}`,
+    ]
+    expect exchange(columns, ["A,1.00,x"], ["p,A,q,1.50,r"])
+      == [priced_ready, refused("bad_row", "the row has 3 cells, not 4", 2)[0]]
+    expect exchange(columns, ["sku,price,,"], []) == [priced_ready, header_at(2)]
+  })
+}
+
+// The first reply to a setup with these columns, and this list to ignore.
+fn first_reply(columns: Str, ignore: Str) -> Text {
+  exchange(columns.replace(`"key"`, `"ignore":` + ignore + `,"key"`), [], [])[0]
+}
+
+fn bad_columns(message: Str) -> Text { refused("bad_columns", message, 1)[0] }
+
+test "a rename applies to every column of that name, and only the new name is ignored"
+    with scenarios {
+  columns = `{"old":["sku","price","seen","seen"],"new":["sku","price","updated"],"renamed":{"seen":"updated"},"key":["sku"]}`
+  with_server(() => {
+    expect first_reply(columns, `["updated"]`) == priced_ready
+    expect first_reply(columns, each(`[]`, `["seen"]`))
+      == bad_columns("column 'seen' is listed twice")
+  })
+}
+
+test "a key's name can't be shared, even if it's ignored" with scenarios {
+  columns = `{"old":["sku","sku","price"],"new":["sku","sku","price"],"key":["sku"]}`
+  with_server(() => {
+    expect first_reply(columns, `[]`) == bad_columns("column 'sku' is listed twice")
+    expect first_reply(columns, `["sku"]`)
+      == bad_columns("column 'sku' is part of the key, so it can't be ignored")
+  })
+}
