@@ -36,6 +36,7 @@
 16. A batch that has an export's header among its rows never gets a verdict.
 17. With `skip_repeats`, a row with the previous row's key but a different compared field is
     `duplicate_key`, in both exports. Rule 1 has no exception.
+18. Ignored columns that share a name never alter a change, a count or a warning.
 
 ## Other rules
 

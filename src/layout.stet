@@ -29,10 +29,9 @@ pub spec fn Columns.names(self, side: Side) -> [Text] {
 pub spec fn Columns.is_good(self) -> Bool {
   olds = @names(:old)
   @key.size > 0
-    and has_no_repeats(@old)
-    and has_no_repeats(olds)
-    and has_no_repeats(@new)
-    and has_no_repeats(@key)
+    and repeats_only(olds, @ignore)
+    and repeats_only(@new, @ignore)
+    and repeats_only(@key, [])
     and every name, _ in @renamed { @old.has(name) }
     and every name in @key { olds.has(name) and @new.has(name) and not @ignore.has(name) }
     and every name in @numeric { @key.has(name) }
@@ -43,6 +42,11 @@ pub spec fn Columns.is_good(self) -> Bool {
 
 pub spec fn Columns.compares(self, name: Text) -> Bool {
   @new.has(name) and not @key.has(name) and not @ignore.has(name)
+}
+
+// Whether every name that's listed twice is one of those allowed.
+spec fn repeats_only(names: [Text], allowed: [Text]) -> Bool {
+  every i in 0..names.size, j in i + 1..names.size { names[i] != names[j] or allowed.has(names[i]) }
 }
 
 spec fn has_no_repeats(names: [Text]) -> Bool {

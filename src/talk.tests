@@ -208,14 +208,44 @@ data Terms {
 
 fn Terms.settings(self, column: Str) -> Settings { @checks.get(column) else Settings {} }
 
-fn Plan.setup_line(self, terms: Terms) -> Text {
+// One more column that's ignored. The old export's `fax` is renamed to `seen`.
+table SpareColumn | side: Str | title: Str {
+  old_seen        | "old"     | "seen"
+  old_fax         | "old"     | "fax"
+  old_unnamed     | "old"     | ""
+  new_seen        | "new"     | "seen"
+  new_unnamed     | "new"     | ""
+}
+
+data Spare { column: SpareColumn, at: u8, cells: [Value; 3] }
+
+// Puts a text for each of that export's spare columns among a line's cells.
+fn with_spares(
+  take cells: List<Text>,
+  side: Str,
+  spares: [Spare],
+  text: fn(Spare) -> Text,
+) -> List<Text> {
+  for spare in spares {
+    if spare.column.side == side { cells.insert(Int(spare.at) % (cells.size + 1), text(spare)) }
+  }
+
+  cells
+}
+
+fn Plan.setup_line(self, terms: Terms, spares: [Spare]) -> Text {
+  olds = with_spares(@header("old"), "old", spares, spare => spare.column.title)
+  news = with_spares(@header("new"), "new", spares, spare => spare.column.title)
   columns = json.object()
-    .texts("old", @header("old"))
-    .texts("new", @header("new"))
-    .raw("renamed", `{"title":"name"}`)
+    .texts("old", olds)
+    .texts("new", news)
+    .raw(
+      "renamed",
+      if olds.has("fax") { `{"title":"name","fax":"seen"}` } else { `{"title":"name"}` },
+    )
     .texts("key", @key())
     .texts("numeric", @numeric())
-    .texts("ignore", ["seen"])
+    .texts("ignore", if olds.has("") or news.has("") { ["seen", ""] } else { ["seen"] })
   var setup =
     json.object().object("columns", columns).raw("max_removed_percent", percent(terms.millionths))
   if terms.tail is some(rows) { setup = setup.int("max_missing_from_end", rows) }
@@ -251,10 +281,15 @@ fn messages_of(side: Str, rows: [Cells]) -> List<Message> {
   rows.map(row => Message.row(side, row)) + [Message.end(side)]
 }
 
-fn Plan.line(self, message: Message) -> Text {
+// The spare cells vary with the message's position.
+fn Plan.line(self, message: Message, spares: [Spare] = [], at: Size = 0) -> Text {
   match message {
-    :row(side, row) =>
-      json.object().texts(side, @columns(side).map(name => cell(row, name))).finish()
+    :row(side, row) => {
+      cells = @columns(side).map(name => cell(row, name))
+      json.object()
+        .texts(side, with_spares(cells, side, spares, spare => spare.cells[at % 3].cell))
+        .finish()
+    }
     :end(side) => json.object().text("end", side).finish()
     :junk(junk) => junk.line
   }
@@ -400,8 +435,9 @@ fn Plan.expect_answer(self, replies: [Str], olds: [Cells], news: [Cells], terms:
   expect replies[replies.size - 1] == @verdict_line(olds, news, terms)
 }
 
-fn Plan.request(self, terms: Terms, messages: [Message]) -> Text {
-  "{@setup_line(terms)}\n" + messages.map(message => "{@line(message)}\n").join("")
+fn Plan.request(self, terms: Terms, messages: [Message], spares: [Spare] = []) -> Text {
+  lines = List.filled_by(messages.size, at => "{@line(messages[at], spares, at)}\n")
+  "{@setup_line(terms, spares)}\n{lines.join("")}"
 }
 
 // A row is sent again `delay` lines later, or just before its export's next line if that's sooner.
@@ -423,6 +459,7 @@ test "the server agrees with a plain model" (
   wishes: List<Wish>,
   turns: List<Bool>,
   repeats: List<Repeat>,
+  spares: List<Spare>,
 ) with scenarios {
   scenarios.run(server.main, settings: ["--listen", "127.0.0.1:8090"], () => {
     olds = plan.export(slots, "old")
@@ -452,8 +489,13 @@ test "the server agrees with a plain model" (
     skipped = json.object()
       .int("old", repeated.count(message => message is :row("old", _)) - olds.size)
       .int("new", repeated.count(message => message is :row("new", _)) - news.size)
-    expect send_and_close(plan.request(Terms { ..terms, skips_repeats: true }, repeated))
-      == received.trim_suffix("}}\n") + `,"repeats":` + skipped.finish() + "}}\n"
+    skipping = Terms { ..terms, skips_repeats: true }
+    counted = received.trim_suffix("}}\n") + `,"repeats":` + skipped.finish() + "}}\n"
+    expect send_and_close(plan.request(skipping, repeated)) == counted
+
+    // More ignored columns alter nothing, whatever names they share and whatever they hold.
+    expect send_and_close(plan.request(terms, messages, spares)) == received
+    expect send_and_close(plan.request(skipping, repeated, spares)) == counted
   })
 }
 
