@@ -57,6 +57,10 @@ lines are at most 1 MiB. A reply may be longer, such as a verdict on thousands o
 | `numeric` | Optional. The key's columns that are sorted as whole numbers instead: digits, with no leading zero. |
 | `ignore` | Optional. Columns that aren't compared. A column that only one export has must be here. |
 
+Any number of an export's columns may have the same name if that name, after renaming, is in `ignore`.
+They're all ignored, and a row still needs a cell for each. A rename applies to every column of that
+name. Any other name that an export has twice is `bad_columns`.
+
 Cells are compared exactly, so `1.0` differs from `1.00`.
 
 | The server sends | Meaning |

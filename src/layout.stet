@@ -49,10 +49,6 @@ spec fn repeats_only(names: [Text], allowed: [Text]) -> Bool {
   every i in 0..names.size, j in i + 1..names.size { names[i] != names[j] or allowed.has(names[i]) }
 }
 
-spec fn has_no_repeats(names: [Text]) -> Bool {
-  every i in 0..names.size, j in i + 1..names.size { names[i] != names[j] }
-}
-
 // All that they ask of a row: it isn't the header, and it has a cell for each column, with a whole
 // number in each numeric one.
 pub spec fn Columns.is_good_row(self, side: Side, cells: [Text]) -> Bool {
@@ -162,10 +158,10 @@ pub fn Layout.new(columns: Columns) -> Layout {
   claim succeeds == columns.is_good()
 
   if columns.key.is_empty() { fail BadColumns.no_key }
-  old_names = columns.old_after_renaming()
-  old_positions = positions(old_names)
-  new_positions = positions(columns.new)
-  key_positions = positions(columns.key)
+  spec old_names = columns.names(:old)
+  old_positions = columns.old_positions()
+  new_positions = positions(columns.new, may_repeat: columns.ignore)
+  key_positions = positions(columns.key, may_repeat: [])
   ignored = Set.of(columns.ignore)
 
   for name in columns.numeric {
@@ -182,7 +178,7 @@ pub fn Layout.new(columns: Columns) -> Layout {
     }
   }
 
-  for name in old_names {
+  for name, _ in old_positions {
     if not new_positions.has(name) and not ignored.has(name) { fail BadColumns.missing(name, :new) }
   }
 
@@ -215,31 +211,59 @@ pub fn Layout.confirm_checked(self, names: [Text]) {
   }
 }
 
-// The renames all happen at once, so two columns can swap names.
-fn Columns.old_after_renaming(self) -> List<Text> {
-  claim if succeeds { result == @names(:old) }
-  claim succeeds == (has_no_repeats(@old) and every name, _ in @renamed { @old.has(name) })
+// The old export's positions by their new names. The renames all happen at once, so two columns can
+// swap names. Each name is renamed just once, since thousands of columns may share a long new name.
+fn Columns.old_positions(self) -> Map<Text, Size> {
+  claim if succeeds { is_index(result, @names(:old), @ignore) }
+  claim succeeds
+    == (repeats_only(@names(:old), @ignore) and every name, _ in @renamed { @old.has(name) })
 
-  old_positions = positions(@old)
+  ignored = Set.of(@ignore)
+  may_repeat = Set.of(@old).keys().filter(name => ignored.has(@renamed.get(name) else name))
+  prove every name in @old { may_repeat.has(name) == @ignore.has(@new_name(name)) }
+  prove if repeats_only(@names(:old), @ignore) { repeats_only(@old, may_repeat) }
+  listed = positions(@old, may_repeat)
   for name, _ in @renamed {
-    if not old_positions.has(name) { fail BadColumns.missing(name, :old) }
+    if not listed.has(name) { fail BadColumns.missing(name, :old) }
   }
 
-  @old.map(name => @renamed.get(name) else name)
+  var found = Map<Text, Size>()
+  for old_name, at in listed {
+    invariant every name, place in found {
+      place < @old.size and @new_name(@old[place]) == name and not _rest.has(@old[place])
+    }
+
+    invariant every done, place in listed {
+      _rest.has(done)
+        or (found.has(@new_name(done))
+          and (@ignore.has(@new_name(done)) or found.get(@new_name(done)) == place))
+    }
+
+    name = @renamed.get(old_name) else old_name
+    if found.has(name) and not ignored.has(name) { fail BadColumns.repeated(name) }
+    found[name] = at
+  }
+
+  prove is_index(found, @names(:old), @ignore)
+  found
 }
 
-spec fn is_index(index: Map<Text, Size>, names: [Text]) -> Bool {
-  every at, name in names { index.get(name) == at }
-    and every name, at in index { names.get(at) == name }
+// Whether it has just these names, each with a position, which is its only one unless it may
+// repeat.
+spec fn is_index(index: Map<Text, Size>, names: [Text], may_repeat: [Text]) -> Bool {
+  every at, name in names {
+    index.has(name) and (may_repeat.has(name) or index.get(name) == at)
+  } and every name, at in index { names.get(at) == name }
 }
 
-fn positions(names: [Text]) -> Map<Text, Size> {
-  claim if succeeds { is_index(result, names) }
-  claim succeeds == has_no_repeats(names)
+fn positions(names: [Text], may_repeat: [Text]) -> Map<Text, Size> {
+  claim if succeeds { is_index(result, names, may_repeat) }
+  claim succeeds == repeats_only(names, may_repeat)
 
+  allowed = Set.of(may_repeat)
   var found = Map<Text, Size>()
   for at, name in names {
-    if found.has(name) { fail BadColumns.repeated(name) }
+    if found.has(name) and not allowed.has(name) { fail BadColumns.repeated(name) }
     found[name] = at
   }
 

@@ -85,3 +85,26 @@ test "a numeric key is plain digits" {
 }
 
 expect Layout(Columns { ..catalog, numeric: ["price"] }) fails :numeric_outside_key("price")
+
+test "two columns can be renamed to one name if it's ignored" {
+  renamed: Map<Text, Text> = Map.of_pairs([("name", "price")])
+  layout = Layout(Columns { ..catalog, new: ["sku"], renamed, ignore: ["price"] })
+  expect layout.compared == []
+}
+
+test "an ignored name doesn't excuse another that's listed twice" {
+  expect Layout(Columns {
+    ..catalog,
+    new: catalog.new + ["", "", "name"],
+    ignore: [""],
+  }) fails :repeated("name")
+
+  // It's the new name that has to be ignored.
+  swapped: Map<Text, Text> = Map.of_pairs([("name", "price"), ("price", "name")])
+  expect Layout(Columns {
+    ..catalog,
+    old: catalog.old + ["name"],
+    renamed: swapped,
+    ignore: ["name"],
+  }) fails :repeated("name")
+}

@@ -196,6 +196,25 @@ fn use_most_placeholders(port: net.Port) {
   job.await(`{"verdict":{"approved":false,"warnings":[{"blank_column":"price"}],`)
 }
 
+// Nearly a whole setup line of unnamed old columns, which are all renamed to one ignored name.
+fn ignore_most_columns(port: net.Port, count: Size, new_name: Text) {
+  unnamed: List<Text> = List.filled(count, "")
+  columns = json.object()
+    .texts("old", catalog_columns + unnamed)
+    .texts("new", catalog_columns)
+    .object("renamed", json.object().text("", new_name))
+    .texts("key", ["sku"])
+    .texts("ignore", [new_name])
+  terms = json.object().object("columns", columns).int("max_removed_percent", 10)
+
+  var job = connect(port)
+  job.send("{json.object().object("compare", terms).finish()}\n")
+  job.await(`{"ready":{"key":["sku"],"compared":["name","price"]}}`)
+  cells: List<Text> = ["A", "Bolt", "1.00"]
+  job.send(row("old", cells + unnamed) + row("new", cells) + end("old") + end("new"))
+  job.await_last(`{"verdict":{"approved":true`)
+}
+
 // Writes a whole batch of 16 MiB, in step and all changed, before it reads any change.
 fn write_before_reading(edit job: Job) {
   count = 16 * mebibyte / repriced_row(0).size - 1
@@ -313,6 +332,8 @@ fn main() {
     blank_every_column(port, 78_000, checked: 0)
     blank_every_column(port, 15_000, checked: 14_999)
     use_most_placeholders(port)
+    ignore_most_columns(port, 349_000, "")
+    ignore_most_columns(port, 174_000, "x".repeat(260_000))
     stop_sending_early(port)
   })
 
