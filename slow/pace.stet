@@ -22,6 +22,7 @@ table Job         | keys: Size | closes: Bool | delay: Duration | pause: Duratio
   steady_closing  | 10_000     | true         | 0s              | 50ms            | false
   slow            | 2000       | false        | 0s              | 500ms           | false
   slow_closing    | 2000       | true         | 0s              | 500ms           | false
+  slowest_safe    | 4000       | true         | 0s              | 1s              | false
   late_closing    | 2000       | true         | 10m             | 0s              | false
   late            | 100_000    | false        | 10m             | 0s              | false
   stalled         | 100_000    | false        | 70m             | 0s              | true
