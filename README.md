@@ -271,7 +271,8 @@ changes, warnings and other counts go by the rows without their repeats, so a re
 Also proved:
 
 - An old and a new row read as equal exactly when their cells agree by name, after renaming and
-  apart from the ignored columns. So reordered columns alone never count as a change.
+  apart from the ignored columns. So reordered columns alone never count as a change, and nor do
+  ignored ones, whatever names they share.
 - A setup that can be read is accepted exactly when its columns keep the rules above and in NOTES.md,
   and its `checks` name only compared columns.
 - The comparison takes a row exactly when it has the right cells and isn't the header, its export hasn't
@@ -280,8 +281,8 @@ Also proved:
 - Once both exports have ended, the server waits for no further line.
 - Unless its connection is cut off, a job that has sent anything is sent exactly one verdict or error,
   as its last reply, even if it closes its sending side early.
-- After a verdict, or an error other than `idle`, `busy` and `shutting_down`, the server doesn't close in
-  good order until its system reports that no reply is undelivered, unless it's shutting down.
+- Unless it's cut off, the connection is then kept until the server's system reports that every reply
+  has been delivered. That leaves out `idle`, `busy` and a shutdown.
 
 The proofs run from each line that Stet's listener hands over, through its JSON, to the bytes that
 the socket accepts. src/transcript.stet states the main rule. **They don't show that a reply reaches the
@@ -289,7 +290,8 @@ job, or say when a connection is cut off:** by a reset, a timeout, a full server
 
 Only tested:
 
-- That a good batch gets all the way to its verdict, however slowly the job reads within the pace above.
+- That a good batch gets all the way to its verdict at the pace above, with its sending side open or
+  closed. The pace for a receive buffer of over 6 MiB is estimated from smaller ones.
 - That a numeric key sorts by its value. The proofs order it by its length, and then by its digits.
 - That a share is from 0 to 100 with up to four decimal places, and that `max_missing_from_end` is a
   whole number, 0 or more, and 100 if left out.
@@ -302,14 +304,16 @@ Only tested:
   that one that writes on after its verdict or refusal can still read it.
 - What `ready` and `need` say, and each error's code, message and line.
 - The names in the JSON, and that without `skip_repeats` a verdict leaves `repeats` out altogether.
-- `busy`, `idle`, shutting down, the 16 MiB that a job may write without reading, at any pace, the
-  reset of one that stalls, and that the largest batches fit in a connection's memory.
+- `busy` and the number of places, `idle`, shutting down, the 16 MiB that a job may write without
+  reading, at any pace, the reset of one that stalls for an hour, and that the largest batches fit in a
+  connection's memory.
 
 The tests compare the whole server with a plain model on generated batches, good, damaged and cut off.
 Their keys have up to three columns, text or numeric, and their allowances and limits are often one row
 or a last decimal place from the other verdict. A batch with `checks` is also run without them, and has
-to get the same changes. Each is run again with rows repeated, and has to get the same replies, apart
-from `repeats`. A script runs the built server on two million rows, on the largest lines, backlogs,
-verdicts and lists of placeholders, on floods of repeats, and with more jobs than it has room for, from
-several addresses. slow/pace.stet runs slow and stalled jobs on a real clock, which takes 70 minutes, so
-it's run by hand. The times and sizes above were measured by hand.
+to get the same changes. Each is run again with rows repeated, and with ignored columns that share
+names, and has to get the same replies, apart from `repeats`. A script runs the built server on two
+million rows, on the largest lines, backlogs, verdicts, and lists of placeholders and of ignored
+columns, on floods of repeats, and with more jobs than it has room for, from several addresses.
+slow/pace.stet runs slow and stalled jobs on a real clock, which takes 70 minutes, so it's run by hand.
+The times and sizes above were measured by hand.
