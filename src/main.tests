@@ -3,22 +3,10 @@ import json
 import net
 import tasks
 import server/scenarios { checkpoint, close, send_sigterm, wait, write_bytes }
+import ./scenes/job { closed, connect, read_rest, refused, send, send_and_close, with_server }
 
 const setup = `{"compare":{"columns":{"old":["sku","name","price"],"new":["price","sku","name"],"key":["sku"]},"max_removed_percent":25}}`
 const ready = `{"ready":{"key":["sku"],"compared":["price","name"]}}`
-
-fn with_server(scenario: fn()) {
-  scenarios.run(main, settings: ["--listen", "127.0.0.1:8090"], scenario)
-}
-
-// Sends lines on the named connection, and returns those that arrive within a second, followed by
-// "closed" if the server has closed it.
-fn send(connection: Str, lines: [Str]) -> List<Text> {
-  reply = write_bytes(connection, lines.map(line => "{line}\n").join(""), 1s)
-  var received: List<Text> = reply.bytes().utf8_lossy().lines().map(line => copy line)
-  if reply.is_closed() { received.push("closed") }
-  received
-}
 
 const next = `"next"`
 const end_old = `{"end":"old"}`
@@ -27,11 +15,6 @@ const end_new = `{"end":"new"}`
 fn old_row(sku: Str) -> Text { json.object().texts("old", [sku, "Bolt", "0.10"]).finish() }
 
 fn new_row(sku: Str) -> Text { json.object().texts("new", ["0.10", sku, "Bolt"]).finish() }
-
-fn refused(code: Str, message: Str, line: Int) -> List<Text> {
-  error = json.object().text("code", code).text("message", message).int("line", line)
-  [json.object().object("error", error).finish(), "closed"]
-}
 
 test "each change is sent as soon as it's known, and the verdict comes last" with scenarios {
   with_server(() => {
@@ -46,7 +29,7 @@ test "each change is sent as soon as it's known, and the verdict comes last" wit
     expect send("job", [end_new]) == []
     expect send("job", [end_old]) == [
       `{"verdict":{"approved":true,"warnings":[],"rows":{"old":4,"new":4,"added":1,"removed":1,"changed":1,"unchanged":2},"columns":{"price":{"changed":1,"had_value":3,"blanked":0}}}}`,
-      "closed",
+      closed,
     ]
   })
 }
@@ -63,7 +46,7 @@ test "renamed, reordered and ignored columns aren't changes" with scenarios {
       == [
         `{"ready":{"key":["sku"],"compared":["name"]}}`,
         `{"verdict":{"approved":true,"warnings":[],"rows":{"old":1,"new":1,"added":0,"removed":0,"changed":0,"unchanged":1},"columns":{}}}`,
-        "closed",
+        closed,
       ]
   })
 }
@@ -77,7 +60,7 @@ test "a job can ask which export to send next" with scenarios {
     expect send("job", [end_old, next]) == [`{"need":"new"}`]
     expect send("job", [end_new, next]) == [
       `{"verdict":{"approved":true,"warnings":[],"rows":{"old":2,"new":2,"added":0,"removed":0,"changed":0,"unchanged":2},"columns":{}}}`,
-      "closed",
+      closed,
     ]
   })
 }
@@ -88,7 +71,7 @@ test "an export that was cut short isn't approved" with scenarios {
       ready,
       `{"removed":{"key":{"sku":"B"},"fields":{"price":"0.10","name":"Bolt"}}}`,
       `{"verdict":{"approved":false,"warnings":[{"cut_short":{"missing_from_end":1}}],"rows":{"old":2,"new":1,"added":0,"removed":1,"changed":0,"unchanged":1},"columns":{}}}`,
-      "closed",
+      closed,
     ]
   })
 }
@@ -99,7 +82,7 @@ test "a column that has gone blank isn't approved" with scenarios {
       ready,
       `{"changed":{"key":{"sku":"A"},"fields":{"price":{"from":"0.10","to":""}}}}`,
       `{"verdict":{"approved":false,"warnings":[{"blank_column":"price"}],"rows":{"old":1,"new":1,"added":0,"removed":0,"changed":1,"unchanged":0},"columns":{"price":{"changed":1,"had_value":1,"blanked":1}}}}`,
-      "closed",
+      closed,
     ]
   })
 }
@@ -114,14 +97,14 @@ test "a bad line ends the batch with no verdict" with scenarios {
   )
   with_server(() => {
     expect send("job", [setup, old_row("B"), line, end_old, end_new])
-      == [ready] + refused(code, message, 3)
+      == [ready, refused(code, message, 3), closed]
   })
 }
 
 test "an export can't go on after its end" with scenarios {
   with_server(() => {
     expect send("job", [setup, end_old, each(old_row("A"), end_old), end_new])
-      == [ready] + refused("bad_message", "that export has already ended", 3)
+      == [ready, refused("bad_message", "that export has already ended", 3), closed]
   })
 }
 
@@ -132,7 +115,7 @@ test "a shutdown tells a job that its batch is over" with scenarios {
     send_sigterm()
     expect since.exit_codes() == [0]
     expect send("job", [])
-      == [`{"error":{"code":"shutting_down","message":"the server is shutting down"}}`, "closed"]
+      == [`{"error":{"code":"shutting_down","message":"the server is shutting down"}}`, closed]
   })
 }
 
@@ -140,15 +123,15 @@ test "a setup that can't be used is refused" with scenarios {
   with_server(() => {
     expect send("a", ["hello"]) == [
       `{"error":{"code":"bad_message","message":"must be JSON, but has a syntax error at byte 0","line":1}}`,
-      "closed",
+      closed,
     ]
     expect send("c", [old_row("A")])
-      == refused("bad_message", "the first message has to be compare", 1)
+      == [refused("bad_message", "the first message has to be compare", 1), closed]
     expect send("d", [setup.replace(":25", ":100.5")])
-      == refused("bad_message", `"compare.max_removed_percent": must be 0 to 100`, 1)
+      == [refused("bad_message", `"compare.max_removed_percent": must be 0 to 100`, 1), closed]
     expect send("b", [setup.replace(`"price","sku"`, `"sku"`)]) == [
       `{"error":{"code":"bad_columns","message":"the new export has no column 'price'","line":1}}`,
-      "closed",
+      closed,
     ]
   })
 }
@@ -158,7 +141,7 @@ test "a silent job is told why it's dropped" with scenarios {
     expect send("job", []) == []
     wait(60s)
     expect send("job", [])
-      == [`{"error":{"code":"idle","message":"nothing arrived for 60s"}}`, "closed"]
+      == [`{"error":{"code":"idle","message":"nothing arrived for 60s"}}`, closed]
   })
 }
 
@@ -170,7 +153,7 @@ fn lone_removal_replies(sku: Str) -> List<Text> {
     ready,
     `{"removed":{"key":{"sku":"SKU"},"fields":{"price":"0.10","name":"Bolt"}}}`.replace("SKU", sku),
     `{"verdict":{"approved":false,"warnings":[{"cut_short":{"missing_from_end":1}}],"rows":{"old":1,"new":0,"added":0,"removed":1,"changed":0,"unchanged":0},"columns":{}}}`,
-    "closed",
+    closed,
   ]
 }
 
@@ -222,7 +205,9 @@ test "a key can have several columns, each sorted as text or as a number" with s
         `{"removed":{"key":{"sku":"10","size":"9"},"fields":{"price":"0.10"}}}`,
         `{"changed":{"key":{"sku":"10","size":"10"},"fields":{"price":{"from":"0.20","to":"0.25"}}}}`,
         `{"added":{"key":{"sku":"9","size":"10"},"fields":{"price":"0.40"}}}`,
-      ] + refused("out_of_order", "the export's previous row has a later key", 9)
+        refused("out_of_order", "the export's previous row has a later key", 9),
+        closed,
+      ]
   })
 }
 
@@ -238,7 +223,7 @@ test "a share's last decimal place decides the verdict" with scenarios {
       `{"removed":{"key":{"sku":"C"},"fields":{"price":"0.10","name":"Bolt"}}}`,
       closing
         + `"rows":{"old":3,"new":2,"added":0,"removed":1,"changed":0,"unchanged":2},"columns":{}}}`,
-      "closed",
+      closed,
     ]
   })
 }
@@ -250,7 +235,7 @@ test "a share that's negative or too fine is refused, and not rounded" with scen
   )
   with_server(() => {
     expect send("job", [setup.replace(":25", ":{share}")])
-      == refused("bad_message", `"compare.max_removed_percent": ` + reason, 1)
+      == [refused("bad_message", `"compare.max_removed_percent": ` + reason, 1), closed]
   })
 }
 
@@ -268,16 +253,9 @@ fn changed_rows(mebibytes: Int) -> Text {
   lines + "\n{end_old}\n{end_new}\n"
 }
 
-// Reads until the server closes the connection.
-fn read_rest(job: net.Conn) -> Text {
-  var received = List<u8>()
-  while Net.read(job, edit received, 1 << 20) is :ok(_) {}
-  received.utf8_lossy()
-}
-
 test "a job can write 16 MiB before it reads anything" with scenarios {
   with_server(() => {
-    job = net.connect("127.0.0.1", 8090)
+    job = connect()
     job.add(changed_rows(16))
     expect read_rest(job).lines().last()
       == `{"verdict":{"approved":true,"warnings":[],"rows":{"old":17,"new":17,"added":0,"removed":0,"changed":17,"unchanged":0},"columns":{"price":{"changed":1,"had_value":17,"blanked":0},"name":{"changed":16,"had_value":17,"blanked":0}}}}`
@@ -286,7 +264,7 @@ test "a job can write 16 MiB before it reads anything" with scenarios {
 
 test "a job that writes more and never reads is reset after an hour" with scenarios {
   with_server(() => {
-    job = net.connect("127.0.0.1", 8090)
+    job = connect()
     began = Clock.monotonic()
     _ = net.write_counted(job, changed_rows(18), 2h)
     expect 1h <= Clock.monotonic() - began <= 1h + 1s
@@ -298,7 +276,7 @@ test "a job that writes more and never reads is reset after an hour" with scenar
 
 test "a job that writes more and reads late loses nothing" with scenarios {
   with_server(() => {
-    job = net.connect("127.0.0.1", 8090)
+    job = connect()
     (_, received) = tasks.all(
       () => net.write_counted(job, changed_rows(18), 10m),
       () => {
@@ -314,7 +292,7 @@ test "a job that writes more and reads late loses nothing" with scenarios {
 
 test "a job that takes minutes to write its batch before it reads loses nothing" with scenarios {
   with_server(() => {
-    job = net.connect("127.0.0.1", 8090)
+    job = connect()
     for line in changed_rows(3).lines() {
       job.add("{line}\n")
       _ = tasks.sleep(20s)
@@ -327,7 +305,7 @@ test "a job that takes minutes to write its batch before it reads loses nothing"
 
 test "a job that neither writes nor reads is reset after an hour" with scenarios {
   with_server(() => {
-    job = net.connect("127.0.0.1", 8090)
+    job = connect()
     job.add(changed_rows(1))
     if each(false, true) { _ = Net.shutdown(job) }
     _ = tasks.sleep(1h - 1s)
@@ -340,7 +318,7 @@ test "a job that neither writes nor reads is reset after an hour" with scenarios
 
 test "a job that closes its side and reads late loses nothing" with scenarios {
   with_server(() => {
-    job = net.connect("127.0.0.1", 8090)
+    job = connect()
     job.add(changed_rows(1))
     _ = Net.shutdown(job)
     _ = tasks.sleep(55s)
@@ -351,7 +329,7 @@ test "a job that closes its side and reads late loses nothing" with scenarios {
 
 test "a shutdown doesn't wait for a job that isn't reading, or add to half a line" with scenarios {
   with_server(() => {
-    job = net.connect("127.0.0.1", 8090)
+    job = connect()
     job.add(changed_rows(1))
     since = checkpoint()
     send_sigterm()
@@ -379,7 +357,7 @@ test "a job that's never still for a minute gets every reply, whatever its pace"
   closing = `{"verdict":{"approved":true,"warnings":[],"rows":{"old":6,"new":6,"added":0,"removed":0,"changed":6,"unchanged":0},"columns":{"name":{"changed":6,"had_value":6,"blanked":0}}}}`
 
   with_server(() => {
-    job = net.connect("127.0.0.1", 8090)
+    job = connect()
     var written = 0, received = List<u8>()
     for turn in turns {
       if written == batch.size { break }
@@ -396,16 +374,6 @@ test "a job that's never still for a minute gets every reply, whatever its pace"
     while Net.read(job, edit received, 1 << 16) is :ok(_) { _ = tasks.sleep(55s) }
     expect received == "{ready}\n{changes.join("\n")}\n{closing}\n"
   })
-}
-
-// Sends all of this, closes its sending side, and reads on. The server has to close in good order.
-fn send_and_close(input: [u8]) -> List<Text> {
-  job = net.connect("127.0.0.1", 8090)
-  job.add(input)
-  _ = Net.shutdown(job)
-  received = read_rest(job)
-  expect Net.peek(job) is not :broken
-  received.lines().map(line => copy line)
 }
 
 // A tail's allowance is left out if it's none.
@@ -433,7 +401,7 @@ fn verdict_on(share: Int, tail: Str?, is_kept: fn(Int) -> Bool) -> Text {
     }
   }
 
-  var received = send_and_close("{input}{end_old}\n{end_new}\n")
+  var received = send_and_close("{input}{end_old}\n{end_new}\n").lines().map(line => copy line)
   closing = received.pop() else panic("the server sent nothing")
   expect received == expected
   closing
@@ -504,7 +472,7 @@ test "a tail's allowance that's negative or a fraction is refused" with scenario
   (tail, reason) = each(("-1", "must be at least 0"), ("2.5", "must be a whole number"))
   with_server(() => {
     expect send("job", [priced_setup(5, tail).trim_end()])
-      == refused("bad_message", `"compare.max_missing_from_end": ` + reason, 1)
+      == [refused("bad_message", `"compare.max_missing_from_end": ` + reason, 1), closed]
   })
 }
 
@@ -517,7 +485,7 @@ fn unfinished(exports: Str) -> Text {
 }
 
 fn unterminated(line: Int) -> Text {
-  refused("unfinished", "the line ending is missing, so the last line wasn't read", line)[0]
+  refused("unfinished", "the line ending is missing, so the last line wasn't read", line)
 }
 
 // The lines of the template, once for each of that many keys of nine digits.
@@ -528,7 +496,7 @@ fn for_each_key(keys: Size, template: Str) -> Text {
 // Connects, and sends a whole batch in which every price has doubled.
 fn send_doubled(keys: Size, closes: Bool) -> net.Conn {
   rows = for_each_key(keys, `{"old":["SKU","1.00"]}` + "\n" + `{"new":["SKU","2.00"]}`)
-  job = net.connect("127.0.0.1", 8090)
+  job = connect()
   job.add("{priced_setup(50, none)}{rows}{end_old}\n{end_new}\n")
   if closes { Net.shutdown(job) }
   job
@@ -634,7 +602,7 @@ test "the time that replies wait doesn't make a job idle, even in the middle of 
   with_server(() => {
     batch = changed_rows(1)
     cut = batch.size - each(1, end_new.size + 1)
-    job = net.connect("127.0.0.1", 8090)
+    job = connect()
     job.add(batch[..cut])
     _ = tasks.sleep(59m)
     (received, _) = tasks.all(
@@ -657,18 +625,22 @@ const repriced = `{"changed":{"key":{"sku":"A"},"fields":{"price":{"from":"1","t
 
 test "a job that closes its side early is told which exports hadn't ended" with scenarios {
   with_server(() => {
-    expect send_and_close(repricing()) == [priced_ready, repriced, unfinished("the new export")]
-    expect send_and_close("{setup}\n{end_new}\n") == [ready, unfinished("the old export")]
-    expect send_and_close("{setup}\n") == [ready, unfinished("the old export and the new export")]
+    expect send_and_close(repricing()).lines()
+      == [priced_ready, repriced, unfinished("the new export")]
+    expect send_and_close("{setup}\n{end_new}\n").lines() == [ready, unfinished("the old export")]
+    expect send_and_close("{setup}\n").lines()
+      == [ready, unfinished("the old export and the new export")]
   })
 }
 
 test "a last line with no line ending isn't read, and the job is told so" with scenarios {
   with_server(() => {
-    expect send_and_close(repricing() + end_new) == [priced_ready, repriced, unterminated(5)]
-    expect send_and_close("{repricing()}{end_new}\r") == [priced_ready, repriced, unterminated(5)]
-    expect send_and_close(setup) == [unterminated(1)]
-    expect send_and_close("{repricing()}{end_new}\n") == [
+    expect send_and_close(repricing() + end_new).lines()
+      == [priced_ready, repriced, unterminated(5)]
+    expect send_and_close("{repricing()}{end_new}\r").lines()
+      == [priced_ready, repriced, unterminated(5)]
+    expect send_and_close(setup).lines() == [unterminated(1)]
+    expect send_and_close("{repricing()}{end_new}\n").lines() == [
       priced_ready,
       repriced,
       `{"verdict":{"approved":true,"warnings":[],"rows":{"old":1,"new":1,"added":0,"removed":0,"changed":1,"unchanged":0},"columns":{"price":{"changed":1,"had_value":1,"blanked":0}}}}`,
@@ -678,28 +650,28 @@ test "a last line with no line ending isn't read, and the job is told so" with s
 
 test "a batch that has met another error keeps that error alone" with scenarios {
   with_server(() => {
-    expect send_and_close("{setup}\n{setup}\n{each("", end_old)}")
-      == [ready, refused("bad_message", "the batch has already begun", 2)[0]]
+    expect send_and_close("{setup}\n{setup}\n{each("", end_old)}").lines()
+      == [ready, refused("bad_message", "the batch has already begun", 2)]
   })
 }
 
 test "a connection that closes without sending a byte gets nothing" with scenarios {
-  with_server(() => { expect send_and_close("") == [] })
+  with_server(() => { expect send_and_close("").lines() == [] })
 }
 
 test "a job that speaks another protocol is told what's wrong too" with scenarios {
   with_server(() => {
-    expect send_and_close("POST / HTTP/1.1\r\n\r\n{setup}\n")
-      == [refused("bad_message", "must be JSON, but has a syntax error at byte 0", 1)[0]]
+    expect send_and_close("POST / HTTP/1.1\r\n\r\n{setup}\n").lines()
+      == [refused("bad_message", "must be JSON, but has a syntax error at byte 0", 1)]
     tls_hello: List<u8> = [0x16, 3, 1, 2, 0, 1, 0, 1, 0xfc, 3, 3]
-    expect send_and_close(tls_hello) == [unterminated(1)]
+    expect send_and_close(tls_hello).lines() == [unterminated(1)]
   })
 }
 
 test "a job that stops early and reads late gets its changes, and then the error" with scenarios {
   (ending, closing) = each(("", unfinished("the new export")), (end_new, unterminated(7)))
   with_server(() => {
-    job = net.connect("127.0.0.1", 8090)
+    job = connect()
     job.add(changed_rows(1).trim_suffix("{end_new}\n") + ending)
     _ = Net.shutdown(job)
     _ = tasks.sleep(55s)
@@ -711,7 +683,7 @@ test "a job that stops early and reads late gets its changes, and then the error
 
 test "a job that's still writing after its batch was refused gets the error" with scenarios {
   with_server(() => {
-    job = net.connect("127.0.0.1", 8090)
+    job = connect()
     job.add("{repricing()}{end_old}\n")
     for sku in ["B", "C", "D"] {
       _ = tasks.sleep(5s)
@@ -720,7 +692,7 @@ test "a job that's still writing after its batch was refused gets the error" wit
 
     _ = Net.shutdown(job)
     expect read_rest(job).lines()
-      == [priced_ready, repriced, refused("bad_message", "that export has already ended", 5)[0]]
+      == [priced_ready, repriced, refused("bad_message", "that export has already ended", 5)]
   })
 }
 
@@ -737,7 +709,7 @@ test "a job gets its closing message, whatever it goes on to write, and at any p
   }
 
   with_server(() => {
-    job = net.connect("127.0.0.1", 8090)
+    job = connect()
     job.add("{repricing()}{last_line}\n")
     for (pause, size) in writes {
       _ = tasks.sleep(Duration.from_seconds(pause))
@@ -786,6 +758,8 @@ fn night(
   if checks is some(by_column) { terms = terms.raw("checks", by_column) }
   first = json.object().object("compare", terms).finish()
   send_and_close("{first}\n{shop_export("old", olds)}{shop_export("new", news)}")
+    .lines()
+    .map(line => copy line)
 }
 
 fn shop_export(side: Str, products: [Product]) -> Text {
@@ -874,7 +848,7 @@ test "only a compared column can have checks" with scenarios {
   )
   with_server(() => {
     expect night(shop(), `{"price":{},"NAME":{}}`.replace("NAME", name), columns: columns)
-      == refused("bad_columns", "'{name}' isn't a compared column, so it can't have checks", 1)[..1]
+      == [refused("bad_columns", "'{name}' isn't a compared column, so it can't have checks", 1)]
   })
 }
 
@@ -985,6 +959,8 @@ fn paged_night(lines: [Text], skip_repeats: Str? = "true", share: Str = "50") ->
   var terms = json.object().raw("columns", columns).raw("max_removed_percent", share)
   if skip_repeats is some(value) { terms = terms.raw("skip_repeats", value) }
   send_and_close("{json.object().object("compare", terms).finish()}\n{lines.join("\n")}\n")
+    .lines()
+    .map(line => copy line)
 }
 
 // A product is written as its sku and its price, as in "A 1.00".
@@ -1026,7 +1002,7 @@ test "unless a job asks, repeats are neither skipped nor counted" with scenarios
   with_server(() => {
     expect paged_night(with_repeats(), skip_repeats)
       == paged_changes[..2]
-        + refused("duplicate_key", "the export's previous row has the same key", 7)[..1]
+        + [refused("duplicate_key", "the export's previous row has the same key", 7)]
     expect paged_night(without_repeats(), skip_repeats)
       == paged_changes + [
         `{"verdict":{"approved":true,"warnings":[],"rows":{"old":2,"new":3,"added":1,"removed":0,"changed":1,"unchanged":1},"columns":{"price":{"changed":1,"had_value":2,"blanked":0}}}}`,
@@ -1085,11 +1061,11 @@ test "a bad line is still refused after a repeat, which counts as a line" with s
   row = paged_row("old", "A 1.00")
   with_server(() => {
     expect paged_night([row, row, paged_row("old", "B 2.00"), row])
-      == [priced_ready, refused("out_of_order", "the export's previous row has a later key", 5)[0]]
+      == [priced_ready, refused("out_of_order", "the export's previous row has a later key", 5)]
     expect paged_night([row, row, `{"old":["A","1.00"]}`])
-      == [priced_ready, refused("bad_row", "the row has 2 cells, not 3", 4)[0]]
+      == [priced_ready, refused("bad_row", "the row has 2 cells, not 3", 4)]
     expect paged_night([row, row, end_old, row])
-      == [priced_ready, refused("bad_message", "that export has already ended", 5)[0]]
+      == [priced_ready, refused("bad_message", "that export has already ended", 5)]
   })
 }
 
@@ -1101,7 +1077,7 @@ test "a second price for a key is never skipped, even once the first has been pa
   message = "the export's previous row has the same key, but differs in a compared field"
   with_server(() => {
     expect paged_night([first, between, paged_row(side, "A 2.00"), end_old, end_new])
-      == [priced_ready, refused("duplicate_key", message, 4)[0]]
+      == [priced_ready, refused("duplicate_key", message, 4)]
   })
 }
 
@@ -1123,6 +1099,8 @@ fn exchange(columns: Str, olds: [Str], news: [Str], skip_repeats: Bool = false) 
     .bool("skip_repeats", skip_repeats)
   first = json.object().object("compare", terms).finish()
   send_and_close("{first}\n{comma_export("old", olds)}{comma_export("new", news)}")
+    .lines()
+    .map(line => copy line)
 }
 
 fn comma_export(side: Str, rows: [Str]) -> Text {
@@ -1132,9 +1110,7 @@ fn comma_export(side: Str, rows: [Str]) -> Text {
 
 const priced_columns = `{"old":["sku","price"],"new":["sku","price"],"key":["sku"]}`
 
-fn header_at(line: Int) -> Text {
-  refused("bad_row", "the row is the export's header", line)[0]
-}
+fn header_at(line: Int) -> Text { refused("bad_row", "the row is the export's header", line) }
 
 test "a repeated header isn't taken for a product" with scenarios {
   olds = ["A,1.00", "B,2.00"]
@@ -1167,7 +1143,7 @@ test "a header is called one, even where it would be refused for another reason"
   header = `{"old":["sku","price"]}`
   with_server(() => {
     expect exchange(numeric, ["sku,price"], []) == [priced_ready, header_at(2)]
-    expect send_and_close("{priced_setup(50, none)}{end_old}\n{header}\n")
+    expect send_and_close("{priced_setup(50, none)}{end_old}\n{header}\n").lines()
       == [priced_ready, header_at(3)]
 
     // Apart from an ignored cell, this one is a repeat.
@@ -1186,7 +1162,7 @@ test "ignored columns may share a name, and each still needs a cell" with scenar
       `{"verdict":{"approved":true,"warnings":[],"rows":{"old":1,"new":1,"added":0,"removed":0,"changed":1,"unchanged":0},"columns":{"price":{"changed":1,"had_value":1,"blanked":0}}}}`,
     ]
     expect exchange(columns, ["A,1.00,x"], ["p,A,q,1.50,r"])
-      == [priced_ready, refused("bad_row", "the row has 3 cells, not 4", 2)[0]]
+      == [priced_ready, refused("bad_row", "the row has 3 cells, not 4", 2)]
     expect exchange(columns, ["sku,price,,"], []) == [priced_ready, header_at(2)]
   })
 }
@@ -1196,7 +1172,7 @@ fn first_reply(columns: Str, ignore: Str) -> Text {
   exchange(columns.replace(`"key"`, `"ignore":` + ignore + `,"key"`), [], [])[0]
 }
 
-fn bad_columns(message: Str) -> Text { refused("bad_columns", message, 1)[0] }
+fn bad_columns(message: Str) -> Text { refused("bad_columns", message, 1) }
 
 test "a rename applies to every column of that name, and only the new name is ignored"
     with scenarios {

@@ -2,9 +2,8 @@
 // from the spec. The catalogs, their key, the order of their columns, the mix of their rows and the
 // allowances are all generated, and so is the damage that makes a batch bad.
 import json
-import net
 import server/scenarios { wait, write_bytes }
-import ./main as server
+import ./scenes/job { send_and_close, with_server }
 
 // With so few values, generated catalogs often share a key, a field or a blank column.
 table Value | cell: Str {
@@ -461,7 +460,7 @@ test "the server agrees with a plain model" (
   repeats: List<Repeat>,
   spares: List<Spare>,
 ) with scenarios {
-  scenarios.run(server.main, settings: ["--listen", "127.0.0.1:8090"], () => {
+  with_server(() => {
     olds = plan.export(slots, "old")
     news = plan.export(slots, "new")
     before = plan.catalog(olds)
@@ -607,7 +606,7 @@ test "a damaged batch is refused at its first bad line, and never gets a verdict
   turns: List<Bool>,
   damage: Damage,
 ) with scenarios {
-  scenarios.run(server.main, settings: ["--listen", "127.0.0.1:8090"], () => {
+  with_server(() => {
     var messages = plan.messages(slots, turns)
     damage.apply(plan, edit messages)
 
@@ -629,16 +628,6 @@ test "a damaged batch is refused at its first bad line, and never gets a verdict
   })
 }
 
-// Sends all of this, closes its sending side, and reads on.
-fn send_and_close(input: [u8]) -> Text {
-  job = net.connect("127.0.0.1", 8090)
-  job.add(input)
-  _ = Net.shutdown(job)
-  var received = List<u8>()
-  while Net.read(job, edit received, 1 << 20) is :ok(_) {}
-  received.utf8_lossy()
-}
-
 // How much a job sends of the line at which it stops.
 type Rest = nothing | bytes(u8) | all_but_the_ending
 
@@ -658,7 +647,7 @@ test "wherever a job stops, it gets the replies to its whole lines, and one clos
   stop: u8,
   rest: Rest,
 ) with scenarios {
-  scenarios.run(server.main, settings: ["--listen", "127.0.0.1:8090"], () => {
+  with_server(() => {
     var messages = plan.messages(slots, turns)
     if damage is some(harm) { harm.apply(plan, edit messages) }
     count = Int(stop) % messages.size
@@ -687,7 +676,7 @@ test "wherever a job stops, it gets the replies to its whole lines, and one clos
 
 test "a job that sends anything but a setup gets just an error" (first: u8, others: List<u8>)
     with scenarios {
-  scenarios.run(server.main, settings: ["--listen", "127.0.0.1:8090"], () => {
+  with_server(() => {
     received = send_and_close(concat([[first], others]))
     code = if first == '\n' or others.has('\n') { "bad_message" } else { "unfinished" }
     expect received.count("\n") == 1 and error_in(received.lines()) == (code, 1)
