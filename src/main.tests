@@ -3,14 +3,11 @@ import json
 import net
 import tasks
 import server/scenarios { checkpoint, close, send_sigterm, wait, write_bytes }
+import ./scenes/batches { end_new, end_old, next, priced_ready, verdict_part, warnings }
 import ./scenes/job { closed, connect, read_rest, refused, send, send_and_close, with_server }
 
 const setup = `{"compare":{"columns":{"old":["sku","name","price"],"new":["price","sku","name"],"key":["sku"]},"max_removed_percent":25}}`
 const ready = `{"ready":{"key":["sku"],"compared":["price","name"]}}`
-
-const next = `"next"`
-const end_old = `{"end":"old"}`
-const end_new = `{"end":"new"}`
 
 fn old_row(sku: Str) -> Text { json.object().texts("old", [sku, "Bolt", "0.10"]).finish() }
 
@@ -383,8 +380,6 @@ fn priced_setup(share: Int, tail: Str?) -> Text {
   if tail is some(rows) { terms = terms.raw("max_missing_from_end", rows) }
   "{json.object().object("compare", terms).finish()}\n"
 }
-
-const priced_ready = `{"ready":{"key":["sku"],"compared":["price"]}}`
 
 // The old export is K00001 to K10000, and the new one has the rows that are kept. Checks that all
 // the others are removed, and returns the verdict.
@@ -767,18 +762,6 @@ fn shop_export(side: Str, products: [Product]) -> Text {
   (rows + [json.object().text("end", side).finish()]).map(line => "{line}\n").join("")
 }
 
-// One member of the verdict that ends these replies, as JSON.
-fn verdict_part(replies: [Text], member: Str) -> Text {
-  json.parse(replies[replies.size - 1]).at("verdict").at(member).json()
-}
-
-// Also checks that the batch is approved just if it has none.
-fn warnings(replies: [Text]) -> Text {
-  found = verdict_part(replies, "warnings")
-  expect verdict_part(replies, "approved") == "{found == "[]"}"
-  found
-}
-
 test "a verdict counts the fields of each column that changed" with scenarios {
   with_server(() => {
     expect night(repriced_shop()).last()
@@ -1088,107 +1071,5 @@ test "skip_repeats has to be true or false" with scenarios {
     error = json.parse(reply)
     expect error.at("error").at("code").text() == "bad_message"
     expect error.at("error").at("line").int() == 1
-  })
-}
-
-// All the replies to a batch with these columns. A row is written as its cells, between commas.
-fn exchange(columns: Str, olds: [Str], news: [Str], skip_repeats: Bool = false) -> List<Text> {
-  terms = json.object()
-    .raw("columns", columns)
-    .int("max_removed_percent", 50)
-    .bool("skip_repeats", skip_repeats)
-  first = json.object().object("compare", terms).finish()
-  send_and_close("{first}\n{comma_export("old", olds)}{comma_export("new", news)}")
-    .lines()
-    .map(line => copy line)
-}
-
-fn comma_export(side: Str, rows: [Str]) -> Text {
-  lines = rows.map(row => json.object().texts(side, row.split(',').map(cell => copy cell)).finish())
-  (lines + [json.object().text("end", side).finish()]).map(line => "{line}\n").join("")
-}
-
-const priced_columns = `{"old":["sku","price"],"new":["sku","price"],"key":["sku"]}`
-
-fn header_at(line: Int) -> Text { refused("bad_row", "the row is the export's header", line) }
-
-test "a repeated header isn't taken for a product" with scenarios {
-  olds = ["A,1.00", "B,2.00"]
-  with_server(() => {
-    expect exchange(priced_columns, olds, ["A,1.00", "sku,price"], skip_repeats: each(false, true))
-      == [priced_ready, header_at(6)]
-
-    replies = exchange(priced_columns, olds, ["A,1.00", each("sku,3.00", "price,sku", "sku,Price")])
-    expect warnings(replies) == `[]`
-    expect verdict_part(replies, "rows")
-      == `{"old":2,"new":2,"added":1,"removed":1,"changed":0,"unchanged":1}`
-  })
-}
-
-test "a header is its own export's names, before renaming" with scenarios {
-  columns = `{"old":["sku","cost"],"new":["sku","price"],"key":["sku"],"renamed":{"cost":"price"}}`
-  with_server(() => {
-    expect exchange(columns, ["sku,cost"], []) == [priced_ready, header_at(2)]
-    expect exchange(columns, ["z,1.00", "sku,cost"], []) == [priced_ready, header_at(3)]
-
-    replies = exchange(columns, ["sku,price"], ["sku,cost"])
-    expect warnings(replies) == `[]`
-    expect verdict_part(replies, "rows")
-      == `{"old":1,"new":1,"added":0,"removed":0,"changed":1,"unchanged":0}`
-  })
-}
-
-test "a header is called one, even where it would be refused for another reason" with scenarios {
-  numeric = priced_columns.replace(`"key"`, `"numeric":["sku"],"key"`)
-  header = `{"old":["sku","price"]}`
-  with_server(() => {
-    expect exchange(numeric, ["sku,price"], []) == [priced_ready, header_at(2)]
-    expect send_and_close("{priced_setup(50, none)}{end_old}\n{header}\n").lines()
-      == [priced_ready, header_at(3)]
-
-    // Apart from an ignored cell, this one is a repeat.
-    expect paged_night([paged_row("new", "sku price"), paged_row("new", "sku price", page: "page")])
-      == [priced_ready, header_at(3)]
-  })
-}
-
-test "ignored columns may share a name, and each still needs a cell" with scenarios {
-  columns =
-    `{"old":["sku","price","",""],"new":["","sku","","price",""],"key":["sku"],"ignore":[""]}`
-  with_server(() => {
-    expect exchange(columns, ["A,1.00,x,y"], ["p,A,q,1.50,r"]) == [
-      priced_ready,
-      `{"changed":{"key":{"sku":"A"},"fields":{"price":{"from":"1.00","to":"1.50"}}}}`,
-      `{"verdict":{"approved":true,"warnings":[],"rows":{"old":1,"new":1,"added":0,"removed":0,"changed":1,"unchanged":0},"columns":{"price":{"changed":1,"had_value":1,"blanked":0}}}}`,
-    ]
-    expect exchange(columns, ["A,1.00,x"], ["p,A,q,1.50,r"])
-      == [priced_ready, refused("bad_row", "the row has 3 cells, not 4", 2)]
-    expect exchange(columns, ["sku,price,,"], []) == [priced_ready, header_at(2)]
-  })
-}
-
-// The first reply to a setup with these columns, and this list to ignore.
-fn first_reply(columns: Str, ignore: Str) -> Text {
-  exchange(columns.replace(`"key"`, `"ignore":` + ignore + `,"key"`), [], [])[0]
-}
-
-fn bad_columns(message: Str) -> Text { refused("bad_columns", message, 1) }
-
-test "a rename applies to every column of that name, and only the new name is ignored"
-    with scenarios {
-  columns = `{"old":["sku","price","seen","seen"],"new":["sku","price","updated"],"renamed":{"seen":"updated"},"key":["sku"]}`
-  with_server(() => {
-    expect first_reply(columns, `["updated"]`) == priced_ready
-    expect first_reply(columns, each(`[]`, `["seen"]`))
-      == bad_columns("column 'seen' is listed twice")
-  })
-}
-
-test "a key's name can't be shared, even if it's ignored" with scenarios {
-  columns = `{"old":["sku","sku","price"],"new":["sku","sku","price"],"key":["sku"]}`
-  with_server(() => {
-    expect first_reply(columns, `[]`) == bad_columns("column 'sku' is listed twice")
-    expect first_reply(columns, `["sku"]`)
-      == bad_columns("column 'sku' is part of the key, so it can't be ignored")
   })
 }
