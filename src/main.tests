@@ -933,143 +933,3 @@ test "only may_go_blank lets a column go blank, and its limits still apply" with
     expect warnings(night(shop_without_notes(), checks)) == expected
   })
 }
-
-// All the replies to a batch that was fetched page by page. `skip_repeats` is left out if it's
-// none.
-fn paged_night(lines: [Text], skip_repeats: Str? = "true", share: Str = "50") -> List<Text> {
-  columns =
-    `{"old":["sku","price","page"],"new":["sku","price","page"],"key":["sku"],"ignore":["page"]}`
-  var terms = json.object().raw("columns", columns).raw("max_removed_percent", share)
-  if skip_repeats is some(value) { terms = terms.raw("skip_repeats", value) }
-  send_and_close("{json.object().object("compare", terms).finish()}\n{lines.join("\n")}\n")
-    .lines()
-    .map(line => copy line)
-}
-
-// A product is written as its sku and its price, as in "A 1.00".
-fn paged_row(side: Str, product: Str, page: Str = "1") -> Text {
-  json.object().texts(side, "{product} {page}".words().map(cell => copy cell)).finish()
-}
-
-fn paged_exports(olds: [Str], news: [Str]) -> List<Text> {
-  olds.map(product => paged_row("old", product))
-    + [end_old]
-    + news.map(product => paged_row("new", product))
-    + [end_new]
-}
-
-fn with_repeats() -> List<Text> {
-  paged_exports(["A 1.00", "B 2.00"], ["A 1.00", "B 2.50", "B 2.50", "C 3.00", "C 3.00", "C 3.00"])
-}
-
-fn without_repeats() -> List<Text> {
-  paged_exports(["A 1.00", "B 2.00"], ["A 1.00", "B 2.50", "C 3.00"])
-}
-
-const paged_changes: List<Text> = [
-  priced_ready,
-  `{"changed":{"key":{"sku":"B"},"fields":{"price":{"from":"2.00","to":"2.50"}}}}`,
-  `{"added":{"key":{"sku":"C"},"fields":{"price":"3.00"}}}`,
-]
-
-test "skipped repeats alter nothing but their own count" with scenarios {
-  closing = `{"verdict":{"approved":true,"warnings":[],"rows":{"old":2,"new":3,"added":1,"removed":0,"changed":1,"unchanged":1},"columns":{"price":{"changed":1,"had_value":2,"blanked":0}},"repeats":{"old":0,"new":N}}}`
-  with_server(() => {
-    expect paged_night(with_repeats()) == paged_changes + [closing.replace("N", "3")]
-    expect paged_night(without_repeats()) == paged_changes + [closing.replace("N", "0")]
-  })
-}
-
-test "unless a job asks, repeats are neither skipped nor counted" with scenarios {
-  skip_repeats: Str? = each(some("false"), none)
-  with_server(() => {
-    expect paged_night(with_repeats(), skip_repeats)
-      == paged_changes[..2]
-        + [refused("duplicate_key", "the export's previous row has the same key", 7)]
-    expect paged_night(without_repeats(), skip_repeats)
-      == paged_changes + [
-        `{"verdict":{"approved":true,"warnings":[],"rows":{"old":2,"new":3,"added":1,"removed":0,"changed":1,"unchanged":1},"columns":{"price":{"changed":1,"had_value":2,"blanked":0}}}}`,
-      ]
-  })
-}
-
-test "repeats don't count in the share that's removed" with scenarios {
-  (share, expected) = each(
-    ("50", `[]`),
-    (`"50"`, `[]`),
-    ("49.9999", `[{"cut_short":{"missing_from_end":1}}]`),
-    (`"49.9999"`, `[{"cut_short":{"missing_from_end":1}}]`),
-  )
-  lines = paged_exports(["A 1.00", "A 1.00", "A 1.00", "B 2.00", "B 2.00"], ["A 1.00"])
-  with_server(() => {
-    replies = paged_night(lines, share: share)
-    expect replies[..replies.size - 1]
-      == [priced_ready, `{"removed":{"key":{"sku":"B"},"fields":{"price":"2.00"}}}`]
-    expect warnings(replies) == expected
-    expect verdict_part(replies, "rows")
-      == `{"old":2,"new":1,"added":0,"removed":1,"changed":0,"unchanged":1}`
-    expect verdict_part(replies, "repeats") == `{"old":3,"new":0}`
-  })
-}
-
-// All the replies to a batch of one unchanged row, and these repeats of it.
-fn lone_row_replies(repeats: Str) -> List<Text> {
-  closing = `{"verdict":{"approved":true,"warnings":[],"rows":{"old":1,"new":1,"added":0,"removed":0,"changed":0,"unchanged":1},"columns":{},"repeats":REPEATS}}`
-  [priced_ready, closing.replace("REPEATS", repeats)]
-}
-
-test "a repeat may follow other lines, and differ in an ignored column" with scenarios {
-  with_server(() => {
-    replies = paged_night([
-      paged_row("old", "A 1.00"),
-      paged_row("new", "A 1.00"),
-      next,
-      paged_row("old", "A 1.00"),
-      paged_row("new", "A 1.00", page: "2"),
-      end_old,
-      end_new,
-    ])
-    expect replies == [priced_ready, `{"need":"old"}`, lone_row_replies(`{"old":1,"new":1}`)[1]]
-  })
-}
-
-test "a row may be repeated any number of times" with scenarios {
-  lines = List.filled(200_000, paged_row("old", "A 1.00")) + paged_exports([], ["A 1.00"])
-  with_server(() => {
-    expect paged_night(lines) == lone_row_replies(`{"old":199999,"new":0}`)
-  })
-}
-
-test "a bad line is still refused after a repeat, which counts as a line" with scenarios {
-  row = paged_row("old", "A 1.00")
-  with_server(() => {
-    expect paged_night([row, row, paged_row("old", "B 2.00"), row])
-      == [priced_ready, refused("out_of_order", "the export's previous row has a later key", 5)]
-    expect paged_night([row, row, `{"old":["A","1.00"]}`])
-      == [priced_ready, refused("bad_row", "the row has 2 cells, not 3", 4)]
-    expect paged_night([row, row, end_old, row])
-      == [priced_ready, refused("bad_message", "that export has already ended", 5)]
-  })
-}
-
-test "a second price for a key is never skipped, even once the first has been paired"
-    with scenarios {
-  (side, other) = each(("old", "new"), ("new", "old"))
-  first = paged_row(side, "A 1.00")
-  between = if each(false, true) { paged_row(other, "A 1.00") } else { copy first }
-  message = "the export's previous row has the same key, but differs in a compared field"
-  with_server(() => {
-    expect paged_night([first, between, paged_row(side, "A 2.00"), end_old, end_new])
-      == [priced_ready, refused("duplicate_key", message, 4)]
-  })
-}
-
-test "skip_repeats has to be true or false" with scenarios {
-  value = each(`"true"`, "1", "null")
-  with_server(() => {
-    [reply] = paged_night(without_repeats(), value) else panic("a refused setup gets one reply")
-    error = json.parse(reply)
-    expect error.at("error").at("code").text() == "bad_message"
-    expect error.at("error").at("line").int() == 1
-  })
-}

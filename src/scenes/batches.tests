@@ -62,3 +62,10 @@ pub fn warnings(replies: [Text]) -> Text {
   expect verdict_part(replies, "approved") == "{found == "[]"}"
   found
 }
+
+// The code and line of the error that has to be the only reply.
+pub fn lone_error(replies: [Text]) -> (Text, Int) {
+  [reply] = replies else panic("a refused setup gets one reply")
+  closing = json.parse(reply)
+  (closing.at("error").at("code").text(), closing.at("error").at("line").int())
+}
