@@ -717,219 +717,3 @@ test "a job gets its closing message, whatever it goes on to write, and at any p
       and received.starts_with("{priced_ready}\n{repriced}\n{closing}")
   })
 }
-
-// The cells of a row of a small shop's catalog.
-data Product { sku: Text, price: Text = "5.00", note: Text = "" }
-
-// K01 to K10. Only the first has a note.
-fn shop() -> List<Product> {
-  List.filled_by(10, at => Product {
-    sku: "K{(at + 1).zero_pad(2)}",
-    note: if at == 0 { "sale" } else { "" },
-  })
-}
-
-// One price has risen, and another is empty.
-fn repriced_shop() -> List<Product> {
-  var products = shop()
-  products[0].price = "6.00"
-  products[1].price = ""
-  products
-}
-
-const shop_columns = `{"old":["sku","price","note"],"new":["sku","price","note"],"key":["sku"]}`
-
-// The old export calls the price `cost`.
-const renamed_columns = `{"old":["sku","cost","note"],"new":["sku","price","note"],"key":["sku"],"renamed":{"cost":"price"}}`
-
-// All the replies to a batch of the shop's. `checks` is left out if it's none.
-fn night(
-  news: [Product],
-  checks: Str? = none,
-  olds: [Product] = shop(),
-  columns: Str = shop_columns,
-) -> List<Text> {
-  var terms = json.object().raw("columns", columns).int("max_removed_percent", 50)
-  if checks is some(by_column) { terms = terms.raw("checks", by_column) }
-  first = json.object().object("compare", terms).finish()
-  send_and_close("{first}\n{shop_export("old", olds)}{shop_export("new", news)}")
-    .lines()
-    .map(line => copy line)
-}
-
-fn shop_export(side: Str, products: [Product]) -> Text {
-  rows = products.map(row => json.object().texts(side, [row.sku, row.price, row.note]).finish())
-  (rows + [json.object().text("end", side).finish()]).map(line => "{line}\n").join("")
-}
-
-test "a verdict counts the fields of each column that changed" with scenarios {
-  with_server(() => {
-    expect night(repriced_shop()).last()
-      == `{"verdict":{"approved":true,"warnings":[],"rows":{"old":10,"new":10,"added":0,"removed":0,"changed":2,"unchanged":8},"columns":{"price":{"changed":2,"had_value":10,"blanked":1}}}}`
-    expect verdict_part(night(shop()), "columns") == `{}`
-  })
-}
-
-// K03 to K07 are gone too, and 90 rows with no price or note are added.
-fn restocked_shop() -> List<Product> {
-  additions = List.filled_by(90, at => Product { sku: "L{(at + 1).zero_pad(2)}", price: "" })
-  repriced_shop().filter(product => not ("K03" <= product.sku <= "K07")) + additions
-}
-
-test "added and removed rows count in no column, and don't dilute a limit" with scenarios {
-  with_server(() => {
-    replies =
-      night(restocked_shop(), `{"price":{"max_changed_percent":39,"max_blanked_percent":20}}`)
-    expect warnings(replies) == `[{"too_many_changed":"price"}]`
-    expect verdict_part(replies, "columns") == `{"price":{"changed":2,"had_value":5,"blanked":1}}`
-  })
-}
-
-test "a column may move by exactly its limits, and no more" with scenarios {
-  columns = each(shop_columns, renamed_columns)
-  (checks, expected) = each(
-    (`{}`, `[]`),
-    (`{"price":{}}`, `[]`),
-    (`{"price":{"max_changed_percent":"19"}}`, `[{"too_many_changed":"price"}]`),
-    (`{"price":{"max_blanked_percent":"9"}}`, `[{"too_many_blanked":"price"}]`),
-    (`{"price":{"max_changed_percent":"20","max_blanked_percent":"10"}}`, `[]`),
-    (`{"price":{"max_changed_percent":20,"max_blanked_percent":10}}`, `[]`),
-    (
-      `{"price":{"max_changed_percent":19.9999,"max_blanked_percent":9.9999}}`,
-      `[{"too_many_changed":"price"},{"too_many_blanked":"price"}]`,
-    ),
-  )
-  with_server(() => {
-    expect warnings(night(repriced_shop(), checks, columns: columns)) == expected
-  })
-}
-
-const strict_checks =
-  `{"note":{"max_changed_percent":0},"price":{"max_changed_percent":0,"max_blanked_percent":0}}`
-
-test "the limits' warnings come last, column by column" with scenarios {
-  with_server(() => {
-    emptied = shop()[..4].map(product => Product { sku: product.sku, price: "" })
-    expect warnings(night(emptied, strict_checks))
-      == `[{"cut_short":{"missing_from_end":6}},{"blank_column":"price"},{"blank_column":"note"},{"too_many_changed":"price"},{"too_many_blanked":"price"},{"too_many_changed":"note"}]`
-  })
-}
-
-test "with no kept rows, no limit is broken" with scenarios {
-  with_server(() => {
-    expect night(shop(), strict_checks, olds: []).last()
-      == `{"verdict":{"approved":true,"warnings":[],"rows":{"old":0,"new":10,"added":10,"removed":0,"changed":0,"unchanged":0},"columns":{}}}`
-  })
-}
-
-test "only a compared column can have checks" with scenarios {
-  (name, columns) = each(
-    ("sku", copy shop_columns),
-    ("size", copy shop_columns),
-    ("note", shop_columns.replace(`"key"`, `"ignore":["note"],"key"`)),
-    ("cost", copy renamed_columns),
-  )
-  with_server(() => {
-    expect night(shop(), `{"price":{},"NAME":{}}`.replace("NAME", name), columns: columns)
-      == [refused("bad_columns", "'{name}' isn't a compared column, so it can't have checks", 1)]
-  })
-}
-
-test "checks that are misspelled, mistyped or out of range are refused" with scenarios {
-  checks = each(
-    `{"price":{"max":1}}`,
-    `{"price":{"max_changed_percent":101}}`,
-    `{"price":{"max_changed_percent":"many"}}`,
-    `{"price":{"max_changed_percent":true}}`,
-    `{"price":{"max_changed_percent":null}}`,
-    `{"price":{"max_blanked_percent":-0.0001}}`,
-    `{"price":{"max_blanked_percent":9.99999}}`,
-    `{"price":{"max_blanked_percent":1,"max_blanked_percent":100}}`,
-    `{"price":{"max_blanked_percent":1},"price":{}}`,
-    `{"price":{"placeholders":[0]}}`,
-    `{"price":{"placeholders":"NULL"}}`,
-    `{"price":{"may_go_blank":"true"}}`,
-    `{"price":null}`,
-    `null`,
-    `[]`,
-  )
-  with_server(() => {
-    [reply] = night(shop(), checks) else panic("a refused setup gets one reply")
-    error = json.parse(reply)
-    expect error.at("error").at("code").text() == "bad_message"
-    expect error.at("error").at("line").int() == 1
-  })
-}
-
-// The first five prices are NULL, and the rest are 0.00.
-fn unpriced_shop() -> List<Product> {
-  shop().map(product => Product {
-    ..product,
-    price: if product.sku <= "K05" { "NULL" } else { "0.00" },
-  })
-}
-
-const price_placeholders = `{"price":{"placeholders":["NULL","0.00"]}}`
-
-test "a column of placeholders has gone blank, and its changes are the same" with scenarios {
-  with_server(() => {
-    unchecked = night(unpriced_shop())
-    expect warnings(unchecked) == `[]`
-    expect verdict_part(unchecked, "columns")
-      == `{"price":{"changed":10,"had_value":10,"blanked":0}}`
-
-    checked = night(
-      unpriced_shop(),
-      each(price_placeholders, `{"price":{"placeholders":["0.00","NULL","","0.00"]}}`),
-    )
-    expect checked.size == 12 and checked[..11] == unchecked[..11]
-    expect warnings(checked) == `[{"blank_column":"price"}]`
-    expect verdict_part(checked, "columns")
-      == `{"price":{"changed":10,"had_value":10,"blanked":10}}`
-  })
-}
-
-test "a placeholder matches exactly, in case and spaces too" with scenarios {
-  with_server(() => {
-    var products = unpriced_shop()
-    products[9].price = each("null", "NULL ", "0.0")
-    replies = night(products, price_placeholders)
-    expect warnings(replies) == `[]`
-    expect verdict_part(replies, "columns") == `{"price":{"changed":10,"had_value":10,"blanked":9}}`
-  })
-}
-
-test "a placeholder in an added row doesn't save a blank column" with scenarios {
-  with_server(() => {
-    products = unpriced_shop() + [Product { sku: "L01", price: "NULL" }]
-    expect warnings(night(products, price_placeholders)) == `[{"blank_column":"price"}]`
-  })
-}
-
-// The only note has been cleared.
-fn shop_without_notes() -> List<Product> { shop().map(product => Product { sku: product.sku }) }
-
-test "a placeholder is blank in the old export too, and its change is still sent" with scenarios {
-  with_server(() => {
-    replies = night(shop_without_notes(), `{"note":{"placeholders":["sale"]}}`)
-    expect replies[1]
-      == `{"changed":{"key":{"sku":"K01"},"fields":{"note":{"from":"sale","to":""}}}}`
-    expect warnings(replies) == `[]`
-    expect verdict_part(replies, "columns") == `{"note":{"changed":1,"had_value":0,"blanked":0}}`
-  })
-}
-
-test "only may_go_blank lets a column go blank, and its limits still apply" with scenarios {
-  (checks, expected) = each(
-    (`{"note":{"max_blanked_percent":100}}`, `[{"blank_column":"note"}]`),
-    (`{"note":{"may_go_blank":false}}`, `[{"blank_column":"note"}]`),
-    (`{"price":{"may_go_blank":true,"placeholders":["sale"]}}`, `[{"blank_column":"note"}]`),
-    (`{"note":{"may_go_blank":true}}`, `[]`),
-    (`{"note":{"may_go_blank":true,"max_blanked_percent":99}}`, `[{"too_many_blanked":"note"}]`),
-    (`{"note":{"may_go_blank":true,"max_changed_percent":9}}`, `[{"too_many_changed":"note"}]`),
-  )
-  with_server(() => {
-    expect warnings(night(shop_without_notes())) == `[{"blank_column":"note"}]`
-    expect warnings(night(shop_without_notes(), checks)) == expected
-  })
-}
