@@ -3,7 +3,7 @@ import json
 import net
 import tasks
 import server/scenarios { checkpoint, close, send_sigterm, wait, write_bytes }
-import ./scenes/batches { end_new, end_old, next, priced_ready, verdict_part, warnings }
+import ./scenes/batches { Setup, end_new, end_old, next, priced_ready, row }
 import ./scenes/job { closed, connect, read_rest, refused, send, send_and_close, with_server }
 
 const setup = `{"compare":{"columns":{"old":["sku","name","price"],"new":["price","sku","name"],"key":["sku"]},"max_removed_percent":25}}`
@@ -373,104 +373,6 @@ test "a job that's never still for a minute gets every reply, whatever its pace"
   })
 }
 
-// A tail's allowance is left out if it's none.
-fn priced_setup(share: Int, tail: Str?) -> Text {
-  columns = `{"old":["sku","price"],"new":["sku","price"],"key":["sku"]}`
-  var terms = json.object().raw("columns", columns).int("max_removed_percent", share)
-  if tail is some(rows) { terms = terms.raw("max_missing_from_end", rows) }
-  "{json.object().object("compare", terms).finish()}\n"
-}
-
-// The old export is K00001 to K10000, and the new one has the rows that are kept. Checks that all
-// the others are removed, and returns the verdict.
-fn verdict_on(share: Int, tail: Str?, is_kept: fn(Int) -> Bool) -> Text {
-  removal = `{"removed":{"key":{"sku":"SKU"},"fields":{"price":"1"}}}`
-  var input = priced_setup(share, tail), expected: List<Text> = [priced_ready]
-  for id in 1..=10_000 {
-    sku = "K{id.zero_pad(5)}"
-    input.add("{json.object().texts("old", [sku, "1"]).finish()}\n")
-    if is_kept(id) {
-      input.add("{json.object().texts("new", [sku, "1"]).finish()}\n")
-    } else {
-      expected.push(removal.replace("SKU", sku))
-    }
-  }
-
-  var received = send_and_close("{input}{end_old}\n{end_new}\n").lines().map(line => copy line)
-  closing = received.pop() else panic("the server sent nothing")
-  expect received == expected
-  closing
-}
-
-fn counts(removed: Int) -> Text {
-  json.object()
-    .int("old", 10_000)
-    .int("new", 10_000 - removed)
-    .int("added", 0)
-    .int("removed", removed)
-    .int("changed", 0)
-    .int("unchanged", 10_000 - removed)
-    .finish()
-}
-
-fn approved(removed: Int) -> Text {
-  `{"verdict":{"approved":true,"warnings":[],"rows":ROWS,"columns":{}}}`.replace(
-    "ROWS",
-    counts(removed),
-  )
-}
-
-// The verdict on an export that lacks just this many rows, all at its end.
-fn cut_short(tail: Int) -> Text {
-  `{"verdict":{"approved":false,"warnings":[{"cut_short":{"missing_from_end":TAIL}}],"rows":ROWS,"columns":{}}}`
-    .replace("TAIL", "{tail}")
-    .replace("ROWS", counts(tail))
-}
-
-test "a lost tail of over 100 rows is cut short, even within the share" with scenarios {
-  with_server(() => {
-    expect verdict_on(5, none, id => id <= 9899)
-      == `{"verdict":{"approved":false,"warnings":[{"cut_short":{"missing_from_end":101}}],"rows":{"old":10000,"new":9899,"added":0,"removed":101,"changed":0,"unchanged":9899},"columns":{}}}`
-    expect verdict_on(5, "101", id => id <= 9899) == approved(101)
-  })
-}
-
-test "a batch that uses up both allowances is approved" with scenarios {
-  with_server(() => {
-    expect verdict_on(5, none, id => id <= 9900) == approved(100)
-    expect verdict_on(5, none, id => 401 <= id <= 9900) == approved(500)
-  })
-}
-
-test "a job can insist on its very last row" with scenarios {
-  with_server(() => {
-    expect verdict_on(5, "0", id => id != 10_000) == cut_short(1)
-    expect verdict_on(5, "0", id => id != 9999) == approved(1)
-  })
-}
-
-test "an allowed tail doesn't excuse the share, and two reasons give one warning" with scenarios {
-  with_server(() => {
-    expect verdict_on(5, "5000", id => id <= 9000) == cut_short(1000)
-    expect verdict_on(5, none, id => id <= 9000) == cut_short(1000)
-  })
-}
-
-test "a share of 100 doesn't excuse the tail" with scenarios {
-  with_server(() => {
-    expect verdict_on(100, none, _ => false) == cut_short(10_000)
-    expect verdict_on(100, "10000", _ => false) == approved(10_000)
-  })
-}
-
-test "a tail's allowance that's negative or a fraction is refused" with scenarios {
-  (tail, reason) = each(("-1", "must be at least 0"), ("2.5", "must be a whole number"))
-  with_server(() => {
-    expect send("job", [priced_setup(5, tail).trim_end()])
-      == [refused("bad_message", `"compare.max_missing_from_end": ` + reason, 1), closed]
-  })
-}
-
 fn unfinished(exports: Str) -> Text {
   message = "the input stopped before the end of {exports}"
   json
@@ -492,7 +394,7 @@ fn for_each_key(keys: Size, template: Str) -> Text {
 fn send_doubled(keys: Size, closes: Bool) -> net.Conn {
   rows = for_each_key(keys, `{"old":["SKU","1.00"]}` + "\n" + `{"new":["SKU","2.00"]}`)
   job = connect()
-  job.add("{priced_setup(50, none)}{rows}{end_old}\n{end_new}\n")
+  job.add("{Setup {}.line()}\n{rows}{end_old}\n{end_new}\n")
   if closes { Net.shutdown(job) }
   job
 }
@@ -613,7 +515,7 @@ test "the time that replies wait doesn't make a job idle, even in the middle of 
 
 // A batch that lacks only the end of its new export.
 fn repricing() -> Text {
-  priced_setup(5, none) + [`{"old":["A","1"]}`, `{"new":["A","2"]}`, end_old, ""].join("\n")
+  Setup { max_removed_percent: "5" }.input([row("old", "A,1"), row("new", "A,2"), end_old])
 }
 
 const repriced = `{"changed":{"key":{"sku":"A"},"fields":{"price":{"from":"1","to":"2"}}}}`

@@ -1,0 +1,102 @@
+// How many rows a batch may remove, in all and from its end.
+import json
+import server/scenarios
+import ./batches { Setup, end_new, end_old, priced_ready, row }
+import ./job { closed, refused, send, with_server }
+
+fn allowing(share: Int, tail: Text? = none) -> Setup {
+  Setup { max_removed_percent: "{share}", max_missing_from_end: tail }
+}
+
+// The old export has this many rows, from K00001, and the new one has those that are kept. Checks
+// that all the others are removed, and returns the verdict.
+fn verdict_on(rows: Size, setup: Setup, is_kept: fn(Int) -> Bool) -> Text {
+  removal = `{"removed":{"key":{"sku":"SKU"},"fields":{"price":"1"}}}`
+  var lines = List<Text>(), expected: List<Text> = [priced_ready]
+  for id in 1..=rows {
+    sku = "K{id.zero_pad(5)}"
+    lines.push(row("old", "{sku},1"))
+    if is_kept(id) {
+      lines.push(row("new", "{sku},1"))
+    } else {
+      expected.push(removal.replace("SKU", sku))
+    }
+  }
+
+  var received = setup.run(lines + [end_old, end_new])
+  closing = received.pop() else panic("the server sent nothing")
+  expect received == expected
+  closing
+}
+
+// The verdict on a batch whose only changes are removals.
+fn removal_verdict(rows: Int, removed: Int, warnings: [Text]) -> Text {
+  counts = json.object()
+    .int("old", rows)
+    .int("new", rows - removed)
+    .int("added", 0)
+    .int("removed", removed)
+    .int("changed", 0)
+    .int("unchanged", rows - removed)
+  closing = json.object()
+    .bool("approved", warnings.is_empty())
+    .raw_list("warnings", warnings)
+    .object("rows", counts)
+    .raw("columns", `{}`)
+  json.object().object("verdict", closing).finish()
+}
+
+fn approved(removed: Int, of: Int) -> Text { removal_verdict(of, removed, []) }
+
+// The verdict on an export that lacks just this many rows, all at its end.
+fn cut_short(lost: Int, of: Int) -> Text {
+  removal_verdict(of, lost, [`{"cut_short":{"missing_from_end":N}}`.replace("N", "{lost}")])
+}
+
+test "a lost tail of over 100 rows is cut short, even within the share" with scenarios {
+  with_server(() => {
+    expect verdict_on(10_000, allowing(5), id => id <= 9899)
+      == `{"verdict":{"approved":false,"warnings":[{"cut_short":{"missing_from_end":101}}],"rows":{"old":10000,"new":9899,"added":0,"removed":101,"changed":0,"unchanged":9899},"columns":{}}}`
+    expect verdict_on(10_000, allowing(5, tail: "101"), id => id <= 9899)
+      == approved(101, of: 10_000)
+  })
+}
+
+test "a batch that uses up both allowances is approved" with scenarios {
+  with_server(() => {
+    expect verdict_on(10_000, allowing(5), id => id <= 9900) == approved(100, of: 10_000)
+    expect verdict_on(10_000, allowing(5), id => 401 <= id <= 9900) == approved(500, of: 10_000)
+  })
+}
+
+test "a job can insist on its very last row" with scenarios {
+  with_server(() => {
+    expect verdict_on(10_000, allowing(5, tail: "0"), id => id != 10_000)
+      == cut_short(1, of: 10_000)
+    expect verdict_on(10_000, allowing(5, tail: "0"), id => id != 9999) == approved(1, of: 10_000)
+  })
+}
+
+test "an allowed tail doesn't excuse the share, and two reasons give one warning" with scenarios {
+  with_server(() => {
+    expect verdict_on(10_000, allowing(5, tail: "5000"), id => id <= 9000)
+      == cut_short(1000, of: 10_000)
+    expect verdict_on(10_000, allowing(5), id => id <= 9000) == cut_short(1000, of: 10_000)
+  })
+}
+
+test "a share of 100 doesn't excuse the tail" with scenarios {
+  with_server(() => {
+    expect verdict_on(10_000, allowing(100), _ => false) == cut_short(10_000, of: 10_000)
+    expect verdict_on(10_000, allowing(100, tail: "10000"), _ => false)
+      == approved(10_000, of: 10_000)
+  })
+}
+
+test "a tail's allowance that's negative or a fraction is refused" with scenarios {
+  (tail, reason) = each(("-1", "must be at least 0"), ("2.5", "must be a whole number"))
+  with_server(() => {
+    expect send("job", [allowing(5, tail).line()])
+      == [refused("bad_message", `"compare.max_missing_from_end": ` + reason, 1), closed]
+  })
+}
