@@ -4,22 +4,18 @@ import net
 import tasks
 import server/scenarios { checkpoint, close, send_sigterm, wait, write_bytes }
 import ./scenes/batches { Setup, end_new, end_old, next, priced_ready, row }
+import ./scenes/bolt_catalog {
+  bolts, bolts_ready, lone_removal, lone_removal_replies, new_bolt, old_bolt,
+}
 import ./scenes/job { closed, connect, read_rest, refused, send, send_and_close, with_server }
-
-const setup = `{"compare":{"columns":{"old":["sku","name","price"],"new":["price","sku","name"],"key":["sku"]},"max_removed_percent":25}}`
-const ready = `{"ready":{"key":["sku"],"compared":["price","name"]}}`
-
-fn old_row(sku: Str) -> Text { json.object().texts("old", [sku, "Bolt", "0.10"]).finish() }
-
-fn new_row(sku: Str) -> Text { json.object().texts("new", ["0.10", sku, "Bolt"]).finish() }
 
 test "each change is sent as soon as it's known, and the verdict comes last" with scenarios {
   with_server(() => {
-    expect send("job", [setup]) == [ready]
-    expect send("job", [old_row("A"), old_row("B"), old_row("D"), old_row("E")]) == []
-    expect send("job", [`{"new":["0.12","A","Bolt"]}`])
+    expect send("job", [bolts.line()]) == [bolts_ready]
+    expect send("job", [old_bolt("A"), old_bolt("B"), old_bolt("D"), old_bolt("E")]) == []
+    expect send("job", [row("new", "0.12,A,Bolt")])
       == [`{"changed":{"key":{"sku":"A"},"fields":{"price":{"from":"0.10","to":"0.12"}}}}`]
-    expect send("job", [`{"new":["0.05","C","Nut \"M4\"\n"]}`, new_row("D"), new_row("E")]) == [
+    expect send("job", [`{"new":["0.05","C","Nut \"M4\"\n"]}`, new_bolt("D"), new_bolt("E")]) == [
       `{"removed":{"key":{"sku":"B"},"fields":{"price":"0.10","name":"Bolt"}}}`,
       `{"added":{"key":{"sku":"C"},"fields":{"price":"0.05","name":"Nut \"M4\"\n"}}}`,
     ]
@@ -34,9 +30,12 @@ test "each change is sent as soon as it's known, and the verdict comes last" wit
 test "renamed, reordered and ignored columns aren't changes" with scenarios {
   with_server(() => {
     expect send("job", [
-      `{"compare":{"columns":{"old":["id","title","fax"],"new":["seen","name","sku"],"renamed":{"id":"sku","title":"name"},"key":["sku"],"ignore":["fax","seen"]},"max_removed_percent":0}}`,
-      `{"old":["A","Bolt","555"]}`,
-      `{"new":["today","Bolt","A"]}`,
+      Setup {
+        columns: `{"old":["id","title","fax"],"new":["seen","name","sku"],"renamed":{"id":"sku","title":"name"},"key":["sku"],"ignore":["fax","seen"]}`,
+        max_removed_percent: "0",
+      }.line(),
+      row("old", "A,Bolt,555"),
+      row("new", "today,Bolt,A"),
       end_old,
       end_new,
     ])
@@ -50,10 +49,10 @@ test "renamed, reordered and ignored columns aren't changes" with scenarios {
 
 test "a job can ask which export to send next" with scenarios {
   with_server(() => {
-    expect send("job", [setup, next]) == [ready, `{"need":"old"}`]
-    expect send("job", [old_row("A"), old_row("B"), next]) == [`{"need":"new"}`]
-    expect send("job", [new_row("A"), next]) == [`{"need":"new"}`]
-    expect send("job", [new_row("B"), next]) == [`{"need":"old"}`]
+    expect send("job", [bolts.line(), next]) == [bolts_ready, `{"need":"old"}`]
+    expect send("job", [old_bolt("A"), old_bolt("B"), next]) == [`{"need":"new"}`]
+    expect send("job", [new_bolt("A"), next]) == [`{"need":"new"}`]
+    expect send("job", [new_bolt("B"), next]) == [`{"need":"old"}`]
     expect send("job", [end_old, next]) == [`{"need":"new"}`]
     expect send("job", [end_new, next]) == [
       `{"verdict":{"approved":true,"warnings":[],"rows":{"old":2,"new":2,"added":0,"removed":0,"changed":0,"unchanged":2},"columns":{}}}`,
@@ -64,19 +63,27 @@ test "a job can ask which export to send next" with scenarios {
 
 test "an export that was cut short isn't approved" with scenarios {
   with_server(() => {
-    expect send("job", [setup, old_row("A"), new_row("A"), end_new, old_row("B"), end_old]) == [
-      ready,
-      `{"removed":{"key":{"sku":"B"},"fields":{"price":"0.10","name":"Bolt"}}}`,
-      `{"verdict":{"approved":false,"warnings":[{"cut_short":{"missing_from_end":1}}],"rows":{"old":2,"new":1,"added":0,"removed":1,"changed":0,"unchanged":1},"columns":{}}}`,
-      closed,
-    ]
+    expect send("job", [
+      bolts.line(),
+      old_bolt("A"),
+      new_bolt("A"),
+      end_new,
+      old_bolt("B"),
+      end_old,
+    ])
+      == [
+        bolts_ready,
+        `{"removed":{"key":{"sku":"B"},"fields":{"price":"0.10","name":"Bolt"}}}`,
+        `{"verdict":{"approved":false,"warnings":[{"cut_short":{"missing_from_end":1}}],"rows":{"old":2,"new":1,"added":0,"removed":1,"changed":0,"unchanged":1},"columns":{}}}`,
+        closed,
+      ]
   })
 }
 
 test "a column that has gone blank isn't approved" with scenarios {
   with_server(() => {
-    expect send("job", [setup, old_row("A"), `{"new":["","A","Bolt"]}`, end_old, end_new]) == [
-      ready,
+    expect send("job", [bolts.line(), old_bolt("A"), row("new", ",A,Bolt"), end_old, end_new]) == [
+      bolts_ready,
       `{"changed":{"key":{"sku":"A"},"fields":{"price":{"from":"0.10","to":""}}}}`,
       `{"verdict":{"approved":false,"warnings":[{"blank_column":"price"}],"rows":{"old":1,"new":1,"added":0,"removed":0,"changed":1,"unchanged":0},"columns":{"price":{"changed":1,"had_value":1,"blanked":1}}}}`,
       closed,
@@ -86,28 +93,28 @@ test "a column that has gone blank isn't approved" with scenarios {
 
 test "a bad line ends the batch with no verdict" with scenarios {
   (line, code, message) = each(
-    (old_row("A"), "out_of_order", "the export's previous row has a later key"),
-    (old_row("B"), "duplicate_key", "the export's previous row has the same key"),
-    (`{"new":["B"]}`, "bad_row", "the row has 1 cell, not 3"),
+    (old_bolt("A"), "out_of_order", "the export's previous row has a later key"),
+    (old_bolt("B"), "duplicate_key", "the export's previous row has the same key"),
+    (row("new", "B"), "bad_row", "the row has 1 cell, not 3"),
     (`{"new":["0.10","B",null]}`, "bad_message", `"new[2]": is null`),
-    (setup, "bad_message", "the batch has already begun"),
+    (bolts.line(), "bad_message", "the batch has already begun"),
   )
   with_server(() => {
-    expect send("job", [setup, old_row("B"), line, end_old, end_new])
-      == [ready, refused(code, message, 3), closed]
+    expect send("job", [bolts.line(), old_bolt("B"), line, end_old, end_new])
+      == [bolts_ready, refused(code, message, 3), closed]
   })
 }
 
 test "an export can't go on after its end" with scenarios {
   with_server(() => {
-    expect send("job", [setup, end_old, each(old_row("A"), end_old), end_new])
-      == [ready, refused("bad_message", "that export has already ended", 3), closed]
+    expect send("job", [bolts.line(), end_old, each(old_bolt("A"), end_old), end_new])
+      == [bolts_ready, refused("bad_message", "that export has already ended", 3), closed]
   })
 }
 
 test "a shutdown tells a job that its batch is over" with scenarios {
   with_server(() => {
-    expect send("job", [setup, old_row("A"), end_old]) == [ready]
+    expect send("job", [bolts.line(), old_bolt("A"), end_old]) == [bolts_ready]
     since = checkpoint()
     send_sigterm()
     expect since.exit_codes() == [0]
@@ -122,11 +129,11 @@ test "a setup that can't be used is refused" with scenarios {
       `{"error":{"code":"bad_message","message":"must be JSON, but has a syntax error at byte 0","line":1}}`,
       closed,
     ]
-    expect send("c", [old_row("A")])
+    expect send("c", [old_bolt("A")])
       == [refused("bad_message", "the first message has to be compare", 1), closed]
-    expect send("d", [setup.replace(":25", ":100.5")])
+    expect send("d", [Setup { ..bolts, max_removed_percent: "100.5" }.line()])
       == [refused("bad_message", `"compare.max_removed_percent": must be 0 to 100`, 1), closed]
-    expect send("b", [setup.replace(`"price","sku"`, `"sku"`)]) == [
+    expect send("b", [bolts.line().replace(`"price","sku"`, `"sku"`)]) == [
       `{"error":{"code":"bad_columns","message":"the new export has no column 'price'","line":1}}`,
       closed,
     ]
@@ -142,18 +149,6 @@ test "a silent job is told why it's dropped" with scenarios {
   })
 }
 
-// A batch that removes the row with this key and keeps nothing.
-fn lone_removal(sku: Str) -> List<Text> { [setup, old_row(sku), end_old, end_new] }
-
-fn lone_removal_replies(sku: Str) -> List<Text> {
-  [
-    ready,
-    `{"removed":{"key":{"sku":"SKU"},"fields":{"price":"0.10","name":"Bolt"}}}`.replace("SKU", sku),
-    `{"verdict":{"approved":false,"warnings":[{"cut_short":{"missing_from_end":1}}],"rows":{"old":1,"new":0,"added":0,"removed":1,"changed":0,"unchanged":0},"columns":{}}}`,
-    closed,
-  ]
-}
-
 test "jobs that run at once each get their own answer" with scenarios {
   with_server(() => {
     replies = simulate(only: [], () => tasks.map_index(3, job => {
@@ -166,7 +161,7 @@ test "jobs that run at once each get their own answer" with scenarios {
 
 test "a job that drops mid-line leaves nothing behind" with scenarios {
   with_server(() => {
-    expect send("job", [setup, old_row("Z"), end_old]) == [ready]
+    expect send("job", [bolts.line(), old_bolt("Z"), end_old]) == [bolts_ready]
     expect write_bytes("job", `{"end":"ne`, 1s).bytes().is_empty()
     close("job")
     expect send("job", lone_removal("A")) == lone_removal_replies("A")
@@ -187,15 +182,18 @@ test "lines may end in CR LF, and arrive a byte at a time" with scenarios {
 test "a key can have several columns, each sorted as text or as a number" with scenarios {
   with_server(() => {
     expect send("job", [
-      `{"compare":{"columns":{"old":["size","price","sku"],"new":["sku","size","price"],"key":["sku","size"],"numeric":["size"]},"max_removed_percent":100}}`,
-      `{"old":["9","0.10","10"]}`,
-      `{"old":["10","0.20","10"]}`,
-      `{"old":["2","0.30","9"]}`,
+      Setup {
+        columns: `{"old":["size","price","sku"],"new":["sku","size","price"],"key":["sku","size"],"numeric":["size"]}`,
+        max_removed_percent: "100",
+      }.line(),
+      row("old", "9,0.10,10"),
+      row("old", "10,0.20,10"),
+      row("old", "2,0.30,9"),
       end_old,
-      `{"new":["10","10","0.25"]}`,
-      `{"new":["9","2","0.30"]}`,
-      `{"new":["9","10","0.40"]}`,
-      `{"new":["9","9","0.50"]}`,
+      row("new", "10,10,0.25"),
+      row("new", "9,2,0.30"),
+      row("new", "9,10,0.40"),
+      row("new", "9,9,0.50"),
     ])
       == [
         `{"ready":{"key":["sku","size"],"compared":["price"]}}`,
@@ -214,8 +212,9 @@ test "a share's last decimal place decides the verdict" with scenarios {
     ("33.3333", `{"verdict":{"approved":false,"warnings":[{"cut_short":{"missing_from_end":1}}],`),
   )
   with_server(() => {
-    expect send("job", [setup.replace(":25", ":{share}")]) == [ready]
-    expect send("job", [old_row("A"), new_row("A"), old_row("B"), new_row("B"), old_row("C")]) == []
+    expect send("job", [Setup { ..bolts, max_removed_percent: share }.line()]) == [bolts_ready]
+    expect send("job", [old_bolt("A"), new_bolt("A"), old_bolt("B"), new_bolt("B"), old_bolt("C")])
+      == []
     expect send("job", [end_old, end_new]) == [
       `{"removed":{"key":{"sku":"C"},"fields":{"price":"0.10","name":"Bolt"}}}`,
       closing
@@ -231,7 +230,7 @@ test "a share that's negative or too fine is refused, and not rounded" with scen
     ("-0.0001", "must be 0 to 100"),
   )
   with_server(() => {
-    expect send("job", [setup.replace(":25", ":{share}")])
+    expect send("job", [Setup { ..bolts, max_removed_percent: share }.line()])
       == [refused("bad_message", `"compare.max_removed_percent": ` + reason, 1), closed]
   })
 }
@@ -240,10 +239,10 @@ test "a share that's negative or too fine is refused, and not rounded" with scen
 // and a row follows that for each mebibyte, padded with spaces.
 fn changed_rows(mebibytes: Int) -> Text {
   padding = " ".repeat((1 << 20) - 200)
-  var lines = "{setup}\n{old_row("00")}\n" + `{"new":["` + "x".repeat(1 << 17) + `","00","Bolt"]}`
+  var lines = "{bolts.line()}\n{old_bolt("00")}\n" + row("new", "{"x".repeat(1 << 17)},00,Bolt")
   for at in 1..=mebibytes {
     sku = at.zero_pad(2)
-    lines.add("\n{old_row(sku)}\n{new_row(sku).replace("Bolt", "Nut")}")
+    lines.add("\n{old_bolt(sku)}\n{new_bolt(sku).replace("Bolt", "Nut")}")
     lines.add(padding)
   }
 
@@ -347,8 +346,8 @@ test "a job that's never still for a minute gets every reply, whatever its pace"
   // Two of these changes are more than the network holds.
   name = "x".repeat(40_000)
   skus = ["A", "B", "C", "D", "E", "F"]
-  rows = skus.map(sku => "{old_row(sku)}\n{new_row(sku).replace("Bolt", name)}\n")
-  batch = "{setup}\n{rows.join("")}{end_old}\n{end_new}\n"
+  rows = skus.map(sku => "{old_bolt(sku)}\n{new_bolt(sku).replace("Bolt", name)}\n")
+  batch = "{bolts.line()}\n{rows.join("")}{end_old}\n{end_new}\n"
   change = `{"changed":{"key":{"sku":"SKU"},"fields":{"name":{"from":"Bolt","to":"NAME"}}}}`
   changes = skus.map(sku => change.replace("SKU", sku).replace("NAME", name))
   closing = `{"verdict":{"approved":true,"warnings":[],"rows":{"old":6,"new":6,"added":0,"removed":0,"changed":6,"unchanged":0},"columns":{"name":{"changed":6,"had_value":6,"blanked":0}}}}`
@@ -369,7 +368,7 @@ test "a job that's never still for a minute gets every reply, whatever its pace"
 
     // What's left is read just as slowly.
     while Net.read(job, edit received, 1 << 16) is :ok(_) { _ = tasks.sleep(55s) }
-    expect received == "{ready}\n{changes.join("\n")}\n{closing}\n"
+    expect received == "{bolts_ready}\n{changes.join("\n")}\n{closing}\n"
   })
 }
 
@@ -392,7 +391,7 @@ fn for_each_key(keys: Size, template: Str) -> Text {
 
 // Connects, and sends a whole batch in which every price has doubled.
 fn send_doubled(keys: Size, closes: Bool) -> net.Conn {
-  rows = for_each_key(keys, `{"old":["SKU","1.00"]}` + "\n" + `{"new":["SKU","2.00"]}`)
+  rows = for_each_key(keys, row("old", "SKU,1.00") + "\n" + row("new", "SKU,2.00"))
   job = connect()
   job.add("{Setup {}.line()}\n{rows}{end_old}\n{end_new}\n")
   if closes { Net.shutdown(job) }
@@ -524,9 +523,10 @@ test "a job that closes its side early is told which exports hadn't ended" with 
   with_server(() => {
     expect send_and_close(repricing()).lines()
       == [priced_ready, repriced, unfinished("the new export")]
-    expect send_and_close("{setup}\n{end_new}\n").lines() == [ready, unfinished("the old export")]
-    expect send_and_close("{setup}\n").lines()
-      == [ready, unfinished("the old export and the new export")]
+    expect send_and_close("{bolts.line()}\n{end_new}\n").lines()
+      == [bolts_ready, unfinished("the old export")]
+    expect send_and_close("{bolts.line()}\n").lines()
+      == [bolts_ready, unfinished("the old export and the new export")]
   })
 }
 
@@ -536,7 +536,7 @@ test "a last line with no line ending isn't read, and the job is told so" with s
       == [priced_ready, repriced, unterminated(5)]
     expect send_and_close("{repricing()}{end_new}\r").lines()
       == [priced_ready, repriced, unterminated(5)]
-    expect send_and_close(setup).lines() == [unterminated(1)]
+    expect send_and_close(bolts.line()).lines() == [unterminated(1)]
     expect send_and_close("{repricing()}{end_new}\n").lines() == [
       priced_ready,
       repriced,
@@ -547,8 +547,8 @@ test "a last line with no line ending isn't read, and the job is told so" with s
 
 test "a batch that has met another error keeps that error alone" with scenarios {
   with_server(() => {
-    expect send_and_close("{setup}\n{setup}\n{each("", end_old)}").lines()
-      == [ready, refused("bad_message", "the batch has already begun", 2)]
+    expect send_and_close("{bolts.line()}\n{bolts.line()}\n{each("", end_old)}").lines()
+      == [bolts_ready, refused("bad_message", "the batch has already begun", 2)]
   })
 }
 
@@ -558,7 +558,7 @@ test "a connection that closes without sending a byte gets nothing" with scenari
 
 test "a job that speaks another protocol is told what's wrong too" with scenarios {
   with_server(() => {
-    expect send_and_close("POST / HTTP/1.1\r\n\r\n{setup}\n").lines()
+    expect send_and_close("POST / HTTP/1.1\r\n\r\n{bolts.line()}\n").lines()
       == [refused("bad_message", "must be JSON, but has a syntax error at byte 0", 1)]
     tls_hello: List<u8> = [0x16, 3, 1, 2, 0, 1, 0, 1, 0xfc, 3, 3]
     expect send_and_close(tls_hello).lines() == [unterminated(1)]
@@ -584,7 +584,7 @@ test "a job that's still writing after its batch was refused gets the error" wit
     job.add("{repricing()}{end_old}\n")
     for sku in ["B", "C", "D"] {
       _ = tasks.sleep(5s)
-      job.add("{json.object().texts("new", [sku, "1"]).finish()}\n")
+      job.add("{row("new", "{sku},1")}\n")
     }
 
     _ = Net.shutdown(job)
