@@ -45,3 +45,21 @@ pub fn refused(code: Str, message: Str, line: Int) -> Text {
   error = json.object().text("code", code).text("message", message).int("line", line)
   json.object().object("error", error).finish()
 }
+
+// The reply to a job that closed its side before these exports had ended.
+pub fn unfinished(exports: Str) -> Text {
+  message = "the input stopped before the end of {exports}"
+  json
+    .object()
+    .object("error", json.object().text("code", "unfinished").text("message", message))
+    .finish()
+}
+
+// The reply to a job that closed its side in the middle of this line.
+pub fn unterminated(line: Int) -> Text {
+  refused("unfinished", "the line ending is missing, so the last line wasn't read", line)
+}
+
+// A generated pause, which is too short to make a job idle, and the size of a read or a write.
+pub type Seconds = Int where 0 <= it <= 55
+pub type Kilobytes = Int where 1 <= it <= 100
