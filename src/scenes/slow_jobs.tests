@@ -6,6 +6,10 @@ import ./batches { Setup, end_new, end_old, next, priced_ready, row }
 import ./bolt_catalog { bolts, bolts_ready, lone_removal, lone_removal_replies, new_bolt, old_bolt }
 import ./job { Kilobytes, Seconds, connect, read_rest, send, unfinished, unterminated, with_server }
 
+// A job has an hour to take its waiting replies, and a minute to send its next line.
+const almost_stalled = 59m
+const almost_idle = 55s
+
 // A batch in which every row has changed. Its first change is too large for the network to hold,
 // and a row follows that for each mebibyte, padded with spaces.
 fn changed_rows(mebibytes: Int) -> Text {
@@ -45,9 +49,9 @@ test "a job that writes more and reads late loses nothing" with scenarios {
   with_server(() => {
     job = connect()
     (_, received) = tasks.all(
-      () => net.write_counted(job, changed_rows(18), 10m),
+      () => net.write_counted(job, changed_rows(18), 2h),
       () => {
-        _ = tasks.sleep(55s)
+        _ = tasks.sleep(almost_stalled)
         read_rest(job)
       },
     )
@@ -88,7 +92,7 @@ test "a job that closes its side and reads late loses nothing" with scenarios {
     job = connect()
     job.add(changed_rows(1))
     _ = Net.shutdown(job)
-    _ = tasks.sleep(55s)
+    _ = tasks.sleep(almost_stalled)
     expect read_rest(job).lines().last()
       == `{"verdict":{"approved":true,"warnings":[],"rows":{"old":2,"new":2,"added":0,"removed":0,"changed":2,"unchanged":0},"columns":{"price":{"changed":1,"had_value":2,"blanked":0},"name":{"changed":1,"had_value":2,"blanked":0}}}}`
   })
@@ -100,7 +104,7 @@ test "a job that stops early and reads late gets its changes, and then the error
     job = connect()
     job.add(changed_rows(1).trim_suffix("{end_new}\n") + ending)
     _ = Net.shutdown(job)
-    _ = tasks.sleep(55s)
+    _ = tasks.sleep(almost_stalled)
     received = read_rest(job)
     expect received.lines().count(line => line.starts_with(`{"changed"`)) == 2
     expect received.lines()[3..] == [closing]
@@ -114,11 +118,11 @@ test "the time that replies wait doesn't make a job idle, even in the middle of 
     cut = batch.size - each(1, end_new.size + 1)
     job = connect()
     job.add(batch[..cut])
-    _ = tasks.sleep(59m)
+    _ = tasks.sleep(almost_stalled)
     (received, _) = tasks.all(
       () => read_rest(job),
       () => {
-        _ = tasks.sleep(55s)
+        _ = tasks.sleep(almost_idle)
         job.add(batch[cut..])
       },
     )
@@ -168,7 +172,7 @@ test "a job that's never still for a minute gets every reply, whatever its pace"
     if written < batch.size { job.add(batch.bytes[written..]) }
 
     // What's left is read just as slowly.
-    while Net.read(job, edit received, 1 << 16) is :ok(_) { _ = tasks.sleep(55s) }
+    while Net.read(job, edit received, 1 << 16) is :ok(_) { _ = tasks.sleep(almost_idle) }
     expect received == "{bolts_ready}\n{changes.join("\n")}\n{closing}\n"
   })
 }
@@ -267,7 +271,7 @@ test "a job that writes on and reads late gets its closing message, even in a sh
     // These replies have all been written, but some are still in the server's system.
     job = send_doubled(500, closes: false)
     for _ in 0..3 {
-      _ = tasks.sleep(59m)
+      _ = tasks.sleep(almost_stalled)
       job.add("{next.pad_end(100_000)}\n")
     }
 
