@@ -1,7 +1,8 @@
 // A verdict's counts by column, blank columns, and what `checks` can ask of a column.
 import server/scenarios
-import ./batches { Setup, exports, lone_error, verdict_part, warnings }
-import ./job { refused, with_server }
+import ./batches { Setup, end_new, end_old, exports, lone_error, row, verdict_part, warnings }
+import ./bolt_catalog { bolts, bolts_ready, old_bolt }
+import ./job { closed, refused, send, with_server }
 
 const shop_columns = `{"old":["sku","price","note"],"new":["sku","price","note"],"key":["sku"]}`
 
@@ -118,6 +119,17 @@ test "checks that are misspelled, mistyped or out of range are refused" with sce
   )
   with_server(() => {
     expect lone_error(shop_replies(shop(), checks)) == ("bad_message", 1)
+  })
+}
+
+test "a column that has gone blank isn't approved" with scenarios {
+  with_server(() => {
+    expect send("job", [bolts.line(), old_bolt("A"), row("new", ",A,Bolt"), end_old, end_new]) == [
+      bolts_ready,
+      `{"changed":{"key":{"sku":"A"},"fields":{"price":{"from":"0.10","to":""}}}}`,
+      `{"verdict":{"approved":false,"warnings":[{"blank_column":"price"}],"rows":{"old":1,"new":1,"added":0,"removed":0,"changed":1,"unchanged":0},"columns":{"price":{"changed":1,"had_value":1,"blanked":1}}}}`,
+      closed,
+    ]
   })
 }
 

@@ -1,7 +1,54 @@
 // How the columns of the two exports are matched up.
 import server/scenarios
-import ./batches { Setup, exports, priced_ready }
-import ./job { refused, with_server }
+import ./batches { Setup, end_new, end_old, exports, priced_ready, row }
+import ./job { closed, refused, send, with_server }
+
+test "renamed, reordered and ignored columns aren't changes" with scenarios {
+  with_server(() => {
+    expect send("job", [
+      Setup {
+        columns: `{"old":["id","title","fax"],"new":["seen","name","sku"],"renamed":{"id":"sku","title":"name"},"key":["sku"],"ignore":["fax","seen"]}`,
+        max_removed_percent: "0",
+      }.line(),
+      row("old", "A,Bolt,555"),
+      row("new", "today,Bolt,A"),
+      end_old,
+      end_new,
+    ])
+      == [
+        `{"ready":{"key":["sku"],"compared":["name"]}}`,
+        `{"verdict":{"approved":true,"warnings":[],"rows":{"old":1,"new":1,"added":0,"removed":0,"changed":0,"unchanged":1},"columns":{}}}`,
+        closed,
+      ]
+  })
+}
+
+test "a key can have several columns, each sorted as text or as a number" with scenarios {
+  with_server(() => {
+    expect send("job", [
+      Setup {
+        columns: `{"old":["size","price","sku"],"new":["sku","size","price"],"key":["sku","size"],"numeric":["size"]}`,
+        max_removed_percent: "100",
+      }.line(),
+      row("old", "9,0.10,10"),
+      row("old", "10,0.20,10"),
+      row("old", "2,0.30,9"),
+      end_old,
+      row("new", "10,10,0.25"),
+      row("new", "9,2,0.30"),
+      row("new", "9,10,0.40"),
+      row("new", "9,9,0.50"),
+    ])
+      == [
+        `{"ready":{"key":["sku","size"],"compared":["price"]}}`,
+        `{"removed":{"key":{"sku":"10","size":"9"},"fields":{"price":"0.10"}}}`,
+        `{"changed":{"key":{"sku":"10","size":"10"},"fields":{"price":{"from":"0.20","to":"0.25"}}}}`,
+        `{"added":{"key":{"sku":"9","size":"10"},"fields":{"price":"0.40"}}}`,
+        refused("out_of_order", "the export's previous row has a later key", 9),
+        closed,
+      ]
+  })
+}
 
 test "ignored columns may share a name, and each still needs a cell" with scenarios {
   setup = Setup {

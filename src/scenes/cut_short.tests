@@ -1,8 +1,9 @@
 // How many rows a batch may remove, in all and from its end.
 import json
 import server/scenarios
-import ./batches { Setup, end_new, end_old, priced_ready, row }
-import ./job { closed, refused, send, with_server }
+import ./batches { Setup, end_new, end_old, priced_ready, row, warnings }
+import ./bolt_catalog { bolts, bolts_ready, new_bolt, old_bolt }
+import ./job { closed, send, with_server }
 
 fn allowing(share: Int, tail: Text? = none) -> Setup {
   Setup { max_removed_percent: "{share}", max_missing_from_end: tail }
@@ -53,6 +54,43 @@ fn cut_short(lost: Int, of: Int) -> Text {
   removal_verdict(of, lost, [`{"cut_short":{"missing_from_end":N}}`.replace("N", "{lost}")])
 }
 
+test "an export that was cut short isn't approved" with scenarios {
+  with_server(() => {
+    expect send("job", [
+      bolts.line(),
+      old_bolt("A"),
+      new_bolt("A"),
+      end_new,
+      old_bolt("B"),
+      end_old,
+    ])
+      == [
+        bolts_ready,
+        `{"removed":{"key":{"sku":"B"},"fields":{"price":"0.10","name":"Bolt"}}}`,
+        `{"verdict":{"approved":false,"warnings":[{"cut_short":{"missing_from_end":1}}],"rows":{"old":2,"new":1,"added":0,"removed":1,"changed":0,"unchanged":1},"columns":{}}}`,
+        closed,
+      ]
+  })
+}
+
+test "a share's last decimal place decides the verdict" with scenarios {
+  (share, closing) = each(
+    ("33.3334", `{"verdict":{"approved":true,"warnings":[],`),
+    ("33.3333", `{"verdict":{"approved":false,"warnings":[{"cut_short":{"missing_from_end":1}}],`),
+  )
+  with_server(() => {
+    expect send("job", [Setup { ..bolts, max_removed_percent: share }.line()]) == [bolts_ready]
+    expect send("job", [old_bolt("A"), new_bolt("A"), old_bolt("B"), new_bolt("B"), old_bolt("C")])
+      == []
+    expect send("job", [end_old, end_new]) == [
+      `{"removed":{"key":{"sku":"C"},"fields":{"price":"0.10","name":"Bolt"}}}`,
+      closing
+        + `"rows":{"old":3,"new":2,"added":0,"removed":1,"changed":0,"unchanged":2},"columns":{}}}`,
+      closed,
+    ]
+  })
+}
+
 test "a lost tail of over 100 rows is cut short, even within the share" with scenarios {
   with_server(() => {
     expect verdict_on(10_000, allowing(5), id => id <= 9899)
@@ -90,13 +128,5 @@ test "a share of 100 doesn't excuse the tail" with scenarios {
     expect verdict_on(10_000, allowing(100), _ => false) == cut_short(10_000, of: 10_000)
     expect verdict_on(10_000, allowing(100, tail: "10000"), _ => false)
       == approved(10_000, of: 10_000)
-  })
-}
-
-test "a tail's allowance that's negative or a fraction is refused" with scenarios {
-  (tail, reason) = each(("-1", "must be at least 0"), ("2.5", "must be a whole number"))
-  with_server(() => {
-    expect send("job", [allowing(5, tail).line()])
-      == [refused("bad_message", `"compare.max_missing_from_end": ` + reason, 1), closed]
   })
 }
