@@ -1,4 +1,5 @@
 // A verdict's counts by column, blank columns, and what `checks` can ask of a column.
+import json
 import server/scenarios
 import ./batches { Setup, end_new, end_old, exports, lone_error, row, verdict_part, warnings }
 import ./bolt_catalog { bolts, bolts_ready, old_bolt }
@@ -130,6 +131,30 @@ test "a column that has gone blank isn't approved" with scenarios {
       `{"verdict":{"approved":false,"warnings":[{"blank_column":"price"}],"rows":{"old":1,"new":1,"added":0,"removed":0,"changed":1,"unchanged":0},"columns":{"price":{"changed":1,"had_value":1,"blanked":1}}}}`,
       closed,
     ]
+  })
+}
+
+test "a zero-width or no-break space is blank" with scenarios {
+  price = each("\u{200b}", "\u{feff}", "\u{a0}")
+  with_server(() => {
+    replies = Setup {}.run(exports(["A,1.00"], ["A,{price}"]))
+    expect warnings(replies) == `[{"blank_column":"price"}]`
+    expect verdict_part(replies, "columns") == `{"price":{"changed":1,"had_value":1,"blanked":1}}`
+  })
+}
+
+test "any other invisible character is a value, unless it's a placeholder" with scenarios {
+  price = each("\u{0}", "\u{ad}", "\u{200e}")
+  lines = exports(["A,1.00"], ["A,{price}"])
+  checks = json.object().object("price", json.object().texts("placeholders", [price])).finish()
+  with_server(() => {
+    unchecked = Setup {}.run(lines)
+    expect warnings(unchecked) == `[]`
+    expect verdict_part(unchecked, "columns") == `{"price":{"changed":1,"had_value":1,"blanked":0}}`
+
+    checked = Setup { checks }.run(lines)
+    expect warnings(checked) == `[{"blank_column":"price"}]`
+    expect verdict_part(checked, "columns") == `{"price":{"changed":1,"had_value":1,"blanked":1}}`
   })
 }
 

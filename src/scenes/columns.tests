@@ -50,6 +50,38 @@ test "a key can have several columns, each sorted as text or as a number" with s
   })
 }
 
+test "keys sort by their UTF-8 bytes, however their JSON spells them" with scenarios {
+  // UTF-16 would sort these the other way round.
+  tilde = `{"old":["KEY","1.00"]}`.replace("KEY", "\u{ff5e}")
+  smile = `{"old":["KEY","1.00"]}`.replace("KEY", "\u{1f600}")
+  rest: List<Text> = [
+    end_old,
+    `{"new":["\uff5e","1.00"]}`,
+    `{"new":["\ud83d\ude00","1.00"]}`,
+    end_new,
+  ]
+  with_server(() => {
+    expect Setup {}.run([tilde, smile] + rest) == [
+      priced_ready,
+      `{"verdict":{"approved":true,"warnings":[],"rows":{"old":2,"new":2,"added":0,"removed":0,"changed":0,"unchanged":2},"columns":{}}}`,
+    ]
+    expect Setup {}.run([smile, tilde] + rest)
+      == [priced_ready, refused("out_of_order", "the export's previous row has a later key", 3)]
+  })
+}
+
+test "the key may be the only column" with scenarios {
+  setup = Setup { columns: `{"old":["sku"],"new":["sku"],"key":["sku"]}` }
+  with_server(() => {
+    expect setup.run(exports(["A", "B"], ["B", "C"])) == [
+      `{"ready":{"key":["sku"],"compared":[]}}`,
+      `{"removed":{"key":{"sku":"A"},"fields":{}}}`,
+      `{"added":{"key":{"sku":"C"},"fields":{}}}`,
+      `{"verdict":{"approved":true,"warnings":[],"rows":{"old":2,"new":2,"added":1,"removed":1,"changed":0,"unchanged":1},"columns":{}}}`,
+    ]
+  })
+}
+
 test "ignored columns may share a name, and each still needs a cell" with scenarios {
   setup = Setup {
     columns: `{"old":["sku","price","",""],"new":["","sku","","price",""],"key":["sku"],"ignore":[""]}`,

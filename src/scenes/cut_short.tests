@@ -1,7 +1,7 @@
 // How many rows a batch may remove, in all and from its end.
 import json
 import server/scenarios
-import ./batches { Setup, end_new, end_old, priced_ready, row, warnings }
+import ./batches { Setup, end_new, end_old, exports, priced_ready, row, verdict_part, warnings }
 import ./bolt_catalog { bolts, bolts_ready, new_bolt, old_bolt }
 import ./job { closed, send, with_server }
 
@@ -128,5 +128,24 @@ test "a share of 100 doesn't excuse the tail" with scenarios {
     expect verdict_on(10_000, allowing(100), _ => false) == cut_short(10_000, of: 10_000)
     expect verdict_on(10_000, allowing(100, tail: "10000"), _ => false)
       == approved(10_000, of: 10_000)
+  })
+}
+
+test "a cut value before a short tail is only held if no tail is allowed" with scenarios {
+  olds: List<Text> = ["A,129.00", "B,2.00"]
+  strict = allowing(50, tail: "0")
+  with_server(() => {
+    replies = allowing(50).run(exports(olds, ["A,12"]))
+    expect warnings(replies) == `[]`
+    expect verdict_part(replies, "rows")
+      == `{"old":2,"new":1,"added":0,"removed":1,"changed":1,"unchanged":0}`
+
+    expect warnings(strict.run(exports(olds, ["A,12"]))) == `[{"cut_short":{"missing_from_end":1}}]`
+
+    // A footer hides the tail even then.
+    with_footer = strict.run(exports(olds, ["A,12", "TOTAL,1"]))
+    expect warnings(with_footer) == `[]`
+    expect verdict_part(with_footer, "rows")
+      == `{"old":2,"new":2,"added":1,"removed":1,"changed":1,"unchanged":0}`
   })
 }

@@ -1,6 +1,6 @@
 // A bad setup or a bad line ends a batch with an error.
 import server/scenarios
-import ./batches { Setup, end_new, end_old, row }
+import ./batches { Setup, end_new, end_old, exports, lone_error, row, warnings }
 import ./bolt_catalog { bolts, bolts_ready, old_bolt }
 import ./job { closed, refused, send, send_and_close, unterminated, with_server }
 
@@ -37,6 +37,27 @@ test "a tail's allowance that's negative or a fraction is refused" with scenario
   with_server(() => {
     expect send("job", [Setup { max_missing_from_end: tail }.line()])
       == [refused("bad_message", `"compare.max_missing_from_end": ` + reason, 1), closed]
+  })
+}
+
+test "a tail's allowance is plain digits, and fits in 63 bits" with scenarios {
+  tail = each("100.0", `"100"`, "1e2", "9223372036854775808")
+  with_server(() => {
+    expect lone_error(Setup { max_missing_from_end: tail }.run(exports([], [])))
+      == ("bad_message", 1)
+    expect warnings(Setup { max_missing_from_end: "9223372036854775807" }.run(exports([], [])))
+      == `[]`
+  })
+}
+
+test "a misspelled setting is refused, and not passed over" with scenarios {
+  line = each(
+    Setup { skip_repeats: "true" }.line().replace("skip_repeats", "skip_repeat"),
+    Setup {}.line().replace(`"key"`, `"ignored":["price"],"key"`),
+  )
+  with_server(() => {
+    replies = send_and_close("{line}\n{end_old}\n{end_new}\n").lines().map(reply => copy reply)
+    expect lone_error(replies) == ("bad_message", 1)
   })
 }
 
