@@ -108,3 +108,40 @@ test "an ignored name doesn't excuse another that's listed twice" {
     ignore: ["name"],
   }) fails :repeated("name")
 }
+
+test "a setup with several faults is told of them in a fixed order" {
+  var columns = Columns {
+    old: ["title", "name", "fax", "sku", "sku"],
+    new: ["code", "name", "sku", "name"],
+    renamed: Map.of_pairs([("title", "name"), ("cost", "price")]),
+    key: [],
+    numeric: ["name"],
+    ignore: ["id", "seen"],
+  }
+
+  expect Layout(columns) fails :no_key
+  columns.key = ["id", "id"]
+  expect Layout(columns) fails :repeated("sku")
+  columns.old = ["title", "name", "fax", "sku"]
+  expect Layout(columns) fails :missing("cost", :old)
+  columns.renamed = Map.of_pairs([("title", "sku")])
+  expect Layout(columns) fails :repeated("sku")
+  columns.old = ["title", "name", "fax"]
+  expect Layout(columns) fails :repeated("name")
+  columns.new = ["code", "name", "sku"]
+  expect Layout(columns) fails :repeated("id")
+  columns.key = ["id"]
+  expect Layout(columns) fails :numeric_outside_key("name")
+  columns.numeric = []
+  expect Layout(columns) fails :ignored_key("id")
+  columns.ignore = ["seen"]
+  expect Layout(columns) fails :nothing_to_ignore("seen")
+  columns.ignore = []
+  expect Layout(columns) fails :missing("fax", :new)
+  columns.ignore = ["fax"]
+  expect Layout(columns) fails :missing("id", :old)
+  columns.key = ["sku"]
+  expect Layout(columns) fails :missing("code", :old)
+  columns.ignore = ["fax", "code"]
+  expect Layout(columns) succeeds
+}
