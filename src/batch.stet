@@ -3,8 +3,9 @@ part proofs/batch
 
 import ./applying { apply_all, changes_to, explains_all, fields_at, listed }
 import ./check { Check }
+import ./columns { Side }
 import ./export { Export, keys_rise }
-import ./layout { Layout, Side }
+import ./layout { Layout }
 import ./row { Change, Key, Row }
 import ./verdict { Allowances, Repeats, Tally, Verdict, columns_pass, is_within }
 import ./walk { Walk }

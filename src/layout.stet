@@ -1,81 +1,12 @@
-// Matches the columns of the two exports by name, so that their order doesn't matter.
-part proofs/layout
+// Where each export has the key and the compared columns. Rows are read through this, so the order
+// of their cells doesn't matter.
+part specs/layout, proofs/layout
 
-import json { Json }
+import ./columns { BadColumns, Columns, Side, positions, spells_number }
 import ./row { KeyPart, Row }
-
-// What a job says about its exports before it sends any rows. `renamed` maps a column's old name to
-// its new one, and the fields after it use the new names.
-pub data Columns is Json {
-  old: List<Text>,
-  new: List<Text>,
-  renamed: Map<Text, Text> = Map(),
-  key: List<Text>,
-  numeric: List<Text> = [],  // the key's columns that are sorted as whole numbers
-  ignore: List<Text> = [],
-}
-
-spec fn Columns.new_name(self, old_name: Text) -> Text { @renamed.get(old_name) else old_name }
-
-// One export's columns in the order of its cells, by their new names.
-pub spec fn Columns.names(self, side: Side) -> [Text] {
-  match side {
-    :old => @old.map(name => @new_name(name))
-    :new => @new
-  }
-}
-
-// All that README.md and NOTES.md ask of a setup's columns.
-pub spec fn Columns.is_good(self) -> Bool {
-  olds = @names(:old)
-  @key.size > 0
-    and repeats_only(olds, @ignore)
-    and repeats_only(@new, @ignore)
-    and repeats_only(@key, [])
-    and every name, _ in @renamed { @old.has(name) }
-    and every name in @key { olds.has(name) and @new.has(name) and not @ignore.has(name) }
-    and every name in @numeric { @key.has(name) }
-    and every name in @ignore { olds.has(name) or @new.has(name) }
-    and every name in olds { @new.has(name) or @ignore.has(name) }
-    and every name in @new { olds.has(name) or @ignore.has(name) }
-}
-
-pub spec fn Columns.compares(self, name: Text) -> Bool {
-  @new.has(name) and not @key.has(name) and not @ignore.has(name)
-}
-
-// Whether every name that's listed twice is one of those allowed.
-spec fn repeats_only(names: [Text], allowed: [Text]) -> Bool {
-  every i in 0..names.size, j in i + 1..names.size { names[i] != names[j] or allowed.has(names[i]) }
-}
-
-// All that they ask of a row: it isn't the header, and it has a cell for each column, with a whole
-// number in each numeric one.
-pub spec fn Columns.is_good_row(self, side: Side, cells: [Text]) -> Bool {
-  cells != (if side is :old { @old } else { @new })
-    and cells.size == @names(side).size
-    and every at, name in @names(side) {
-      if @numeric.has(name) { spells_number(cells[at]) }
-    }
-}
-
-spec fn spells_number(text: [u8]) -> Bool {
-  text.size > 0 and every byte in text { '0' <= byte <= '9' } and (text[0] != '0' or text.size == 1)
-}
-
-pub type Side = old | new
 
 // A column that both exports have, and its position in each.
 pub data Column { name: Text, old_at: Size, new_at: Size }
-
-// Whether its positions are the only ones that have its name, and it isn't ignored.
-spec fn Column.is_in(self, columns: Columns) -> Bool {
-  @old_at < columns.old.size
-    and @new_at < columns.new.size
-    and not columns.ignore.has(@name)
-    and every at, name in columns.old { (columns.new_name(name) == @name) == (at == @old_at) }
-    and every at, name in columns.new { (name == @name) == (at == @new_at) }
-}
 
 fn Column.position(self, side: Side) -> Size {
   match side {
@@ -98,60 +29,6 @@ pub type Layout {
     column.old_at < @old_header.size and column.new_at < @new_header.size
   }
   claim names_differ(@key) and names_differ(@compared)
-
-pub spec fn names_differ(columns: [Column]) -> Bool {
-  every i in 0..columns.size, j in i + 1..columns.size { columns[i].name != columns[j].name }
-}
-
-// The names of a row's cells, with the key's first.
-pub spec fn Layout.names(self) -> [Text] { (@key + @compared).map(column => column.name) }
-
-// Whether it says all that the job said of its columns.
-pub spec fn Layout.is_for(self, columns: Columns) -> Bool {
-  @fits(columns)
-    and @key.map(column => column.name) == columns.key
-    and every column in @compared { not columns.key.has(column.name) }
-    and @old_header == columns.old
-    and @new_header == columns.new
-    and every name: Text { @numeric.has(name) == columns.numeric.has(name) }
-}
-
-// Whether every column that isn't ignored is in both exports, and is compared or part of the key.
-spec fn Layout.fits(self, columns: Columns) -> Bool {
-  every column in @key { column.is_in(columns) }
-    and every column in @compared { column.is_in(columns) }
-    and every name in columns.new { columns.ignore.has(name) or @covers(name) }
-    and every name in columns.old {
-      columns.ignore.has(columns.new_name(name)) or @covers(columns.new_name(name))
-    }
-}
-
-spec fn Layout.covers(self, name: Text) -> Bool {
-  @key.any(column => column.name == name) or @compared.any(column => column.name == name)
-}
-
-pub type BadColumns =
-  | no_key
-  | repeated(Text)
-  | missing(name: Text, from: Side)
-  | numeric_outside_key(Text)
-  | ignored_key(Text)
-  | nothing_to_ignore(Text)
-  | nothing_to_check(Text)
-
-BadColumns is Shown {
-  fn text(self) -> Text {
-    match self {
-      :no_key => "the key needs at least one column"
-      :repeated(name) => "column '{name}' is listed twice"
-      :missing(name, side) => "the {side} export has no column '{name}'"
-      :numeric_outside_key(name) => "column '{name}' isn't part of the key, so it can't be numeric"
-      :ignored_key(name) => "column '{name}' is part of the key, so it can't be ignored"
-      :nothing_to_ignore(name) => "neither export has a column '{name}' to ignore"
-      :nothing_to_check(name) => "'{name}' isn't a compared column, so it can't have checks"
-    }
-  }
-}
 
 pub fn Layout.new(columns: Columns) -> Layout {
   claim if succeeds { result.is_for(columns) }
@@ -211,65 +88,6 @@ pub fn Layout.confirm_checked(self, names: [Text]) {
   }
 }
 
-// The old export's positions by their new names. The renames all happen at once, so two columns can
-// swap names. Each name is renamed just once, since thousands of columns may share a long new name.
-fn Columns.old_positions(self) -> Map<Text, Size> {
-  claim if succeeds { is_index(result, @names(:old), @ignore) }
-  claim succeeds
-    == (repeats_only(@names(:old), @ignore) and every name, _ in @renamed { @old.has(name) })
-
-  ignored = Set.of(@ignore)
-  may_repeat = Set.of(@old).keys().filter(name => ignored.has(@renamed.get(name) else name))
-  prove every name in @old { may_repeat.has(name) == @ignore.has(@new_name(name)) }
-  prove if repeats_only(@names(:old), @ignore) { repeats_only(@old, may_repeat) }
-  listed = positions(@old, may_repeat)
-  for name, _ in @renamed {
-    if not listed.has(name) { fail BadColumns.missing(name, :old) }
-  }
-
-  var found = Map<Text, Size>()
-  for old_name, at in listed {
-    invariant every name, place in found {
-      place < @old.size and @new_name(@old[place]) == name and not _rest.has(@old[place])
-    }
-
-    invariant every done, place in listed {
-      _rest.has(done)
-        or (found.has(@new_name(done))
-          and (@ignore.has(@new_name(done)) or found.get(@new_name(done)) == place))
-    }
-
-    name = @renamed.get(old_name) else old_name
-    if found.has(name) and not ignored.has(name) { fail BadColumns.repeated(name) }
-    found[name] = at
-  }
-
-  prove is_index(found, @names(:old), @ignore)
-  found
-}
-
-// Whether it has just these names, each with a position, which is its only one unless it may
-// repeat.
-spec fn is_index(index: Map<Text, Size>, names: [Text], may_repeat: [Text]) -> Bool {
-  every at, name in names {
-    index.has(name) and (may_repeat.has(name) or index.get(name) == at)
-  } and every name, at in index { names.get(at) == name }
-}
-
-fn positions(names: [Text], may_repeat: [Text]) -> Map<Text, Size> {
-  claim if succeeds { is_index(result, names, may_repeat) }
-  claim succeeds == repeats_only(names, may_repeat)
-
-  allowed = Set.of(may_repeat)
-  var found = Map<Text, Size>()
-  for at, name in names {
-    if found.has(name) and not allowed.has(name) { fail BadColumns.repeated(name) }
-    found[name] = at
-  }
-
-  found
-}
-
 fn locate(
   names: [Text],
   old_positions: Map<Text, Size>,
@@ -326,27 +144,6 @@ fn Layout.header(self, side: Side) -> [Text] {
   }
 }
 
-pub spec fn Layout.can_read(self, side: Side, cells: [Text]) -> Bool {
-  cells.size == @header(side).size and cells != @header(side) and every column in @key {
-    if @numeric.has(column.name) {
-      cells.get(column.position(side)) is some(cell) and spells_number(cell)
-    }
-  }
-}
-
-pub spec fn Layout.shapes(self, rows: [Row]) -> Bool {
-  every row in rows { row.has_size(@key.size, @compared.size) }
-}
-
-pub spec fn Layout.picks(self, side: Side, cells: [Text], row: Row) -> Bool {
-  row.has_size(@key.size, @compared.size)
-    and every at, column in @compared { cells.get(column.position(side)) == row.fields[at] }
-    and every at, column in @key {
-      cells.get(column.position(side)) == row.key[at].text
-        and row.key[at].digits == if @numeric.has(column.name) { row.key[at].text.size } else { 0 }
-    }
-}
-
 fn Layout.key_part(self, column: Column, text: Str) -> KeyPart {
   if not @numeric.has(column.name) { return KeyPart { text } }
   if not is_whole_number(text) { fail BadRow.not_a_number(column.name) }
@@ -358,38 +155,4 @@ fn is_whole_number(text: Str) -> Bool {
   claim result == spells_number(text)
 
   text == "0" or (text.get(0) is some('1'..='9') and text.bytes.all(byte => byte.is_digit()))
-}
-
-// Every good row can be read, and no other can.
-pub proof fn reads_just_good_rows(columns: Columns, side: Side, cells: [Text]) {
-  claim if Layout(columns) returns layout {
-    layout.can_read(side, cells) == columns.is_good_row(side, cells)
-  }
-}
-
-// Whether two rows have the same cell under every name that isn't ignored, wherever it is in each.
-spec fn Columns.agree(self, old_cells: [Text], new_cells: [Text]) -> Bool {
-  every i, old_name in @old {
-    every j, name in @new {
-      if @new_name(old_name) == name and not @ignore.has(name) {
-        old_cells.get(i) == new_cells.get(j)
-      }
-    }
-  }
-}
-
-// Reordered columns alone never make two rows differ, and no other difference is overlooked.
-pub proof fn rows_match_by_name(columns: Columns, old_cells: [Text], new_cells: [Text]) {
-  claim if Layout(columns) returns layout
-      and layout.row(:old, old_cells) returns before
-      and layout.row(:new, new_cells) returns after {
-    (before == after) == columns.agree(old_cells, new_cells)
-  }
-
-  if Layout(columns) returns layout
-      and layout.row(:old, old_cells) returns before
-      and layout.row(:new, new_cells) returns after {
-    equal_rows_have_equal_cells(layout, old_cells, new_cells, before, after)
-    equal_cells_agree(layout, columns, old_cells, new_cells)
-  }
 }

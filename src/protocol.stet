@@ -1,7 +1,8 @@
 // The messages on the wire. Each is one line of JSON.
 import json { Json }
 import ./check { Check, Percent }
-import ./layout { Column, Columns, Layout, Side, names_differ }
+import ./columns { Columns, Side }
+import ./layout { Column, Layout, names_differ }
 import ./row { Change, Edit, Key, Row }
 import ./verdict { RowCount, Verdict }
 

@@ -5,8 +5,9 @@ import net
 import tasks
 import server/listener { Connection, EndReason }
 import ./batch { Batch }
+import ./columns { Side }
 import ./export { Misplaced }
-import ./layout { BadRow, Layout, Side }
+import ./layout { BadRow, Layout }
 import ./protocol { Refusal, Reply, Request, Setup }
 import ./sending
 import ./transcript { has_closing, is_earned }

@@ -1,8 +1,9 @@
 // What has to have passed between a job and the server for a verdict to be right. Only claims use
 // this. It speaks of the messages alone, and of nothing that the server keeps.
 import ./applying { explains_all }
+import ./columns { Columns, Side }
 import ./export { keys_rise }
-import ./layout { Columns, Layout, Side }
+import ./layout { Layout }
 import ./protocol { Reply, Request }
 import ./row { Change, Row }
 import ./verdict { Allowances, Verdict }

@@ -1,6 +1,6 @@
 // Walks two sorted exports together, and pairs up the rows that have the same key.
+import ./columns { Side }
 import ./export { Export }
-import ./layout { Side }
 import ./row { Pair, Row }
 
 pub type Walk { pub readonly old_export: Export, pub readonly new_export: Export }
