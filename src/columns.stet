@@ -1,5 +1,5 @@
 // What a job says of its exports' columns, and whether that can be used.
-part specs/columns
+part specs/columns, proofs/columns
 
 import json { Json }
 
@@ -39,53 +39,91 @@ BadColumns is Shown {
   }
 }
 
-// The old export's positions by their new names. The renames all happen at once, so two columns can
-// swap names. Each name is renamed just once, since thousands of columns may share a long new name.
-pub fn Columns.old_positions(self) -> Map<Text, Size> {
-  claim if succeeds { is_index(result, @names(:old), @ignore) }
+// Fails with the first fault that it finds.
+pub fn Columns.confirm_good(self) {
+  claim succeeds == @is_good()
+
+  if @key.is_empty() { fail BadColumns.no_key }
+  ignored = Set.of(@ignore)
+  olds = @renamed_olds(ignored)
+  news = distinct(@new, may_repeat: ignored)
+  key = distinct(@key, may_repeat: Set())
+
+  for name in @numeric {
+    if not key.has(name) { fail BadColumns.numeric_outside_key(name) }
+  }
+
+  for name in @ignore {
+    if key.has(name) { fail BadColumns.ignored_key(name) }
+    if not olds.has(name) and not news.has(name) { fail BadColumns.nothing_to_ignore(name) }
+  }
+
+  for name in olds {
+    if not news.has(name) and not ignored.has(name) { fail BadColumns.missing(name, :new) }
+  }
+
+  for name in @key {
+    if not olds.has(name) { fail BadColumns.missing(name, :old) }
+  }
+
+  for name in @new {
+    if not olds.has(name) and not ignored.has(name) { fail BadColumns.missing(name, :old) }
+  }
+}
+
+// The new names of the old export's columns. A name that the export lists twice is refused as the
+// job wrote it, and two that are renamed alike are refused by their new name.
+fn Columns.renamed_olds(self, ignored: Set<Text>) -> Set<Text> {
+  proved require every name: Text { ignored.has(name) == @ignore.has(name) }
+  claim if succeeds {
+    every name: Text { result.has(name) == @names(:old).has(name) }
+  }
+
   claim succeeds
     == (repeats_only(@names(:old), @ignore) and every name, _ in @renamed { @old.has(name) })
 
-  ignored = Set.of(@ignore)
-  may_repeat = Set.of(@old).keys().filter(name => ignored.has(@renamed.get(name) else name))
-  prove every name in @old { may_repeat.has(name) == @ignore.has(@new_name(name)) }
-  prove if repeats_only(@names(:old), @ignore) { repeats_only(@old, may_repeat) }
-  listed = positions(@old, may_repeat)
+  listed = distinct(@old, may_repeat: @before_renaming(ignored))
   for name, _ in @renamed {
     if not listed.has(name) { fail BadColumns.missing(name, :old) }
   }
 
-  var found = Map<Text, Size>()
-  for old_name, at in listed {
-    invariant every name, place in found {
-      place < @old.size and @new_name(@old[place]) == name and not _rest.has(@old[place])
-    }
+  renamed = listed.map(name => @rename(name))
+  proof renaming_repeats(self, listed.keys(), renamed)
+  distinct(renamed, may_repeat: ignored)
+}
 
-    invariant every done, place in listed {
-      _rest.has(done)
-        or (found.has(@new_name(done))
-          and (@ignore.has(@new_name(done)) or found.get(@new_name(done)) == place))
-    }
-
-    name = @renamed.get(old_name) else old_name
-    if found.has(name) and not ignored.has(name) { fail BadColumns.repeated(name) }
-    found[name] = at
+// The set of these names. Fails at the first one that comes again, unless it may.
+fn distinct(names: [Text], may_repeat: Set<Text>) -> Set<Text> {
+  claim succeeds == repeats_only(names, may_repeat.keys())
+  claim if succeeds {
+    every name: Text { result.has(name) == names.has(name) }
   }
 
-  prove is_index(found, @names(:old), @ignore)
+  var found = Set<Text>()
+  found.reserve(names.size)
+  for name in names {
+    if not found.add(name) and not may_repeat.has(name) { fail BadColumns.repeated(name) }
+  }
+
   found
 }
 
-pub fn positions(names: [Text], may_repeat: [Text]) -> Map<Text, Size> {
-  claim if succeeds { is_index(result, names, may_repeat) }
-  claim succeeds == repeats_only(names, may_repeat)
+// The renames all happen at once, so two columns can swap names.
+pub fn Columns.rename(self, old_name: Text) -> Text {
+  claim result == @new_name(old_name)
 
-  allowed = Set.of(may_repeat)
-  var found = Map<Text, Size>()
-  for at, name in names {
-    if found.has(name) and not allowed.has(name) { fail BadColumns.repeated(name) }
-    found[name] = at
+  @renamed.get(old_name) else old_name
+}
+
+// The old names that become any of these. Thousands of ignored columns may share a long new name,
+// so looking each of them up here is far cheaper than renaming it.
+pub fn Columns.before_renaming(self, new_names: Set<Text>) -> Set<Text> {
+  claim every name: Text { result.has(name) == new_names.has(@new_name(name)) }
+
+  var old_names = copy new_names
+  for old_name, name in @renamed {
+    if new_names.has(name) { old_names.add(old_name) } else { old_names.swap_remove(old_name) }
   }
 
-  found
+  old_names
 }

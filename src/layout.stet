@@ -2,7 +2,7 @@
 // of their cells doesn't matter.
 part specs/layout, proofs/layout
 
-import ./columns { BadColumns, Columns, Side, positions, spells_number }
+import ./columns { BadColumns, Columns, Side, spells_number }
 import ./row { KeyPart, Row }
 
 // A column that both exports have, and its position in each.
@@ -34,48 +34,57 @@ pub fn Layout.new(columns: Columns) -> Layout {
   claim if succeeds { result.is_for(columns) }
   claim succeeds == columns.is_good()
 
-  if columns.key.is_empty() { fail BadColumns.no_key }
-  spec old_names = columns.names(:old)
-  old_positions = columns.old_positions()
-  new_positions = positions(columns.new, may_repeat: columns.ignore)
-  key_positions = positions(columns.key, may_repeat: [])
+  columns.confirm_good()
   ignored = Set.of(columns.ignore)
-
-  for name in columns.numeric {
-    if not key_positions.has(name) { fail BadColumns.numeric_outside_key(name) }
-  }
-
-  prove every name in columns.numeric { key_positions.has(name) }
-  prove every name in columns.numeric { columns.key.has(name) }
-
-  for name in columns.ignore {
-    if key_positions.has(name) { fail BadColumns.ignored_key(name) }
-    if not old_positions.has(name) and not new_positions.has(name) {
-      fail BadColumns.nothing_to_ignore(name)
-    }
-  }
-
-  for name, _ in old_positions {
-    if not new_positions.has(name) and not ignored.has(name) { fail BadColumns.missing(name, :new) }
-  }
-
+  old_positions = renamed_positions(columns, ignored)
+  new_positions = positions(columns.new)
+  key_positions = positions(columns.key)
   compared = columns.new.filter(name => not key_positions.has(name) and not ignored.has(name))
-  layout = Layout {
+  Layout {
     key: locate(columns.key, old_positions, new_positions),
     compared: locate(compared, old_positions, new_positions),
     numeric: Set.of(columns.numeric),
     old_header: columns.old,
     new_header: columns.new,
   }
+}
 
-  prove every name in columns.key { not columns.ignore.has(name) }
-  prove every name in compared { not columns.ignore.has(name) }
-  prove every column in layout.key { column.is_in(columns) }
-  prove every column in layout.compared { column.is_in(columns) }
-  prove every name in columns.new { columns.ignore.has(name) or layout.covers(name) }
-  prove every name in old_names { columns.ignore.has(name) or columns.new.has(name) }
-  prove every at, name in columns.old { old_names[at] == columns.new_name(name) }
-  layout
+// The position of each old column that isn't ignored, by its new name.
+fn renamed_positions(columns: Columns, ignored: Set<Text>) -> Map<Text, Size> {
+  claim is_index(result, columns.names(:old), ignored.keys())
+
+  left_out = columns.before_renaming(ignored)
+  var found = Map<Text, Size>()
+  found.reserve(columns.new.size)
+  for at, name in columns.old {
+    if not left_out.has(name) { found[columns.rename(name)] = at }
+  }
+
+  found
+}
+
+fn positions(names: [Text]) -> Map<Text, Size> {
+  claim is_index(result, names, [])
+
+  var found = Map<Text, Size>()
+  found.reserve(names.size)
+  for at, name in names { found[name] = at }
+  found
+}
+
+fn locate(
+  names: [Text],
+  old_positions: Map<Text, Size>,
+  new_positions: Map<Text, Size>,
+) -> List<Column> {
+  proved require every name in names { old_positions.has(name) and new_positions.has(name) }
+  claim result.size == names.size and every at, column in result {
+    column.name == names[at]
+      and old_positions.get(column.name) == column.old_at
+      and new_positions.get(column.name) == column.new_at
+  }
+
+  names.map(name => Column { name, old_at: old_positions[name], new_at: new_positions[name] })
 }
 
 // Fails unless all of these columns are compared, since a check on any other would never warn.
@@ -86,28 +95,6 @@ pub fn Layout.confirm_checked(self, names: [Text]) {
   for name in names {
     if not compared.has(name) { fail BadColumns.nothing_to_check(name) }
   }
-}
-
-fn locate(
-  names: [Text],
-  old_positions: Map<Text, Size>,
-  new_positions: Map<Text, Size>,
-) -> List<Column> {
-  claim if succeeds {
-    result.size == names.size and every at, column in result {
-      column.name == names[at]
-        and old_positions.get(column.name) == column.old_at
-        and new_positions.get(column.name) == column.new_at
-    }
-  }
-
-  claim succeeds == every name in names { old_positions.has(name) and new_positions.has(name) }
-
-  names.map(name => Column {
-    name,
-    old_at: old_positions.get(name) else fail BadColumns.missing(name, :old),
-    new_at: new_positions.get(name) else fail BadColumns.missing(name, :new),
-  })
 }
 
 pub type BadRow = wrong_width(expected: Size, found: Size) | header | not_a_number(column: Text)

@@ -59,11 +59,3 @@ pub spec fn Columns.agree(self, old_cells: [Text], new_cells: [Text]) -> Bool {
     }
   }
 }
-
-// Whether it has just these names, each with a position, which is its only one unless it may
-// repeat.
-spec fn is_index(index: Map<Text, Size>, names: [Text], may_repeat: [Text]) -> Bool {
-  every at, name in names {
-    index.has(name) and (may_repeat.has(name) or index.get(name) == at)
-  } and every name, at in index { names.get(at) == name }
-}

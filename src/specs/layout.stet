@@ -41,6 +41,12 @@ spec fn Column.is_in(self, columns: Columns) -> Bool {
     and every at, name in columns.new { (name == @name) == (at == @new_at) }
 }
 
+// Whether it has a position for each of these names that isn't left out, and no wrong ones.
+spec fn is_index(index: Map<Text, Size>, names: [Text], left_out: [Text]) -> Bool {
+  every name in names { left_out.has(name) or index.has(name) }
+    and every name, at in index { names.get(at) == name }
+}
+
 pub spec fn Layout.can_read(self, side: Side, cells: [Text]) -> Bool {
   cells.size == @header(side).size and cells != @header(side) and every column in @key {
     if @numeric.has(column.name) {
