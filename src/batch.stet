@@ -2,12 +2,12 @@
 part proofs/batch
 
 import ./applying { apply_all, changes_to, explains_all, fields_at, listed }
-import ./check { Check }
+import ./allowances { Allowances, Check }
 import ./columns { Side }
 import ./export { Export, keys_rise }
 import ./layout { Layout }
 import ./row { Change, Key, Row }
-import ./verdict { Allowances, Repeats, Tally, Verdict, columns_pass, is_within }
+import ./verdict { Repeats, Tally, Verdict, columns_pass, is_within }
 import ./walk { Walk }
 
 pub type Batch {
@@ -171,12 +171,13 @@ pub fn Batch.verdict(self) -> Verdict? {
 
   // An empty export never gets a catalog wiped out, unless the job agreed to lose all of it.
   claim if result is some(closing) and @olds().size > 0 and @news().size == 0 {
-    not closing.approved or (@allowed().share == 100 and @olds().size <= @allowed().tail)
+    not closing.approved
+      or (@allowed().max_removed_percent == 100 and @olds().size <= @allowed().max_missing_from_end)
   }
 
   // Nor does one that broke off. It has to get as far as every old row but the last few.
   claim if result is some(closing) and closing.approved {
-    every at in 0..@olds().size - @allowed().tail {
+    every at in 0..@olds().size - @allowed().max_missing_from_end {
       any row in @news() { row.key >= @olds()[at].key }
     }
   }

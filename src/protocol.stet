@@ -1,10 +1,10 @@
 // The messages on the wire. Each is one line of JSON.
 import json { Json }
-import ./check { Check, Percent }
+import ./allowances { Check, Percent, RowCount }
 import ./columns { Columns, Side }
 import ./layout { Column, Layout, names_differ }
 import ./row { Change, Edit, Key, Row }
-import ./verdict { RowCount, Verdict }
+import ./verdict { Verdict }
 
 pub type Request = compare(Setup) | old(List<Text>) | new(List<Text>) | end(Side) | next
 

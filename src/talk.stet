@@ -4,6 +4,7 @@ part proofs/talk
 import net
 import tasks
 import server/listener { Connection, EndReason }
+import ./allowances { Allowances }
 import ./batch { Batch }
 import ./columns { Side }
 import ./export { Misplaced }
@@ -11,7 +12,7 @@ import ./layout { BadRow, Layout }
 import ./protocol { Refusal, Reply, Request, Setup }
 import ./sending
 import ./transcript { has_closing, is_earned }
-import ./verdict { Allowances, Verdict }
+import ./verdict { Verdict }
 import ./wire { Wire }
 
 // A connection with a full backlog of the widest rows and 16 MiB of unread lines was measured at
@@ -140,8 +141,8 @@ fn start(request: Request) -> Batch {
     columns = Layout(setup.columns)
     columns.confirm_checked(setup.checks.keys())
     allowed = Allowances {
-      share: setup.max_removed_percent,
-      tail: setup.max_missing_from_end,
+      max_removed_percent: setup.max_removed_percent,
+      max_missing_from_end: setup.max_missing_from_end,
       checks: setup.checks,
     }
 

@@ -1,12 +1,13 @@
 // What has to have passed between a job and the server for a verdict to be right. Only claims use
 // this. It speaks of the messages alone, and of nothing that the server keeps.
+import ./allowances { Allowances }
 import ./applying { explains_all }
 import ./columns { Columns, Side }
 import ./export { keys_rise }
 import ./layout { Layout }
 import ./protocol { Reply, Request }
 import ./row { Change, Row }
-import ./verdict { Allowances, Verdict }
+import ./verdict { Verdict }
 
 // What a talk's messages amount to.
 pub spec data Contents { layout: Layout, olds: List<Row>, news: List<Row>, changes: List<Change> }
@@ -38,8 +39,8 @@ pub spec fn Contents.earn(self, closing: Verdict, requests: [Request], replies: 
       rows_sent(requests, :new) - @news.size,
     )
     and closing.judges(@olds, @news, @layout.names(), Allowances {
-      share: setup.max_removed_percent,
-      tail: setup.max_missing_from_end,
+      max_removed_percent: setup.max_removed_percent,
+      max_missing_from_end: setup.max_missing_from_end,
       checks: setup.checks,
     })
 }

@@ -2,24 +2,11 @@
 part proofs/verdict
 
 import ./applying { fields_at }
-import ./check { Check, Percent }
-import ./column { ColumnCounts, ColumnTally, any_value, blanked_cells, changed_cells, valued_cells }
-import ./row { Pair, Row }
-
-pub type RowCount = Int where it >= 0
-
-// How much of the old export a job agrees to lose, and how far its columns may move. A batch has to
-// keep within all of them.
-pub data Allowances { share: Percent, tail: RowCount, checks: Map<Text, Check> = Map() }
-
-// What the job asked of this column.
-pub spec fn Allowances.asked_of(self, column: Text) -> Check { @checks.get(column) else Check {} }
-
-fn Allowances.check(self, column: Text) -> Check {
-  claim result == @asked_of(column)
-
-  @checks.get(column) else Check {}
+import ./allowances { Allowances, Check, Percent, is_over }
+import ./column_tally {
+  ColumnCounts, ColumnTally, any_value, blanked_cells, changed_cells, valued_cells,
 }
+import ./row { Pair, Row }
 
 pub data Counts {
   old: Size = 0,
@@ -103,7 +90,8 @@ pub spec fn is_within_share(olds: [Row], news: [Row], share: Percent) -> Bool {
 }
 
 pub spec fn is_within(olds: [Row], news: [Row], allowed: Allowances) -> Bool {
-  is_within_share(olds, news, allowed.share) and rows_past_end(olds, news) <= allowed.tail
+  is_within_share(olds, news, allowed.max_removed_percent)
+    and rows_past_end(olds, news) <= allowed.max_missing_from_end
 }
 
 // Whether the column has gone blank throughout, and the job didn't say that it may.
@@ -148,8 +136,8 @@ pub spec fn Warning.is_due(
   allowed: Allowances,
 ) -> Bool {
   match self {
-    :cut_short(tail) =>
-      not is_within(olds, news, allowed) and tail.missing_from_end == rows_past_end(olds, news)
+    :cut_short(cut) =>
+      not is_within(olds, news, allowed) and cut.missing_from_end == rows_past_end(olds, news)
     :blank_column(name) => any at in 0..columns.size {
       columns[at] == name and is_blanked(olds, news, at, allowed.asked_of(name))
     }
@@ -249,7 +237,8 @@ pub fn Tally.verdict(self) -> Verdict {
   }
 
   var warnings = List<Warning>()
-  if is_over(@allowed.share, @rows.removed, @rows.old) or @missing_from_end > @allowed.tail {
+  if is_over(@allowed.max_removed_percent, @rows.removed, @rows.old)
+      or @missing_from_end > @allowed.max_missing_from_end {
     warnings.push(:cut_short(CutShort { missing_from_end: @missing_from_end }))
   }
 
@@ -330,9 +319,4 @@ fn Tally.blanks_too_many(self, at: Size) -> Bool {
 
   share = @allowed.check(@columns[at]).max_blanked_percent else return false
   is_over(share, @by_column[at].kept.blanked, @by_column[at].kept.had_value)
-}
-
-// A Percent's units are millionths of the whole. Multiplying out avoids any rounding.
-fn is_over(share: Percent, count: Size, whole: Size) -> Bool {
-  i128(count) * 1_000_000 > i128(whole) * share.units
 }

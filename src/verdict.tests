@@ -1,10 +1,12 @@
+import ./allowances { RowCount }
 import ./row { KeyPart }
 
 // Each letter is a row in key order: - was removed, + added, ~ changed, and = is the same.
 fn judge(rows: Str, share: Percent, tail: RowCount = 100) -> Verdict {
   before = Row { key: [KeyPart { text: "k" }], fields: ["before"] }
   after = Row { key: [KeyPart { text: "k" }], fields: ["after"] }
-  var tally = Tally(["id", "note"], Allowances { share, tail })
+  var tally =
+    Tally(["id", "note"], Allowances { max_removed_percent: share, max_missing_from_end: tail })
   for letter in rows.bytes {
     tally.count(match letter {
       '-' => :only_old(before)
@@ -48,14 +50,10 @@ test "only removals after the last new row count against the tail's allowance" {
 
 test "with no old rows, nothing can be missing" { expect judge(each("", "+++"), 0).approved }
 
-test "the share is exact for the largest counts" {
-  expect not is_over(25, 1 << 54, 1 << 56)
-  expect is_over(25, (1 << 54) + 1, 1 << 56)
-}
-
 // Each row is written as "id,note". No key is in both exports, and any share may be removed.
 fn warnings_for(olds: [Str], news: [Str]) -> List<Warning> {
-  var tally = Tally(["id", "note"], Allowances { share: 100, tail: 100 })
+  var tally =
+    Tally(["id", "note"], Allowances { max_removed_percent: 100, max_missing_from_end: 100 })
   for line in olds { tally.count(:only_old(row_of(line))) }
   for line in news { tally.count(:only_new(row_of(line))) }
   tally.verdict().warnings

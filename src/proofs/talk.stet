@@ -30,8 +30,8 @@ spec fn has_told(batch: Batch, replies: [Reply]) -> Bool {
 spec fn is_set_up_by(batch: Batch, request: Request) -> Bool {
   request is :compare(setup)
     and is_layout_of(batch.layout, setup)
-    and batch.allowed().share == setup.max_removed_percent
-    and batch.allowed().tail == setup.max_missing_from_end
+    and batch.allowed().max_removed_percent == setup.max_removed_percent
+    and batch.allowed().max_missing_from_end == setup.max_missing_from_end
     and identical(batch.allowed().checks, setup.checks)
     and batch.skips_repeats() == setup.skip_repeats
 }

@@ -1,5 +1,5 @@
 // How one more pair changes each of a column's counts.
-part of column
+part of column_tally
 
 proof fn changed_after(olds: [Row], news: [Row], pair: Pair, at: Int) {
   require pair.follows(olds, news)

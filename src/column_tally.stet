@@ -1,7 +1,7 @@
 // Counts what happened to one column, without keeping its cells.
-part proofs/column
+part proofs/column_tally
 
-import ./check { Check }
+import ./allowances { Check }
 import ./row { Pair, Row }
 
 // These count only the kept rows, whose key is in both exports.
