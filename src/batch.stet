@@ -7,7 +7,8 @@ import ./columns { Side }
 import ./export { Export, keys_rise }
 import ./layout { Layout }
 import ./row { Change, Key, Row }
-import ./verdict { Repeats, Tally, Verdict, columns_pass, is_within }
+import ./tally { Tally }
+import ./verdict { Repeats, Verdict, columns_pass, is_within }
 import ./walk { Walk }
 
 pub type Batch {

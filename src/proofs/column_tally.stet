@@ -1,6 +1,8 @@
 // How one more pair changes each of a column's counts.
 part of column_tally
 
+import ../verdict { blanked_cells, cell_at, changed_cells, has_value, valued_cells }
+
 proof fn changed_after(olds: [Row], news: [Row], pair: Pair, at: Int) {
   require pair.follows(olds, news)
   claim changed_cells(olds + pair.olds(), news + pair.news(), at)

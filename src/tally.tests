@@ -1,4 +1,4 @@
-import ./allowances { RowCount }
+import ./allowances { Percent, RowCount }
 import ./row { KeyPart }
 
 // Each letter is a row in key order: - was removed, + added, ~ changed, and = is the same.
