@@ -106,8 +106,8 @@ fn Tally.blank_warnings(self) -> List<Warning> {
   }
 
   var warnings = List<Warning>()
-  for at, name in @columns {
-    if @has_gone_blank(at) { warnings.push(:blank_column(name)) }
+  for at, tally in @by_column {
+    if tally.has_gone_blank(@rows) { warnings.push(:blank_column(@columns[at])) }
   }
 
   warnings
@@ -121,9 +121,9 @@ fn Tally.limit_warnings(self) -> List<Warning> {
   }
 
   var warnings = List<Warning>()
-  for at, name in @columns {
-    if @changes_too_many(at) { warnings.push(:too_many_changed(name)) }
-    if @blanks_too_many(at) { warnings.push(:too_many_blanked(name)) }
+  for at, tally in @by_column {
+    if tally.changes_too_many(@rows) { warnings.push(:too_many_changed(@columns[at])) }
+    if tally.blanks_too_many() { warnings.push(:too_many_blanked(@columns[at])) }
   }
 
   warnings
@@ -139,26 +139,4 @@ fn Tally.changed_columns(self) -> Map<Text, ColumnCounts> {
   }
 
   by_name
-}
-
-// An export with no rows at all is cut short, and has no columns to call blank.
-fn Tally.has_gone_blank(self, at: Size) -> Bool {
-  claim result == is_blanked(@olds(), @news(), at, @allowed.asked_of(@columns[at]))
-
-  if @allowed.check(@columns[at]).may_go_blank { return false }
-  @by_column[at].has_old_value and not @by_column[at].has_new_value and @rows.new > 0
-}
-
-fn Tally.changes_too_many(self, at: Size) -> Bool {
-  claim result == has_too_many_changed(@olds(), @news(), at, @allowed.asked_of(@columns[at]))
-
-  share = @allowed.check(@columns[at]).max_changed_percent else return false
-  is_over(share, @by_column[at].kept.changed, @rows.old - @rows.removed)
-}
-
-fn Tally.blanks_too_many(self, at: Size) -> Bool {
-  claim result == has_too_many_blanked(@olds(), @news(), at, @allowed.asked_of(@columns[at]))
-
-  share = @allowed.check(@columns[at]).max_blanked_percent else return false
-  is_over(share, @by_column[at].kept.blanked, @by_column[at].kept.had_value)
 }
