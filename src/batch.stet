@@ -8,7 +8,7 @@ import ./export { Export, keys_rise }
 import ./layout { Layout }
 import ./row { Change, Key, Row }
 import ./tally { Tally }
-import ./verdict { Repeats, Verdict, columns_pass, is_within }
+import ./verdict { Repeats, Verdict }
 import ./walk { Walk }
 
 pub type Batch {
@@ -154,14 +154,8 @@ pub fn Batch.verdict(self) -> Verdict? {
   // A key that's the same has no change, and any other has one, which lists just what differs.
   claim if result is not none { explains_all(@reported, @olds(), @news()) }
 
-  // It's approved exactly if what's gone is within both allowances, and every column passes.
-  claim if result is some(closing) {
-    closing.approved
-      == (is_within(@olds(), @news(), @allowed())
-        and columns_pass(@olds(), @news(), @layout.names(), @allowed()))
-  }
-
-  // It has every warning that the rows call for and no other, and its counts are true.
+  // It's approved exactly if what's gone is within both allowances, and every column passes. It has
+  // every warning that the rows call for and no other, and its counts are true.
   claim if result is some(closing) {
     closing.judges(@olds(), @news(), @layout.names(), @allowed())
   }
@@ -184,7 +178,7 @@ pub fn Batch.verdict(self) -> Verdict? {
   }
 
   proof verdict.only_the_tail_is_unreached(@olds(), @news())
-  if @walk.is_finished() { Verdict { ..@tally.verdict(), repeats: @repeats() } } else { none }
+  if @walk.is_finished() { @tally.verdict(@repeats()) } else { none }
 }
 
 fn Batch.repeats(self) -> Repeats? {

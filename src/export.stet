@@ -74,11 +74,6 @@ pub fn Export.add(edit self, take row: Row) {
     @received() == old @received() + [old row] and @repeats == old @repeats
   }
 
-  claim succeeds
-    == (is_repeat
-      or (not old @has_ended
-        and not (old self).has_reached((old row).key)
-        and old @backlog + exact_weight(old row) <= max_backlog))
   claim succeeds == (is_repeat or (old self).can_take(old row))
   claim if fails { identical(self, old self) }
 

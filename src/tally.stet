@@ -5,8 +5,8 @@ import ./allowances { Allowances, is_over }
 import ./column_tally { ColumnTally }
 import ./row { Pair, Row }
 import ./verdict {
-  ColumnCounts, Counts, CutShort, Verdict, Warning, columns_pass, counts_columns,
-  has_too_many_blanked, has_too_many_changed, is_blanked, is_within, rows_past_end,
+  ColumnCounts, Counts, CutShort, Repeats, Verdict, Warning, counts_columns, has_too_many_blanked,
+  has_too_many_changed, is_blanked, rows_past_end,
 }
 
 pub type Tally {
@@ -68,15 +68,10 @@ pub fn Tally.count(edit self, pair: Pair) {
   @new_rows = proof_only(@new_rows + pair.news())
 }
 
-pub fn Tally.verdict(self) -> Verdict {
-  claim result.approved
-    == (is_within(@olds(), @news(), @allowed)
-      and columns_pass(@olds(), @news(), @columns, @allowed))
-  claim result.rows.are_of(@olds(), @news())
-  claim counts_columns(result.columns, @olds(), @news(), @columns, @allowed)
-  claim every warning: Warning {
-    result.warnings.has(warning) == warning.is_due(@olds(), @news(), @columns, @allowed)
-  }
+// A skipped row is never paired, so the caller has to count the repeats.
+pub fn Tally.verdict(self, repeats: Repeats?) -> Verdict {
+  claim result.judges(@olds(), @news(), @columns, @allowed)
+  claim result.repeats == repeats
 
   var warnings = List<Warning>()
   if is_over(@allowed.max_removed_percent, @rows.removed, @rows.old)
@@ -85,6 +80,8 @@ pub fn Tally.verdict(self) -> Verdict {
   }
 
   warnings += @blank_warnings() + @limit_warnings()
+
+  // So if there's no warning, every column passes.
   prove every at, name in @columns {
     check = @allowed.asked_of(name)
     (if is_blanked(@olds(), @news(), at, check) { warnings.has(:blank_column(name)) })
@@ -96,7 +93,13 @@ pub fn Tally.verdict(self) -> Verdict {
       })
   }
 
-  Verdict { approved: warnings.is_empty(), warnings, rows: @rows, columns: @changed_columns() }
+  Verdict {
+    approved: warnings.is_empty(),
+    warnings,
+    rows: @rows,
+    columns: @changed_columns(),
+    repeats,
+  }
 }
 
 fn Tally.blank_warnings(self) -> List<Warning> {

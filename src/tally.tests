@@ -16,7 +16,7 @@ fn judge(rows: Str, share: Percent, tail: RowCount = 100) -> Verdict {
     })
   }
 
-  tally.verdict()
+  tally.verdict(repeats: none)
 }
 
 expect judge("-++~~~====", 50).rows
@@ -56,7 +56,7 @@ fn warnings_for(olds: [Str], news: [Str]) -> List<Warning> {
     Tally(["id", "note"], Allowances { max_removed_percent: 100, max_missing_from_end: 100 })
   for line in olds { tally.count(:only_old(row_of(line))) }
   for line in news { tally.count(:only_new(row_of(line))) }
-  tally.verdict().warnings
+  tally.verdict(repeats: none).warnings
 }
 
 fn row_of(line: Str) -> Row {
