@@ -7,6 +7,7 @@ import cli
 import net
 import tasks
 import server/listener
+import ./listening
 import ./talk
 
 data Options is cli.Cli {
@@ -19,10 +20,10 @@ fn main() {
   has_listened = listener.serve(
     address.host,
     address.port,
-    talk.listener_options(),
+    listening.options(),
     port => Console.line("listening on {address.line_with_port(port)}"),
     connection => talk.handle_connection(edit connection),
-    talk.send_goodbye,
+    listening.send_goodbye,
   )
   if not has_listened { tasks.quit(1) }
 }

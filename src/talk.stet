@@ -1,8 +1,6 @@
 // Handles one connection, which carries one batch.
 part proofs/talk
 
-import net
-import tasks
 import server/listener { Connection, EndReason }
 import ./allowances { Allowances }
 import ./batch { Batch }
@@ -14,29 +12,6 @@ import ./sending
 import ./transcript { has_closing, is_earned }
 import ./verdict { Verdict }
 import ./wire { Wire }
-
-// A connection with a full backlog of the widest rows and 16 MiB of unread lines was measured at
-// about this, with or without checks. Its limit leaves room to spare, so that no batch within the
-// protocol's limits is stopped for its memory.
-const peak_memory = 80 << 20
-
-const options: listener.Options = listener.Options {
-  shutdown_timeout: 4s,
-  files_per_connection: 0,
-  memory_per_connection: peak_memory,
-  limits: tasks.Limits { cpu: :per_slice(10s), memory: 2 * peak_memory },
-  // Otherwise input that looks like HTTP or TLS reads as a closed connection. A web page still
-  // can't run a batch, since its first line isn't a setup, and we read no further.
-  http: true,
-  // Closing on a job that's still writing resets it, and it may lose its closing message. The
-  // listener ends this wait itself if it needs the place.
-  close_wait: forever,
-}
-
-// Unless the number of places is set, the listener finds an extra one for a job at another address.
-pub fn listener_options() -> listener.Options {
-  listener.Options { ..options, max_connections: options.effective_max_connections() }
-}
 
 // The job closed its side between two lines, before these exports had ended.
 data Unfinished { exports: List<Side> }
@@ -202,18 +177,4 @@ fn misplaced(reason: Misplaced) -> Refusal {
 fn unfinished(exports: [Side]) -> Refusal {
   names = exports.map(side => "the {side.name} export").join(" and ")
   Refusal { code: :unfinished, message: "the input stopped before the end of {names}" }
-}
-
-// The listener calls this whenever a connection ends, unless handle_connection returned normally.
-pub fn send_goodbye(socket: net.Conn, reason: EndReason) {
-  claim before Reply.line(reply) { reply is :error(_) }
-
-  refusal = match reason {
-    :idle => Refusal { code: :idle, message: "nothing arrived for {options.idle_timeout}" }
-    :full => Refusal { code: :busy, message: "the server is full, so try again later" }
-    :draining => Refusal { code: :shutting_down, message: "the server is shutting down" }
-    :too_long | :stopped(_) | :closed | :aborted => return
-  }
-
-  _ = Net.write(socket, Reply.error(refusal).line())
 }
