@@ -46,6 +46,16 @@ pub fn Batch.has_ended(self, side: Side) -> Bool {
   if side is :old { @walk.old_export.has_ended } else { @walk.new_export.has_ended }
 }
 
+// The job closed its side between two lines, before these exports had ended.
+pub data Unfinished { exports: List<Side> }
+
+Unfinished is Shown {
+  fn text(self) -> Text {
+    names = @exports.map(side => "the {side.name} export").join(" and ")
+    "the input stopped before the end of {names}"
+  }
+}
+
 pub fn Batch.new(take layout: Layout, take allowed: Allowances, skips_repeats: Bool) -> Batch {
   claim result.olds() == [] and result.news() == [] and result.reported == []
   claim not result.has_ended(:old) and not result.has_ended(:new)

@@ -62,6 +62,19 @@ pub fn Export.new(skips_repeats: Bool) -> Export { Export { skips_repeats } }
 
 pub type Misplaced = after_end | duplicate_key | conflicting_repeat | out_of_order | too_far_ahead
 
+Misplaced is Shown {
+  fn text(self) -> Text {
+    match self {
+      :after_end => "that export has already ended"
+      :duplicate_key => "the export's previous row has the same key"
+      :conflicting_repeat =>
+        "the export's previous row has the same key, but differs in a compared field"
+      :out_of_order => "the export's previous row has a later key"
+      :too_far_ahead => "too many rows are waiting for the other export"
+    }
+  }
+}
+
 pub fn Export.add(edit self, take row: Row) {
   spec is_repeat = (old self).skips(old row)
 

@@ -2,6 +2,7 @@
 import json { Json }
 import ./allowances { Check, Percent, RowCount }
 import ./columns { Columns, Side }
+import ./export { Misplaced }
 import ./layout { Column, Layout, names_differ }
 import ./row { Change, Edit, Key, Row }
 import ./verdict { Verdict }
@@ -53,6 +54,13 @@ pub type Code =
   | idle
   | busy
   | shutting_down
+
+pub table code_for(reason: Misplaced) -> Code {
+  :after_end                            => :bad_message
+  :duplicate_key or :conflicting_repeat => :duplicate_key
+  :out_of_order                         => :out_of_order
+  :too_far_ahead                        => :too_far_ahead
+}
 
 // Whether the line is JSON for this request, with no other members. It may have a byte-order mark.
 pub spec fn spells(line: [u8], request: Request) -> Bool {

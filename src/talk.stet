@@ -3,7 +3,7 @@ part proofs/talk
 
 import server/listener { Connection, EndReason }
 import ./allowances { Allowances }
-import ./batch { Batch }
+import ./batch { Batch, Unfinished }
 import ./columns { Side }
 import ./export { Misplaced }
 import ./layout { BadRow, Layout }
@@ -12,9 +12,6 @@ import ./sending
 import ./transcript { has_closing, is_earned }
 import ./verdict { Verdict }
 import ./wire { Wire }
-
-// The job closed its side between two lines, before these exports had ended.
-data Unfinished { exports: List<Side> }
 
 pub fn handle_connection(edit connection: Connection) {
   // All that's read or written goes through the Wire, so its record of the talk is complete. Only
@@ -51,7 +48,7 @@ pub fn handle_connection(edit connection: Connection) {
   closing = Reply.verdict(compare(edit connection, edit link)) catch e {
     match e {
       Refusal(refusal) => Reply.error(Refusal { ..refusal, line: link.line_number })
-      Unfinished(stop) => Reply.error(unfinished(stop.exports))
+      Unfinished(stop) => Reply.error(Refusal { code: :unfinished, message: "{stop}" })
       EndReason(reason) => fail reason
     }
   }
@@ -113,15 +110,15 @@ fn start(request: Request) -> Batch {
   :compare(setup) = request
     else fail Refusal { code: :bad_message, message: "the first message has to be compare" }
   {
-    columns = Layout(setup.columns)
-    columns.confirm_checked(setup.checks.keys())
+    layout = Layout(setup.columns)
+    layout.confirm_checked(setup.checks.keys())
     allowed = Allowances {
       max_removed_percent: setup.max_removed_percent,
       max_missing_from_end: setup.max_missing_from_end,
       checks: setup.checks,
     }
 
-    Batch(columns, allowed, setup.skip_repeats)
+    Batch(layout, allowed, setup.skip_repeats)
   } catch e {
     fail Refusal { code: :bad_columns, message: "{e}" }
   }
@@ -145,36 +142,9 @@ fn feed(edit batch: Batch, request: Request) -> Reply? {
     fail match e {
       Refusal(refusal) => refusal
       BadRow(reason) => Refusal { code: :bad_row, message: "{reason}" }
-      Misplaced(reason) => misplaced(reason)
+      Misplaced(reason) => Refusal { code: protocol.code_for(reason), message: "{reason}" }
     }
   }
 
   none
-}
-
-fn misplaced(reason: Misplaced) -> Refusal {
-  match reason {
-    :after_end => Refusal { code: :bad_message, message: "that export has already ended" }
-    :duplicate_key => Refusal {
-      code: :duplicate_key,
-      message: "the export's previous row has the same key",
-    }
-    :conflicting_repeat => Refusal {
-      code: :duplicate_key,
-      message: "the export's previous row has the same key, but differs in a compared field",
-    }
-    :too_far_ahead => Refusal {
-      code: :too_far_ahead,
-      message: "too many rows are waiting for the other export",
-    }
-    :out_of_order => Refusal {
-      code: :out_of_order,
-      message: "the export's previous row has a later key",
-    }
-  }
-}
-
-fn unfinished(exports: [Side]) -> Refusal {
-  names = exports.map(side => "the {side.name} export").join(" and ")
-  Refusal { code: :unfinished, message: "the input stopped before the end of {names}" }
 }
