@@ -20,16 +20,20 @@ const max_stall = 1h
 const retry_interval = 1s
 
 // Nothing wakes us when the last reply arrives, and the job's place isn't free until we notice.
+const min_delivery_interval = 1ms
 const max_delivery_interval = 100ms
+
+// How much we read at a time of what a job writes after its closing message.
+const discard_size = 64 << 10
 
 // When bytes last moved on a connection, and how many the job's system had yet to accept.
 type Progress { moved_at: MonotonicTime, unacked: Int = 0 }
 
 fn Progress.new() -> Progress { Progress { moved_at: Clock.monotonic() } }
 
-// `has_moved` is whether we've read or written anything since the last call. Fails once nothing has
-// moved for `max_stall`.
-fn Progress.update(edit self, socket: net.ConnId, has_moved: Bool) {
+// `has_moved` is whether we've read or written anything since the last call. Failing with :aborted
+// is what has the listener reset the connection.
+fn Progress.reset_job_if_stalled(edit self, socket: net.ConnId, has_moved: Bool) {
   unacked = Net.unacked_bytes(socket)
   if has_moved or unacked < @unacked { @moved_at = Clock.monotonic() }
   @unacked = unacked
@@ -40,6 +44,13 @@ fn Progress.update(edit self, socket: net.ConnId, has_moved: Bool) {
 }
 
 fn Progress.stall(self) -> Duration { Clock.monotonic() - @moved_at }
+
+// How long to wait before we look again at whether the last reply has arrived. Most jobs take it at
+// once, so the first wait is short. Waiting as long again as the job has been still doubles it each
+// time, so that a stalled job costs little.
+fn Progress.delivery_interval(self) -> Duration {
+  min(min_delivery_interval + @stall(), max_delivery_interval)
+}
 
 // Every failure is :aborted, since part of a line may have gone out, and nothing can follow that.
 pub fn send_all(edit connection: Connection, bytes: [u8]) {
@@ -68,8 +79,10 @@ pub fn send_all(edit connection: Connection, bytes: [u8]) {
     }
 
     has_moved = count > 0 or connection.buffered_size() > held
-    progress.update(connection.socket, has_moved)
-    if not has_moved { wait_for_job(connection.socket, can_read) }
+    progress.reset_job_if_stalled(connection.socket, has_moved)
+    if not has_moved {
+      wait_for_job(connection.socket, retry_interval, can_read, must_write: true)
+    }
   }
 }
 
@@ -77,10 +90,11 @@ spec fn accepted(call: CallOf<Net.write_some>) -> [u8] {
   if call.result is some(:sent(count)) { call.args.bytes.first_items(count) } else { [] }
 }
 
-// Waits for room to write, or for input if we can take it.
-fn wait_for_job(socket: net.ConnId, can_read: Bool) {
+// Waits up to `limit` for input if we can take it, or for room if we have more to write.
+fn wait_for_job(socket: net.ConnId, limit: Duration, can_read: Bool, must_write: Bool) {
   to_read: List<net.ConnId> = if can_read { [socket] } else { [] }
-  _ = tasks.limit_waits(retry_interval, () => Net.wait_for_any(to_read, [socket]))
+  to_write: List<net.ConnId> = if must_write { [socket] } else { [] }
+  _ = tasks.limit_waits(limit, () => Net.wait_for_any(to_read, to_write))
 }
 
 // Closes our sending side, and waits until the job's system has all that was written, unless the
@@ -108,14 +122,12 @@ pub fn finish(socket: net.ConnId) {
     // The job may not read until it has written the rest, which we have no use for.
     var discarded = List<u8>()
     if can_read {
-      can_read = Net.read_some(socket, edit discarded, 64 << 10) is :ok(_)
+      can_read = Net.read_some(socket, edit discarded, discard_size) is :ok(_)
     }
 
-    progress.update(socket, has_moved: not discarded.is_empty())
+    progress.reset_job_if_stalled(socket, has_moved: not discarded.is_empty())
     if discarded.is_empty() {
-      to_read: List<net.ConnId> = if can_read { [socket] } else { [] }
-      interval = min(1ms + progress.stall(), max_delivery_interval)
-      _ = tasks.limit_waits(interval, () => Net.wait_for_any(to_read, []))
+      wait_for_job(socket, progress.delivery_interval(), can_read, must_write: false)
     }
   }
 }
