@@ -10,6 +10,17 @@ import tasks
 const mebibyte = 1 << 20
 const catalog_columns: List<Text> = ["sku", "name", "price"]
 
+// A setup is one line of at most 1 MiB, so it fits only a few more than each of these.
+const most_columns = 78_000  // listed for both exports, with names of up to four characters
+const most_checked_columns = 15_000  // the same, with two limits for each but the key
+const most_placeholders = 149_000  // of four characters each
+const most_unnamed_columns = 349_000  // listed for one export, at three bytes each
+
+// These take half of that line, and the name that they're given, which is listed twice, takes the
+// rest.
+const renamed_columns = 174_000
+const long_name_size = 260_000
+
 unique type Job { socket: net.Conn, lines: streams.LineReader }
 
 // Starts a batch whose key is its first column.
@@ -186,7 +197,7 @@ fn blank_every_column(port: net.Port, width: Size, checked: Size) {
 
 // Nearly a whole setup line of placeholders, each of which turns up as a price.
 fn use_most_placeholders(port: net.Port) {
-  placeholders = List.filled_by(149_000, at => at.to_radix(36, 4))
+  placeholders = List.filled_by(most_placeholders, at => at.to_radix(36, 4))
   checks = json.object().object("price", json.object().texts("placeholders", placeholders))
   var job = Job(port, ["sku", "price"], checks.finish())
   job.send(row("old", ["0000", "1.00"]) + end("old"))
@@ -236,52 +247,82 @@ fn stop_sending_early(port: net.Port) {
   job.await_last(`{"error":{"code":"unfinished"`)
 }
 
+fn run_largest_batches(port: net.Port) {
+  with_server(port, [], () => {
+    // The number of rows has no limit, so this is just far more than may wait in memory.
+    compare_catalogs(port, 2_000_000)
+
+    // Jobs of different sizes run at once.
+    _ = tasks.map_index(8, job => compare_catalogs(port, 40_000 + 400 * job))
+
+    send_longest_lines(port)
+    for width in [1, 100, most_columns] {
+      fill_backlog(port, width)
+      repeat_waiting_row(port, width)
+    }
+
+    blank_every_column(port, most_columns, checked: 0)
+    blank_every_column(port, most_checked_columns, checked: most_checked_columns - 1)
+    use_most_placeholders(port)
+    ignore_most_columns(port, most_unnamed_columns, new_name: "")
+    ignore_most_columns(port, renamed_columns, new_name: "x".repeat(long_name_size))
+    stop_sending_early(port)
+  })
+}
+
 const busy = `{"error":{"code":"busy","message":"the server is full, so try again later"}}`
 
-// This server has room for two jobs.
-fn fill_server(port: net.Port) {
-  // A connection that has sent nothing yet can lose its place, but a running batch can't.
-  var silent = connect(port)
-  var jobs: List<Job> = [Job(port, catalog_columns)]
-  jobs.push(await_place(port))
-  silent.await_last(busy)
+// 320 MiB is room for two jobs.
+fn keep_places_for_running_batches(port: net.Port) {
+  with_server(port, [memory("320M")], () => {
+    // A connection that has sent nothing yet can lose its place, but a running batch can't.
+    var silent = connect(port)
+    var jobs: List<Job> = [Job(port, catalog_columns)]
+    jobs.push(await_place(port))
+    silent.await_last(busy)
 
-  expect_busy(connect(port))
+    expect_busy(connect(port))
 
-  // A full server keeps its promises to the jobs that it admitted, and then has room again.
-  tasks.each(edit jobs, (_, job) => write_before_reading(edit job))
-  jobs.clear()
-  _ = [await_place(port), await_place(port)]
+    // A full server keeps its promises to the jobs that it admitted, and then has room again.
+    tasks.each(edit jobs, (_, job) => write_before_reading(edit job))
+    jobs.clear()
+    _ = [await_place(port), await_place(port)]
+  })
 }
 
 // These replies fit in the two systems' buffers, but not in the job's alone. The server has to hold
-// on to the connection, since its system soon gives up on a closed one. It has room for one job.
-fn read_after_closing(port: net.Port) {
-  var job = Job(port, catalog_columns)
-  job.send(List.filled_by(2000, id => repriced_row(id)).join("") + end("old") + end("new"))
-  Net.shutdown(job.socket)
-  _ = tasks.sleep(1s)
-  expect_busy(connect(port))
+// on to the connection, since its system soon gives up on a closed one. 160 MiB is room for one
+// job, so another is told `busy` for as long as it does.
+fn keep_place_until_replies_arrive(port: net.Port) {
+  with_server(port, [memory("160M")], () => {
+    var job = Job(port, catalog_columns)
+    job.send(List.filled_by(2000, id => repriced_row(id)).join("") + end("old") + end("new"))
+    Net.shutdown(job.socket)
+    _ = tasks.sleep(1s)
+    expect_busy(connect(port))
 
-  for _ in 0..2000 { job.await(`{"changed":`) }
-  job.await_last(`{"verdict":{"approved":true`)
-  _ = await_place(port)
+    for _ in 0..2000 { job.await(`{"changed":`) }
+    job.await_last(`{"verdict":{"approved":true`)
+    _ = await_place(port)
+  })
 }
 
-// The server has just this many places, wherever the jobs are.
-fn fill_from_many_addresses(port: net.Port, places: Size) {
-  var jobs = List.filled_by(places, _ => Job(port, catalog_columns))
-  for at in 1..=4 { expect_busy(connect(port, net.any_host("127.0.0.{at}"))) }
+// With this memory limit the server has just this many places, wherever the jobs are.
+fn count_places_from_any_address(port: net.Port, memory_limit: Literal, places: Size) {
+  with_server(port, [memory(memory_limit)], () => {
+    var jobs = List.filled_by(places, _ => Job(port, catalog_columns))
+    for at in 1..=4 { expect_busy(connect(port, net.any_host("127.0.0.{at}"))) }
 
-  var first = jobs.remove(0)
-  first.send(end("old") + end("new"))
-  first.await_last(`{"verdict":{"approved":true`)
-  _ = take first
+    var first = jobs.remove(0)
+    first.send(end("old") + end("new"))
+    first.await_last(`{"verdict":{"approved":true`)
+    _ = take first
 
-  var second = connect(port, "127.0.0.2")
-  second.send(setup(catalog_columns))
-  second.await(`{"ready":`)
-  for at in 1..=4 { expect_busy(connect(port, net.any_host("127.0.0.{at}"))) }
+    var second = connect(port, "127.0.0.2")
+    second.send(setup(catalog_columns))
+    second.await(`{"ready":`)
+    for at in 1..=4 { expect_busy(connect(port, net.any_host("127.0.0.{at}"))) }
+  })
 }
 
 fn expect_busy(take job: Job) {
@@ -316,36 +357,17 @@ fn with_server<E>(port: net.Port, variables: [exec.EnvVar], work: fn() fails E) 
   if exec.stop(server, :term, 10s) is not :exited(0) { panic("the server didn't stop cleanly") }
 }
 
+// Each of these starts a server of its own.
 fn main() {
   port = settings.port("PORT") else panic("PORT isn't set")
-  with_server(port, [], () => {
-    compare_catalogs(port, 2_000_000)
-    _ = tasks.map_index(8, job => compare_catalogs(port, 40_000 + 400 * job))
-    send_longest_lines(port)
+  run_largest_batches(port)
+  keep_places_for_running_batches(port)
+  keep_place_until_replies_arrive(port)
 
-    // A setup line fits few more columns.
-    for width in [1, 100, 78_000] {
-      fill_backlog(port, width)
-      repeat_waiting_row(port, width)
-    }
-
-    blank_every_column(port, 78_000, checked: 0)
-    blank_every_column(port, 15_000, checked: 14_999)
-    use_most_placeholders(port)
-    ignore_most_columns(port, 349_000, "")
-    ignore_most_columns(port, 174_000, "x".repeat(260_000))
-    stop_sending_early(port)
-  })
-
-  with_server(port, [memory("320M")], () => fill_server(port))
-  with_server(port, [memory("160M")], () => read_after_closing(port))
-  for (limit, places) in [
-    (memory("160M"), 1),
-    (memory("100M"), 1),
-    (memory("319M"), 1),
-    (memory("320M"), 2),
-    (memory("1G"), 6),
-  ] {
-    with_server(port, [limit], () => fill_from_many_addresses(port, places))
-  }
+  // There's a place for each whole 160 MiB, and always at least one.
+  count_places_from_any_address(port, "100M", places: 1)
+  count_places_from_any_address(port, "160M", places: 1)
+  count_places_from_any_address(port, "319M", places: 1)
+  count_places_from_any_address(port, "320M", places: 2)
+  count_places_from_any_address(port, "1G", places: 6)
 }
