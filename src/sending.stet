@@ -46,8 +46,8 @@ fn Progress.reset_job_if_stalled(edit self, socket: net.ConnId, has_moved: Bool)
 fn Progress.stall(self) -> Duration { Clock.monotonic() - @moved_at }
 
 // How long to wait before we look again at whether the last reply has arrived. Most jobs take it at
-// once, so the first wait is short. Waiting as long again as the job has been still doubles it each
-// time, so that a stalled job costs little.
+// once, so the first wait is short. Adding the stall so far doubles each wait after that, so that a
+// stalled job costs little.
 fn Progress.delivery_interval(self) -> Duration {
   min(min_delivery_interval + @stall(), max_delivery_interval)
 }
